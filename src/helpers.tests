@@ -1,0 +1,19 @@
+// What the scenario tests share. They run the real server on a simulated network, disk and clock.
+import json
+import server/scenarios { Reply, TestClient, as_user }
+import ./main
+
+const maintainer_token = "a-long-token-for-the-maintainer"
+
+pub fn with_server(scene: fn()) {
+  scenarios.run(main.main, settings: ["MAINTAINER_TOKENS=mia:{maintainer_token}"], scene)
+}
+
+pub fn maintainer() -> TestClient {
+  as_user("mia").with_header("authorization", "Bearer {maintainer_token}")
+}
+
+pub fn add_build(name: Str, branch_count: Int = 10) -> Reply {
+  body = json.object().put("name", name).put("branch_count", branch_count).finish()
+  maintainer().post("/builds", body)
+}

@@ -1,0 +1,40 @@
+// Collects a library's generated test inputs, and keeps a small set of them that reaches every
+// branch. README.md has the routes and the settings, and NOTES.md has the rules.
+import cores
+import settings
+import system
+import server/config
+import server/http
+import server/saved_state
+import ./access
+import ./builds
+import ./state { database }
+
+fn add_routes(edit router: http.Router<Text>) {
+  builds.add_routes(edit router)
+  router.health("/healthz", () => true)
+}
+
+pub fn main() {
+  system.private_file_modes()  // so that this machine's other users can't read what it saves
+  host = settings.host("HOST") else "127.0.0.1"
+  port = settings.port("PORT") else 8080
+  maintainers = config.tokens_from_env("MAINTAINER_TOKENS")
+  http_config = http.Config { max_body: 65_536, staff_role: access.maintainer_role }
+
+  // Check the settings first, since opening the data may upgrade it, and that can't be undone.
+  http_config.validate(host)
+  with saved_state.Store = database.open() {
+    cores.each(config.core_count(port), _ => {
+      http.serve(
+        host,
+        port,
+        http_config,
+        request => access.sign_in(maintainers, request),
+        http.coded_errors,
+        add_routes,
+        store: database.upkeep(),
+      )
+    })
+  }
+}

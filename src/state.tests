@@ -1,0 +1,24 @@
+// These tests break each rule in `State.rules` on purpose. The routes never do, so nothing else
+// would notice if a rule were weakened or removed.
+
+fn sample() -> State {
+  var state = State { current_build: "v1" }
+  state.builds.put("v1", Build { branch_count: 10 })
+  state
+}
+
+// Returns the name of the first rule that the edit breaks.
+fn broken_rule(make_edit: fn(edit State)) -> Text? {
+  before = sample()
+  var after = copy before, tx = saved_state.fake_tx("mia", Moment.epoch())
+  make_edit(edit after)
+  saved_state.run_rules(before, after, edit tx)
+  tx.broken_rule.map(rule => "{rule.text()}")
+}
+
+test "a build keeps its name and its branch count" {
+  rule = "a build keeps its name and its branch count"
+  expect broken_rule(state => state.builds.put("v2", Build { branch_count: 5 })) is none
+  expect broken_rule(state => state.builds.put("v1", Build { branch_count: 5 })) == rule
+  expect broken_rule(state => state.builds.remove("v1")) == rule
+}
