@@ -4,7 +4,8 @@ import json { Json }
 import server/http { Created, Reply, Request, Response }
 import server/verbs { Verbs }
 import ./access { Maintainer }
-import ./state { database, BranchCount, Build, Name }
+import ./cover { BranchCount }
+import ./state { database, Build, Name }
 
 pub fn add_routes(edit router: http.Router<Text>) { router.write("POST /builds", add) }
 

@@ -1,6 +1,7 @@
 // The stored data, and the rules that every change to it has to follow.
 import server/saved_state { Tx }
 import server/store
+import ./cover { BranchCount }
 
 const name_characters =
   ascii_set_where(c => c is 'a'..='z' | 'A'..='Z' | '0'..='9' | '.' | '_' | '-')
@@ -9,11 +10,6 @@ const name_characters =
 pub type Name = Text
   where 1 <= it.size <= 100 and it.skip(0, name_characters) == it.size and not it.starts_with("."),
     "must be 1 to 100 letters, digits, dots, dashes or underscores, and not start with a dot"
-
-pub const max_branch_count = 1_000_000
-
-// A build's branches are numbered from 0 to one less than this.
-pub type BranchCount = Int where 1 <= it <= max_branch_count
 
 pub data Build { branch_count: BranchCount }
 

@@ -1,0 +1,106 @@
+// Chooses a small set of inputs that reaches every branch that a larger set does.
+
+pub const max_branch_count = 1_000_000
+
+// A build's branches are numbered from 0 to one less than its count.
+pub type BranchCount = Int where 1 <= it <= max_branch_count
+pub type Branch = u32
+
+// The branches that one input reached. They're shared, so that reading a row doesn't copy them.
+pub type Branches = Frozen<List<Branch>>
+
+// Given each input's branches, shortest input first, returns whether each is in the working set.
+// It goes from the longest input to the shortest, and drops each one that the rest can do without.
+pub fn choose(inputs: [Branches], branch_count: BranchCount) -> List<Bool> {
+  require every input in inputs {
+    every branch in input { branch < branch_count }
+  }
+
+  claim result.size == inputs.size
+
+  // No branch is lost.
+  claim every i in 0..inputs.size {
+    every branch in inputs[i] { is_reached(inputs, result, branch) }
+  }
+
+  // Each chosen input has a branch that no shorter input reaches, and no other chosen one.
+  claim every i in 0..inputs.size {
+    if result[i] {
+      any branch in inputs[i] { is_needed_for(inputs, result, i, branch) }
+    }
+  }
+
+  shortest = shortest_by_branch(inputs, branch_count)
+  var chosen = List.filled(inputs.size, false), covered = List.filled(branch_count, false)
+  for i in reverse 0..inputs.size {
+    invariant every j in 0..i { not chosen[j] }
+    invariant every branch in 0..branch_count {
+      covered[branch] == is_reached(inputs, chosen, branch)
+    }
+
+    invariant every branch in 0..branch_count {
+      if i <= shortest[branch] < inputs.size { covered[branch] }
+    }
+
+    invariant every j in i..inputs.size {
+      if chosen[j] {
+        any branch in inputs[j] { is_needed_for(inputs, chosen, j, branch) }
+      }
+    }
+
+    if inputs[i].any(branch => shortest[branch] == i and not covered[branch]) {
+      chosen[i] = true
+      set_all(edit covered, inputs[i], true)
+    }
+  }
+
+  chosen
+}
+
+spec fn reaches(input: Branches, branch: Int) -> Bool {
+  any each in input { each == branch }
+}
+
+spec fn is_reached(inputs: [Branches], chosen: [Bool], branch: Int) -> Bool {
+  any i in 0..inputs.size { chosen.get(i) == true and reaches(inputs[i], branch) }
+}
+
+spec fn is_needed_for(inputs: [Branches], chosen: [Bool], at: Int, branch: Int) -> Bool {
+  every other in 0..inputs.size {
+    if other != at and reaches(inputs[other], branch) { other > at and chosen.get(other) == false }
+  }
+}
+
+// Returns the position of the first input that reaches each branch, or `inputs.size` if none does.
+fn shortest_by_branch(inputs: [Branches], branch_count: BranchCount) -> List<Size> {
+  require every input in inputs {
+    every branch in input { branch < branch_count }
+  }
+
+  claim result.size == branch_count
+  claim every branch in 0..branch_count { is_first(inputs, 0, result[branch], branch) }
+
+  var shortest = List<Size>.filled(branch_count, inputs.size)
+  for i in reverse 0..inputs.size {
+    invariant every branch in 0..branch_count { is_first(inputs, i, shortest[branch], branch) }
+
+    set_all(edit shortest, inputs[i], i)
+  }
+
+  shortest
+}
+
+spec fn is_first(inputs: [Branches], from: Size, at: Size, branch: Int) -> Bool {
+  from <= at <= inputs.size
+    and (at == inputs.size or reaches(inputs[at], branch))
+    and every i in from..at { not reaches(inputs[i], branch) }
+}
+
+fn set_all<T: Plain + Equal>(edit by_branch: [T], input: Branches, value: T) {
+  require every branch in input { branch < by_branch.size }
+  claim every branch in 0..by_branch.size {
+    by_branch[branch] == if reaches(input, branch) { value } else { (old by_branch)[branch] }
+  }
+
+  for branch in input { by_branch[branch] = value }
+}

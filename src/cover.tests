@@ -1,0 +1,36 @@
+fn chosen_from(inputs: [List<Branch>]) -> List<Bool> {
+  choose(inputs.map(input => Frozen.of(copy input)), 8)
+}
+
+expect chosen_from([]) == []
+expect chosen_from([[]]) == [false]
+
+test "of two inputs that reach the same branches, the shorter is chosen" {
+  expect chosen_from([[1, 2], [2, 1]]) == [true, false]
+}
+
+test "a long input gives way to short ones that together reach its branches" {
+  expect chosen_from([[1], [2], [1, 2]]) == [true, true, false]
+}
+
+test "a long input that's needed anyway makes short ones redundant" {
+  expect chosen_from([[1], [2], [0, 1, 2], [7]]) == [false, false, true, true]
+}
+
+type SmallBranch = u32 where it < 8
+
+test "it drops the same inputs as trying each in turn does" (drawn: List<List<SmallBranch>>) {
+  inputs = drawn.map(input => input.map(branch => Branch(branch)))
+  var kept = List.filled(inputs.size, true)
+  for i in reverse 0..inputs.size {
+    kept[i] = false
+    var others = Set<Branch>()
+    for j, input in inputs {
+      if kept[j] { others.extend(input) }
+    }
+
+    kept[i] = not inputs[i].all(branch => others.has(branch))
+  }
+
+  expect chosen_from(inputs) == kept
+}
