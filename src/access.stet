@@ -1,12 +1,22 @@
-// Who may do what. Maintainers' tokens come from a setting.
+// Who may do what. Maintainers' tokens come from a setting, and everyone else has a key that a
+// maintainer issued.
+import codec
 import server/auth
 import server/config
 import server/http
-
-pub const maintainer_role = 1
+import ./state { database, maintainer_role }
 
 pub type Maintainer = http.Staff<Text>
 
 pub fn sign_in(maintainers: config.Tokens, request: http.SignInRequest) -> auth.SignIn<Text> {
-  auth.by_proof(auth.verify_token(request.bearer(), maintainers), maintainer_role)
+  if auth.verify_token(request.bearer(), maintainers) is some(proof) {
+    return auth.by_proof(proof, maintainer_role)
+  }
+
+  auth.by_hash(request.bearer(), hash => {
+    (name, key) = database.state().keys.find(it => it.hash, codec.hex(hash)) else return :unknown
+
+    // A maintainer's name can't have a colon, so the two are never taken for one caller.
+    :found("holder:{name}", key.role.rank)
+  })
 }

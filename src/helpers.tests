@@ -17,3 +17,8 @@ pub fn add_build(name: Str, branch_count: Int = 10) -> Reply {
   body = json.object().put("name", name).put("branch_count", branch_count).finish()
   maintainer().post("/builds", body)
 }
+
+pub fn key_holder(name: Str, role: Str = "contributor") -> TestClient {
+  body = json.object().put("name", name).put("role", role).finish()
+  as_user(name).with_login(maintainer().post("/keys", body))
+}

@@ -8,9 +8,11 @@ import server/http
 import server/saved_state
 import ./access
 import ./builds
-import ./state { database }
+import ./keys
+import ./state { database, maintainer_role }
 
 fn add_routes(edit router: http.Router<Text>) {
+  keys.add_routes(edit router)
   builds.add_routes(edit router)
   router.health("/healthz", () => true)
 }
@@ -20,7 +22,7 @@ pub fn main() {
   host = settings.host("HOST") else "127.0.0.1"
   port = settings.port("PORT") else 8080
   maintainers = config.tokens_from_env("MAINTAINER_TOKENS")
-  http_config = http.Config { max_body: 65_536, staff_role: access.maintainer_role }
+  http_config = http.Config { max_body: 65_536, staff_role: maintainer_role }
 
   // Check the settings first, since opening the data may upgrade it, and that can't be undone.
   http_config.validate(host)

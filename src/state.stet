@@ -1,4 +1,5 @@
 // The stored data, and the rules that every change to it has to follow.
+import error
 import server/saved_state { Tx }
 import server/store
 import ./cover { BranchCount }
@@ -11,11 +12,28 @@ pub type Name = Text
   where 1 <= it.size <= 100 and it.skip(0, name_characters) == it.size and not it.starts_with("."),
     "must be 1 to 100 letters, digits, dots, dashes or underscores, and not start with a dot"
 
+// A caller may do all that one of a lower rank may.
+pub table KeyRole | rank: Int {
+  reader          | 0
+  contributor     | 1
+}
+
+pub const maintainer_role = 2
+
+pub data Key { role: KeyRole, hash: Text }
+
+pub data KeyIndexes { hash: store.Index<Text> }
+
+pub KeyIndexes is store.Indexes<Name, Key> {
+  fn add_keys(edit self, _name: Name, key: Key) { @hash.add_unique(key.hash) }
+}
+
 pub data Build { branch_count: BranchCount }
 
 pub type State {
-  pub builds: store.Table<Text, Build> = store.Table(),  // by name
-  pub current_build: Text? = none,
+  pub keys: store.Table<Name, Key, store.InMemory, KeyIndexes> = store.Table(),
+  pub builds: store.Table<Name, Build> = store.Table(),
+  pub current_build: Name? = none,
 }
 
 pub State is store.Tables
@@ -23,9 +41,23 @@ pub State is store.Tables
 pub const database = saved_state.Database<State>.new()
 
 pub State is saved_state.Stored {
+  // A key may be revoked while its request waits for its turn.
+  fn check_caller(self, user: saved_state.AppUser, _now: Moment) {
+    hash = user.key_hash else return
+    if @keys.count_by(it => it.hash, hash) == 0 { fail error.new(401, code: "key_revoked") }
+  }
+
   fn rules(before: State, after: State, edit tx: Tx) {
     // A new table won't compile until it's listed here.
-    State { builds, current_build: _ } = after
+    State { keys, builds, current_build } = after
+
+    leaves_settings = keys.all_changes(before.keys, (_, _, _) => false)
+      and builds.all_changes(before.builds, (_, was, _) => was is not none)
+      and current_build == before.current_build
+    tx.guard_rule(
+      "only a maintainer manages keys and builds",
+      tx.role >= maintainer_role or leaves_settings,
+    )
 
     // If a name could come to mean another build, a late report would count for the wrong one.
     builds_stay = builds.all_changes(before.builds, (_, was, now) => {

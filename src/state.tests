@@ -8,9 +8,9 @@ fn sample() -> State {
 }
 
 // Returns the name of the first rule that the edit breaks.
-fn broken_rule(make_edit: fn(edit State)) -> Text? {
+fn broken_rule(make_edit: fn(edit State), role: Int = maintainer_role) -> Text? {
   before = sample()
-  var after = copy before, tx = saved_state.fake_tx("mia", Moment.epoch())
+  var after = copy before, tx = saved_state.fake_tx("mia", Moment.epoch(), role)
   make_edit(edit after)
   saved_state.run_rules(before, after, edit tx)
   tx.broken_rule.map(rule => "{rule.text()}")
@@ -21,4 +21,13 @@ test "a build keeps its name and its branch count" {
   expect broken_rule(state => state.builds.put("v2", Build { branch_count: 5 })) is none
   expect broken_rule(state => state.builds.put("v1", Build { branch_count: 5 })) == rule
   expect broken_rule(state => state.builds.remove("v1")) == rule
+}
+
+test "only a maintainer manages keys and builds" {
+  rule = "only a maintainer manages keys and builds"
+  key = Key { role: :reader, hash: "00" }
+  expect broken_rule(state => state.keys.put("ann", key)) is none
+  expect broken_rule(state => state.keys.put("ann", key), role: 1) == rule
+  expect broken_rule(state => state.builds.put("v2", Build { branch_count: 5 }), role: 1) == rule
+  expect broken_rule(state => { state.current_build = none }, role: 1) == rule
 }
