@@ -4,8 +4,11 @@ import codec
 import server/auth
 import server/config
 import server/http
-import ./state { database, maintainer_role }
+import server/verbs
+import ./state { contributor_role, database, maintainer_role }
 
+pub type Reader = http.SignedIn<Text>
+pub type Contributor = verbs.HasRole<Text, contributor_role>
 pub type Maintainer = http.Staff<Text>
 
 pub fn sign_in(maintainers: config.Tokens, request: http.SignInRequest) -> auth.SignIn<Text> {

@@ -3,11 +3,15 @@ import error
 import json { Json }
 import server/http { Created, Reply, Request, Response }
 import server/verbs { Verbs }
-import ./access { Maintainer }
-import ./cover { BranchCount }
+import ./access { Maintainer, Reader }
+import ./corpus
+import ./cover { BranchCount, Branches }
 import ./state { database, Build, Name }
 
-pub fn add_routes(edit router: http.Router<Text>) { router.write("POST /builds", add) }
+pub fn add_routes(edit router: http.Router<Text>) {
+  router.write("POST /builds", add)
+  router.read("GET /builds/:build/branches", list_branches)
+}
 
 data NewBuild is Json { name: Name, branch_count: BranchCount }
 
@@ -22,4 +26,10 @@ fn add(caller: Maintainer, request: Request, new: NewBuild) -> Response {
     state.current_build = new.name
     Created(new).respond()
   })
+}
+
+data Reached is Json { branches: Branches }
+
+fn list_branches(_: Reader, request: Request, build: Name) -> Reached {
+  database.read(request, state => Reached { branches: corpus.find_build(state, build).reached })
 }

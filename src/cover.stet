@@ -9,6 +9,8 @@ pub type Branch = u32
 // The branches that one input reached. They're shared, so that reading a row doesn't copy them.
 pub type Branches = Frozen<List<Branch>>
 
+pub fn no_branches() -> Branches { Frozen.of([]) }
+
 // Given each input's branches, shortest input first, returns whether each is in the working set.
 // It goes from the longest input to the shortest, and drops each one that the rest can do without.
 pub fn choose(inputs: [Branches], branch_count: BranchCount) -> List<Bool> {
@@ -103,4 +105,16 @@ fn set_all<T: Plain + Equal>(edit by_branch: [T], input: Branches, value: T) {
   }
 
   for branch in input { by_branch[branch] = value }
+}
+
+// Returns the branches that are in either list, in order, once each.
+pub fn union(first: [Branch], second: [Branch]) -> Branches {
+  claim every branch: Branch {
+    result.has(branch) == (first.has(branch) or second.has(branch))
+  }
+
+  var all = first + second
+  all.sort()
+  all.dedup()
+  Frozen.of(all)
 }

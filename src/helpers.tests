@@ -1,7 +1,9 @@
 // What the scenario tests share. They run the real server on a simulated network, disk and clock.
+import codec
 import json
 import server/scenarios { Reply, TestClient, as_user }
 import ./main
+import ./state
 
 const maintainer_token = "a-long-token-for-the-maintainer"
 
@@ -21,4 +23,15 @@ pub fn add_build(name: Str, branch_count: Int = 10) -> Reply {
 pub fn key_holder(name: Str, role: Str = "contributor") -> TestClient {
   body = json.object().put("name", name).put("role", role).finish()
   as_user(name).with_login(maintainer().post("/keys", body))
+}
+
+pub fn id(content: Str) -> Text { state.id_of(content) }
+
+pub fn upload(client: TestClient, build: Str, content: [u8], branches: List<Int>) -> Reply {
+  body = json.object().put("content", codec.base64(content)).put("branches", branches).finish()
+  client.post("/builds/{build}/inputs", body)
+}
+
+pub fn reached(build: Str) -> List<Int> {
+  json.decode<List<Int>>(maintainer().get("/builds/{build}/branches").json_at("branches"))
 }

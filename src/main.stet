@@ -8,12 +8,14 @@ import server/http
 import server/saved_state
 import ./access
 import ./builds
+import ./inputs
 import ./keys
 import ./state { database, maintainer_role }
 
 fn add_routes(edit router: http.Router<Text>) {
   keys.add_routes(edit router)
   builds.add_routes(edit router)
+  inputs.add_routes(edit router)
   router.health("/healthz", () => true)
 }
 

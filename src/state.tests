@@ -4,6 +4,8 @@
 fn sample() -> State {
   var state = State { current_build: "v1" }
   state.builds.put("v1", Build { branch_count: 10 })
+  state.inputs.put("a", Input { size: 1, contributor: "ann" })
+  state.contents.put("a", Frozen.of([1]))
   state
 }
 
@@ -30,4 +32,11 @@ test "only a maintainer manages keys and builds" {
   expect broken_rule(state => state.keys.put("ann", key), role: 1) == rule
   expect broken_rule(state => state.builds.put("v2", Build { branch_count: 5 }), role: 1) == rule
   expect broken_rule(state => { state.current_build = none }, role: 1) == rule
+}
+
+test "an input has its content, which never changes" {
+  rule = "an input has its content, which never changes"
+  expect broken_rule(state => state.contents.remove("a")) == rule
+  expect broken_rule(state => state.contents.put("a", Frozen.of([2]))) == rule
+  expect broken_rule(state => state.inputs.put("b", Input { size: 1, contributor: "ann" })) == rule
 }

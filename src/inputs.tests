@@ -1,0 +1,56 @@
+import server/scenarios
+import ./helpers { add_build, id, key_holder, reached, upload, with_server }
+
+with scenarios
+
+test "any bytes come back as they were sent, under their SHA-256 hash" {
+  with_server(() => {
+    (_, ann) = (add_build("v1"), key_holder("ann"))
+    expect upload(ann, "v1", "abc", [1]).text_at("id")
+      == "ba7816bf8f01cfea414140de5dae2223b00361a396177a9cb410ff61f20015ad"
+
+    odd_files: List<List<u8>> = [[], [0, 255, 13, 10, 128]]
+    for content in odd_files {
+      added = upload(ann, "v1", content, [1])
+      expect added.status() == 201 and added.int_at("size") == content.size
+      expect ann.get("/inputs/{added.text_at("id")}/content").bytes() == content
+    }
+  })
+}
+
+test "reports of one input on one build add up, in any order" {
+  with_server(() => {
+    (_, ann) = (add_build("v1"), key_holder("ann"))
+    path = "/builds/v1/inputs/{id("a")}/branches"
+    expect upload(ann, "v1", "a", [5, 1, 5]).status() == 201
+    expect upload(ann, "v1", "a", [3]).status() == 200
+    expect ann.post(path, `{"branches":[9,0]}`).status() == 200
+    expect ann.post(path, `{"branches":[]}`).status() == 200
+    expect ann.get(path).body == `{"branches":[0,1,3,5,9]}`
+    expect reached("v1") == [0, 1, 3, 5, 9]
+  })
+}
+
+test "what's reached on one build doesn't count for another" {
+  with_server(() => {
+    (_, _, ann) = (add_build("v1"), add_build("v2"), key_holder("ann"))
+    _ = upload(ann, "v1", "a", [1])
+    expect ann.get("/builds/v2/inputs/{id("a")}/branches").status() == 404
+    _ = upload(ann, "v2", "a", [2])
+    expect reached("v1") == [1] and reached("v2") == [2]
+  })
+}
+
+test "an upload that's refused leaves nothing behind" {
+  with_server(() => {
+    (_, ann, machine) = (add_build("v1"), key_holder("ann"), key_holder("ci", "reader"))
+    for branch in [-1, 10, 1 << 32] { expect upload(ann, "v1", "a", [1, branch]).status() == 400 }
+    expect upload(ann, "v2", "a", [1]).status() == 404
+    expect upload(machine, "v1", "a", [1]).status() == 403
+    expect ann.post("/builds/v1/inputs", `{"content":"YQ=="}`).status() == 400
+    expect ann.post("/builds/v1/inputs/{id("a")}/branches", `{"branches":[1]}`).status() == 404
+    expect ann.get("/inputs/{id("a")}").status() == 404
+    expect ann.get("/inputs/{id("a")}/content").status() == 404
+    expect reached("v1") == []
+  })
+}
