@@ -1,5 +1,5 @@
 import server/scenarios { anonymous, kill, start }
-import ./helpers { add_build, with_server }
+import ./helpers { add_build, key_holder, lists, upload, with_server }
 
 with scenarios
 
@@ -23,5 +23,36 @@ test "a build needs a usable name and a branch count in range" {
 test "a stranger can't add a build" {
   with_server(() => {
     expect anonymous().post("/builds", `{"name":"v1","branch_count":1}`).status() == 401
+  })
+}
+
+test "the working set moves to shorter inputs as they arrive" {
+  with_server(() => {
+    (_, ann) = (add_build("v1"), key_holder("ann"))
+    _ = upload(ann, "v1", "a", [1])
+    _ = upload(ann, "v1", "a long one", [1, 2, 3])
+    expect lists("/builds/v1/working-set", ["a long one"])
+    _ = upload(ann, "v1", "bb", [2])
+    expect lists("/builds/v1/working-set", ["a long one"])
+    _ = upload(ann, "v1", "ccc", [3])
+    expect lists("/builds/v1/working-set", ["a", "bb", "ccc"])
+  })
+}
+
+test "a newcomer that's no better doesn't replace an input" {
+  with_server(() => {
+    (_, ann) = (add_build("v1"), key_holder("ann"))
+    for content in ["a", "b", "c", "d"] { _ = upload(ann, "v1", content, [1]) }
+    expect lists("/builds/v1/working-set", ["a"])
+  })
+}
+
+test "each build has a working set of its own" {
+  with_server(() => {
+    (_, _, ann) = (add_build("v1"), add_build("v10"), key_holder("ann"))
+    _ = upload(ann, "v1", "a", [1])
+    _ = upload(ann, "v10", "longer", [1])
+    expect lists("/builds/v1/working-set", ["a"]) and lists("/builds/v10/working-set", ["longer"])
+    expect ann.get("/builds/v2/working-set").status() == 404
   })
 }

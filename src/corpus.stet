@@ -1,8 +1,8 @@
 // How the corpus takes in inputs and reports of what they reached. These functions work on a plain
 // State. One that fails may leave it half edited, and the store then discards the change.
 import error
-import ./cover { Branch }
-import ./state { Build, Input, InputId, Measurement, Name, State }
+import ./cover { Branch, BranchCount }
+import ./state { Build, Chosen, Input, InputId, Measurement, Name, Rank, State }
 
 pub fn find_build(state: State, name: Name) -> Build {
   state.builds.get(name) else fail error.not_found("there's no such build")
@@ -15,7 +15,9 @@ pub fn find_input(state: State, id: InputId) -> Input {
 // Returns false if the corpus already has this input.
 pub fn add_input(edit state: State, id: InputId, content: [u8], contributor: Str) -> Bool {
   if state.inputs.has(id) { return false }
-  state.inputs.insert(id, Input { size: content.size, contributor })
+  state.arrivals += 1
+  rank = Rank { size: content.size, arrival: state.arrivals }
+  state.inputs.insert(id, Input { rank, contributor })
   state.contents.insert(id, Frozen.of(copy content))
   true
 }
@@ -23,7 +25,7 @@ pub fn add_input(edit state: State, id: InputId, content: [u8], contributor: Str
 // Records that an input reached these branches on a build, as well as any reported earlier.
 pub fn report(edit state: State, name: Name, id: InputId, branches: [Branch]) {
   var build = find_build(state, name)
-  _ = find_input(state, id)
+  rank = find_input(state, id).rank
   error.check(
     branches.all(branch => branch < build.branch_count),
     "this build's branches are numbered from 0 to {build.branch_count - 1}",
@@ -31,11 +33,21 @@ pub fn report(edit state: State, name: Name, id: InputId, branches: [Branch]) {
   )
 
   earlier = state.measurements.get((name, id))?.branches else cover.no_branches()
-  state.measurements.put((name, id), Measurement { branches: cover.union(earlier, branches) })
+  state.measurements.put((name, id), Measurement { rank, branches: cover.union(earlier, branches) })
+  choose_working_set(edit state, name, build.branch_count)
 
   reached = cover.union(build.reached, branches)
   if reached.size > build.reached.size {
     build.reached = reached
     state.builds.put(name, build)
+  }
+}
+
+fn choose_working_set(edit state: State, name: Name, branch_count: BranchCount) {
+  candidates = state.measurements.all_by(it => it.rank).under(name).to_list()
+  chosen = cover.choose(candidates.map(((_, measurement)) => measurement.branches), branch_count)
+  for i, (key, _) in candidates {
+    if chosen[i] == state.working.has(key) { continue }
+    if chosen[i] { state.working.insert(key, Chosen {}) } else { state.working.remove(key) }
   }
 }

@@ -118,3 +118,19 @@ pub fn union(first: [Branch], second: [Branch]) -> Branches {
   all.dedup()
   Frozen.of(all)
 }
+
+// Returns whether every branch of `part` is in `whole`. Both have to be in order, once each.
+pub fn includes(whole: [Branch], part: [Branch]) -> Bool {
+  claim if result {
+    every branch in part { whole.has(branch) }
+  }
+
+  var found = 0
+  for branch in whole {
+    invariant found <= part.size and every each in part[..found] { whole.has(each) }
+
+    if found < part.size and part[found] == branch { found += 1 }
+  }
+
+  found == part.size
+}

@@ -34,3 +34,9 @@ test "it drops the same inputs as trying each in turn does" (drawn: List<List<Sm
 
   expect chosen_from(inputs) == kept
 }
+
+test "includes agrees with a set" (first: List<SmallBranch>, second: List<SmallBranch>) {
+  whole = union(first.map(branch => Branch(branch)), [])
+  part = union(second.map(branch => Branch(branch)), [])
+  expect includes(whole, part) == Set.of(first).has_all(Set.of(second))
+}

@@ -35,3 +35,9 @@ pub fn upload(client: TestClient, build: Str, content: [u8], branches: List<Int>
 pub fn reached(build: Str) -> List<Int> {
   json.decode<List<Int>>(maintainer().get("/builds/{build}/branches").json_at("branches"))
 }
+
+// Returns whether the list at `path` has the ids of just these inputs.
+pub fn lists(path: Str, contents: [Str]) -> Bool {
+  listed = json.decode<List<Text>>(maintainer().get(path).json_at("items"))
+  listed == contents.map(content => id(content)).sorted()
+}

@@ -25,7 +25,7 @@ InputView is Json { writes_null = true }
 
 fn view(state: State, id: InputId) -> InputView {
   input = corpus.find_input(state, id)
-  InputView { id, size: input.size }
+  InputView { id, size: input.rank.size }
 }
 
 data Upload is Json { content: Content, branches: List<Branch> }

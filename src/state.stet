@@ -41,10 +41,26 @@ pub type InputId = Text
 
 pub fn id_of(content: [u8]) -> InputId { codec.hex(sha256.sha256(content)) }
 
-pub data Input { size: Size, contributor: Text }
+// An input's place in the order of preference. Of two of one size, the earlier comes first, so that
+// a newcomer that's no better doesn't replace it.
+pub data Rank { size: Size, arrival: Int }
+
+pub data Input { rank: Rank, contributor: Text }
 
 // What one input reached on one build, in order, once each.
-pub data Measurement { branches: Branches }
+pub data Measurement { rank: Rank, branches: Branches }
+
+pub data MeasurementIndexes { rank: store.Index<(Name, Int, Int)> }
+
+pub MeasurementIndexes is store.Indexes<(Name, InputId), Measurement> {
+  fn add_keys(edit self, key: (Name, InputId), measurement: Measurement) {
+    @rank.add((key.0, measurement.rank.size, measurement.rank.arrival))
+  }
+}
+
+// An input's place in a build's working set. It has a row of its own, so that joining or leaving
+// doesn't write the input's branches again.
+pub data Chosen {}
 
 pub type State {
   pub keys: store.Table<Name, Key, store.InMemory, KeyIndexes> = store.Table(),
@@ -52,7 +68,10 @@ pub type State {
   pub current_build: Name? = none,
   pub inputs: store.Table<InputId, Input> = store.Table(),
   pub contents: store.Table<InputId, Frozen<List<u8>>> = store.Table(),
-  pub measurements: store.Table<(Name, InputId), Measurement> = store.Table(),
+  pub measurements: store.Table<(Name, InputId), Measurement, store.InMemory, MeasurementIndexes> =
+    store.Table(),
+  pub working: store.Table<(Name, InputId), Chosen> = store.Table(),
+  pub arrivals: Int = 0,
 }
 
 pub State is store.Tables
@@ -68,7 +87,8 @@ pub State is saved_state.Stored {
 
   fn rules(before: State, after: State, edit tx: Tx) {
     // A new table won't compile until it's listed here.
-    State { keys, builds, current_build, inputs, contents, measurements: _ } = after
+    State { keys, builds, current_build, inputs, contents, measurements, working, arrivals: _ } =
+      after
 
     leaves_settings = keys.all_changes(before.keys, (_, _, _) => false)
       and builds.all_changes(before.builds, (_, was, _) => was is not none)
@@ -94,5 +114,58 @@ pub State is saved_state.Stored {
       })
 
     tx.guard_rule("an input has its content, which never changes", has_content)
+
+    // With the next rule, this makes each working set reach just what its build's reports do.
+    all_recorded = measurements.all_changes(before.measurements, ((name, _), _, now) => {
+      measurement = now else return true
+      builds.get(name) is some(build) and cover.includes(build.reached, measurement.branches)
+    })
+      and builds.all_changes(before.builds, (_, was, now) => {
+        earlier = was else return true
+        now is some(build) and cover.includes(build.reached, earlier.reached)
+      })
+
+    tx.guard_rule("a build records every branch that's reported on it", all_recorded)
+
+    all_covered = builds_to_check(before, after).all(name => after.is_covered(name))
+    tx.guard_rule("a working set reaches exactly its build's branches", all_covered)
+
+    all_kept =
+      working.all_changes(before.working, ((_, id), _, now) => now is none or inputs.has(id))
+    tx.guard_rule("a working set has only inputs that are kept", all_kept)
   }
+}
+
+// Returns the builds whose reached branches or working set a change has touched.
+fn builds_to_check(before: State, after: State) -> Set<Name> {
+  var names = Set<Name>()
+  _ = after.builds.all_changes(before.builds, (name, _, _) => {
+    names.add(name)
+    true
+  })
+
+  _ = after.working.all_changes(before.working, ((name, _), _, _) => {
+    names.add(name)
+    true
+  })
+
+  _ = after.measurements.all_changes(before.measurements, (key, _, _) => {
+    if after.working.has(key) { names.add(key.0) }
+    true
+  })
+
+  names
+}
+
+// This adds up the working set's branches for itself, and doesn't rely on how the set was chosen.
+fn State.is_covered(self, name: Name) -> Bool {
+  build = @builds.get(name) else return false
+  var is_reached = List.filled(build.branch_count, false)
+  for row in @working.all().under(name) {
+    measurement = @measurements.get(row.key()) else return false
+    for branch in measurement.branches { is_reached[branch] = true }
+  }
+
+  build.reached.all(branch => is_reached[branch])
+    and is_reached.count(it => it) == build.reached.size
 }

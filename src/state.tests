@@ -1,11 +1,28 @@
 // These tests break each rule in `State.rules` on purpose. The routes never do, so nothing else
 // would notice if a rule were weakened or removed.
 
+const rank = Rank { size: 1, arrival: 1 }
+
+fn build_with(reached: List<u32>) -> Build {
+  Build { branch_count: 10, reached: Frozen.of(copy reached) }
+}
+
+fn measure(edit state: State, build: Name, id: InputId, branches: List<u32>) {
+  state.measurements.put((build, id), Measurement { rank, branches: Frozen.of(copy branches) })
+}
+
+// The working set is "a", and "b" is redundant.
 fn sample() -> State {
   var state = State { current_build: "v1" }
-  state.builds.put("v1", Build { branch_count: 10 })
-  state.inputs.put("a", Input { size: 1, contributor: "ann" })
-  state.contents.put("a", Frozen.of([1]))
+  state.builds.put("v1", build_with([1, 2]))
+  for id in ["a", "b"] {
+    state.inputs.put(id, Input { rank, contributor: "ann" })
+    state.contents.put(id, Frozen.of([1]))
+  }
+
+  measure(edit state, "v1", "a", [1, 2])
+  measure(edit state, "v1", "b", [2])
+  state.working.put(("v1", "a"), Chosen {})
   state
 }
 
@@ -38,5 +55,40 @@ test "an input has its content, which never changes" {
   rule = "an input has its content, which never changes"
   expect broken_rule(state => state.contents.remove("a")) == rule
   expect broken_rule(state => state.contents.put("a", Frozen.of([2]))) == rule
-  expect broken_rule(state => state.inputs.put("b", Input { size: 1, contributor: "ann" })) == rule
+  expect broken_rule(state => state.inputs.put("c", Input { rank, contributor: "ann" })) == rule
+}
+
+test "a build records every branch that's reported on it" {
+  rule = "a build records every branch that's reported on it"
+  expect broken_rule(state => measure(edit state, "v1", "b", [1, 2])) is none
+  expect broken_rule(state => measure(edit state, "v1", "b", [2, 3])) == rule
+  expect broken_rule(state => measure(edit state, "v2", "b", [2])) == rule
+  expect broken_rule(state => state.builds.put("v1", build_with([1, 3]))) == rule
+}
+
+test "a working set reaches exactly its build's branches" {
+  rule = "a working set reaches exactly its build's branches"
+  expect broken_rule(state => state.working.put(("v1", "b"), Chosen {})) is none
+  expect broken_rule(state => state.working.remove(("v1", "a"))) == rule
+  expect broken_rule(state => state.measurements.remove(("v1", "a"))) == rule
+  expect broken_rule(state => measure(edit state, "v1", "a", [1])) == rule
+  expect broken_rule(state => state.builds.put("v1", build_with([1, 2, 3]))) == rule
+}
+
+test "another build's measurement doesn't count for a working set" {
+  broken = broken_rule(state => {
+    state.builds.put("v2", build_with([1, 2]))
+    state.working.put(("v2", "a"), Chosen {})
+  })
+
+  expect broken == "a working set reaches exactly its build's branches"
+}
+
+test "a working set has only inputs that are kept" {
+  broken = broken_rule(state => {
+    measure(edit state, "v1", "c", [1])
+    state.working.put(("v1", "c"), Chosen {})
+  })
+
+  expect broken == "a working set has only inputs that are kept"
 }
