@@ -7,12 +7,36 @@ import ./access { Maintainer, Reader }
 import ./corpus
 import ./cover { BranchCount, Branches }
 import ./paging { Page, Wanted }
-import ./state { database, Build, InputId, Name }
+import ./state { database, Build, InputId, Name, State }
 
 pub fn add_routes(edit router: http.Router<Text>) {
   router.write("POST /builds", add)
+  router.read("GET /builds", list)
+  router.read("GET /current-build", show_current)
   router.read("GET /builds/:build/branches", list_branches)
   router.read("GET /builds/:build/working-set", list_working_set)
+  router.read("GET /builds/:build/unmeasured", list_unmeasured)
+}
+
+data BuildView is Json {
+  name: Name,
+  is_current: Bool,
+  branch_count: BranchCount,
+  branches_reached: Size,
+  working_inputs: Int,
+  unmeasured_inputs: Int,
+}
+
+fn view(state: State, name: Name) -> BuildView {
+  build = corpus.find_build(state, name)
+  BuildView {
+    name,
+    is_current: state.current_build == name,
+    branch_count: build.branch_count,
+    branches_reached: build.reached.size,
+    working_inputs: state.working.count_under(name),
+    unmeasured_inputs: state.inputs.size() - state.measurements.count_under(name),
+  }
 }
 
 data NewBuild is Json { name: Name, branch_count: BranchCount }
@@ -26,7 +50,20 @@ fn add(caller: Maintainer, request: Request, new: NewBuild) -> Response {
 
     state.builds.insert(new.name, Build { branch_count: new.branch_count })
     state.current_build = new.name
-    Created(new).respond()
+    Created(view(state, new.name)).respond()
+  })
+}
+
+fn list(_: Reader, request: Request, wanted: Wanted) -> Page<BuildView> {
+  database.read(request, state => {
+    Page.of(state.builds.all().page(wanted.from, wanted.limit, (name, _) => view(state, name)))
+  })
+}
+
+fn show_current(_: Reader, request: Request) -> BuildView {
+  database.read(request, state => {
+    name = state.current_build else fail error.not_found("no build has been added")
+    view(state, name)
   })
 }
 
@@ -41,5 +78,16 @@ fn list_working_set(_: Reader, request: Request, build: Name, wanted: Wanted) ->
     _ = corpus.find_build(state, build)
     members = state.working.all().under(build)
     Page.of(members.page<InputId>(wanted.from, wanted.limit, ((_, id), _) => id))
+  })
+}
+
+fn list_unmeasured(_: Reader, request: Request, build: Name, wanted: Wanted) -> Page<InputId> {
+  database.read(request, state => {
+    _ = corpus.find_build(state, build)
+    page = state.inputs.all().page<InputId>(wanted.from, wanted.limit, (id, _) => {
+      if state.measurements.has((build, id)) { none } else { id }
+    })
+
+    Page.of(page)
   })
 }

@@ -1,5 +1,5 @@
 import server/scenarios { anonymous, kill, start }
-import ./helpers { add_build, key_holder, lists, upload, with_server }
+import ./helpers { add_build, id, key_holder, lists, upload, with_server }
 
 with scenarios
 
@@ -54,5 +54,24 @@ test "each build has a working set of its own" {
     _ = upload(ann, "v10", "longer", [1])
     expect lists("/builds/v1/working-set", ["a"]) and lists("/builds/v10/working-set", ["longer"])
     expect ann.get("/builds/v2/working-set").status() == 404
+  })
+}
+
+test "a new build becomes current, and lists what hasn't been measured on it" {
+  with_server(() => {
+    ann = key_holder("ann")
+    expect ann.get("/current-build").status() == 404
+    _ = add_build("v9")
+    _ = upload(ann, "v9", "a", [1, 2])
+    _ = upload(ann, "v9", "b", [1])
+    expect add_build("v10").int_at("unmeasured_inputs") == 2
+    expect ann.get("/current-build").text_at("name") == "v10"
+    expect lists("/builds/v10/unmeasured", ["a", "b"]) and lists("/builds/v10/working-set", [])
+
+    _ = ann.post("/builds/v10/inputs/{id("b")}/branches", `{"branches":[4]}`)
+    expect lists("/builds/v10/unmeasured", ["a"]) and lists("/builds/v10/working-set", ["b"])
+    expect ann.get("/builds").json_at("items.1")
+      == `{"name":"v9","is_current":false,"branch_count":10,"branches_reached":2,`
+        + `"working_inputs":1,"unmeasured_inputs":0}`
   })
 }
