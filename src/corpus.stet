@@ -2,7 +2,7 @@
 // State. One that fails may leave it half edited, and the store then discards the change.
 import error
 import ./cover { Branch, BranchCount }
-import ./state { Build, Chosen, Input, InputId, Measurement, Name, Rank, State }
+import ./state { Build, Chosen, Input, InputId, Measurement, Name, Pin, Rank, State }
 
 pub fn find_build(state: State, name: Name) -> Build {
   state.builds.get(name) else fail error.not_found("there's no such build")
@@ -50,4 +50,11 @@ fn choose_working_set(edit state: State, name: Name, branch_count: BranchCount) 
     if chosen[i] == state.working.has(key) { continue }
     if chosen[i] { state.working.insert(key, Chosen {}) } else { state.working.remove(key) }
   }
+}
+
+// Pins have no say in the working set, so taking one away can't lose a branch.
+pub fn set_pin(edit state: State, id: InputId, take pin: Pin?) {
+  var input = find_input(state, id)
+  input.pin = pin
+  state.inputs.put(id, input)
 }

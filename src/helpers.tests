@@ -41,3 +41,9 @@ pub fn lists(path: Str, contents: [Str]) -> Bool {
   listed = json.decode<List<Text>>(maintainer().get(path).json_at("items"))
   listed == contents.map(content => id(content)).sorted()
 }
+
+pub fn pin(content: Str) -> Reply {
+  maintainer().put("/pins/{id(content)}", `{"reason":"bug 12"}`)
+}
+
+pub fn unpin(content: Str) -> Reply { maintainer().delete("/pins/{id(content)}") }

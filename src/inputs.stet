@@ -20,12 +20,12 @@ pub fn add_routes(edit router: http.Router<Text>) {
   router.read("GET /inputs/:id/content", download)
 }
 
-data InputView { id: InputId, size: Size }
+data InputView { id: InputId, size: Size, is_pinned: Bool }
 InputView is Json { writes_null = true }
 
 fn view(state: State, id: InputId) -> InputView {
   input = corpus.find_input(state, id)
-  InputView { id, size: input.rank.size }
+  InputView { id, size: input.rank.size, is_pinned: input.pin is not none }
 }
 
 data Upload is Json { content: Content, branches: List<Branch> }

@@ -10,12 +10,14 @@ import ./access
 import ./builds
 import ./inputs
 import ./keys
+import ./pins
 import ./state { database, maintainer_role }
 
 fn add_routes(edit router: http.Router<Text>) {
   keys.add_routes(edit router)
   builds.add_routes(edit router)
   inputs.add_routes(edit router)
+  pins.add_routes(edit router)
   router.health("/healthz", () => true)
 }
 
@@ -24,7 +26,11 @@ pub fn main() {
   host = settings.host("HOST") else "127.0.0.1"
   port = settings.port("PORT") else 8080
   maintainers = config.tokens_from_env("MAINTAINER_TOKENS")
-  http_config = http.Config { max_body: 65_536, staff_role: maintainer_role }
+  http_config = http.Config {
+    max_body: 65_536,
+    staff_role: maintainer_role,
+    logged_params: ["build", "id", "name"],
+  }
 
   // Check the settings first, since opening the data may upgrade it, and that can't be undone.
   http_config.validate(host)

@@ -45,7 +45,18 @@ pub fn id_of(content: [u8]) -> InputId { codec.hex(sha256.sha256(content)) }
 // a newcomer that's no better doesn't replace it.
 pub data Rank { size: Size, arrival: Int }
 
-pub data Input { rank: Rank, contributor: Text }
+pub type PinReason = Text where 1 <= it.size <= 4000
+pub data Pin { reason: PinReason, maintainer: Text, at: Moment }
+
+pub data Input { rank: Rank, contributor: Text, pin: Pin? = none }
+
+pub data InputIndexes { pinned_at: store.Index<Moment> }
+
+pub InputIndexes is store.Indexes<InputId, Input> {
+  fn add_keys(edit self, _id: InputId, input: Input) {
+    if input.pin is some(pin) { @pinned_at.add(pin.at) }
+  }
+}
 
 // What one input reached on one build, in order, once each.
 pub data Measurement { rank: Rank, branches: Branches }
@@ -66,7 +77,7 @@ pub type State {
   pub keys: store.Table<Name, Key, store.InMemory, KeyIndexes> = store.Table(),
   pub builds: store.Table<Name, Build> = store.Table(),
   pub current_build: Name? = none,
-  pub inputs: store.Table<InputId, Input> = store.Table(),
+  pub inputs: store.Table<InputId, Input, store.InMemory, InputIndexes> = store.Table(),
   pub contents: store.Table<InputId, Frozen<List<u8>>> = store.Table(),
   pub measurements: store.Table<(Name, InputId), Measurement, store.InMemory, MeasurementIndexes> =
     store.Table(),
@@ -97,6 +108,9 @@ pub State is saved_state.Stored {
       "only a maintainer manages keys and builds",
       tx.role >= maintainer_role or leaves_settings,
     )
+
+    leaves_pins = inputs.all_changes(before.inputs, (_, was, now) => was?.pin == now?.pin)
+    tx.guard_rule("only a maintainer changes a pin", tx.role >= maintainer_role or leaves_pins)
 
     // If a name could come to mean another build, a late report would count for the wrong one.
     builds_stay = builds.all_changes(before.builds, (_, was, now) => {

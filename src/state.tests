@@ -92,3 +92,14 @@ test "a working set has only inputs that are kept" {
 
   expect broken == "a working set has only inputs that are kept"
 }
+
+fn pin(edit state: State, id: InputId) {
+  expect state.inputs.update(id, input => {
+    input.pin = Pin { reason: "a crash", maintainer: "mia", at: Moment.epoch() }
+  })
+}
+
+test "only a maintainer changes a pin" {
+  expect broken_rule(state => pin(edit state, "b")) is none
+  expect broken_rule(state => pin(edit state, "b"), role: 1) == "only a maintainer changes a pin"
+}

@@ -1,0 +1,24 @@
+import server/scenarios
+import ./helpers { add_build, id, key_holder, pin, unpin, upload, with_server }
+
+with scenarios
+
+test "a pin says why and by whom, and only a maintainer removes it" {
+  with_server(() => {
+    (_, ann) = (add_build("v1"), key_holder("ann"))
+    expect pin("a").status() == 404
+    _ = upload(ann, "v1", "a", [1])
+    expect ann.put("/pins/{id("a")}", `{"reason":"mine"}`).status() == 403
+    expect pin("a").status() == 204
+    expect ann.delete("/pins/{id("a")}").status() == 403
+    expect upload(ann, "v1", "a", [2]).json_at("is_pinned") == "true"
+
+    pins = ann.get("/pins")
+    expect pins.int_at("items.size") == 1 and pins.text_at("items.0.id") == id("a")
+    expect pins.text_at("items.0.reason") == "bug 12"
+      and pins.text_at("items.0.maintainer") == "mia"
+
+    expect unpin("a").status() == 204
+    expect ann.get("/pins").int_at("items.size") == 0
+  })
+}
