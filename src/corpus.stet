@@ -2,6 +2,7 @@
 // State. One that fails may leave it half edited, and the store then discards the change.
 import error
 import ./cover { Branch, BranchCount }
+import ./retirement
 import ./state { Build, Chosen, Input, InputId, Measurement, Name, Pin, Rank, State }
 
 pub fn find_build(state: State, name: Name) -> Build {
@@ -23,7 +24,7 @@ pub fn add_input(edit state: State, id: InputId, content: [u8], contributor: Str
 }
 
 // Records that an input reached these branches on a build, as well as any reported earlier.
-pub fn report(edit state: State, name: Name, id: InputId, branches: [Branch]) {
+pub fn report(edit state: State, name: Name, id: InputId, branches: [Branch], now: Moment) {
   var build = find_build(state, name)
   rank = find_input(state, id).rank
   error.check(
@@ -34,7 +35,8 @@ pub fn report(edit state: State, name: Name, id: InputId, branches: [Branch]) {
 
   earlier = state.measurements.get((name, id))?.branches else cover.no_branches()
   state.measurements.put((name, id), Measurement { rank, branches: cover.union(earlier, branches) })
-  choose_working_set(edit state, name, build.branch_count)
+  choose_working_set(edit state, name, build.branch_count, now)
+  retirement.update_countdown(edit state, id, now)
 
   reached = cover.union(build.reached, branches)
   if reached.size > build.reached.size {
@@ -43,18 +45,20 @@ pub fn report(edit state: State, name: Name, id: InputId, branches: [Branch]) {
   }
 }
 
-fn choose_working_set(edit state: State, name: Name, branch_count: BranchCount) {
+fn choose_working_set(edit state: State, name: Name, branch_count: BranchCount, now: Moment) {
   candidates = state.measurements.all_by(it => it.rank).under(name).to_list()
   chosen = cover.choose(candidates.map(((_, measurement)) => measurement.branches), branch_count)
   for i, (key, _) in candidates {
     if chosen[i] == state.working.has(key) { continue }
     if chosen[i] { state.working.insert(key, Chosen {}) } else { state.working.remove(key) }
+    retirement.update_countdown(edit state, key.1, now)
   }
 }
 
 // Pins have no say in the working set, so taking one away can't lose a branch.
-pub fn set_pin(edit state: State, id: InputId, take pin: Pin?) {
+pub fn set_pin(edit state: State, id: InputId, take pin: Pin?, now: Moment) {
   var input = find_input(state, id)
   input.pin = pin
   state.inputs.put(id, input)
+  retirement.update_countdown(edit state, id, now)
 }

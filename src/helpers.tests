@@ -47,3 +47,6 @@ pub fn pin(content: Str) -> Reply {
 }
 
 pub fn unpin(content: Str) -> Reply { maintainer().delete("/pins/{id(content)}") }
+
+pub fn show(content: Str) -> Reply { maintainer().get("/inputs/{id(content)}") }
+pub fn standing_of(content: Str) -> Text { show(content).text_at("standing") }

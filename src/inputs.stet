@@ -6,6 +6,7 @@ import server/verbs { Verbs }
 import ./access { Contributor, Reader }
 import ./corpus
 import ./cover { Branch }
+import ./retirement { Standing }
 import ./state { database, id_of, Content, InputId, Name, State }
 
 pub fn add_routes(edit router: http.Router<Text>) {
@@ -20,12 +21,14 @@ pub fn add_routes(edit router: http.Router<Text>) {
   router.read("GET /inputs/:id/content", download)
 }
 
-data InputView { id: InputId, size: Size, is_pinned: Bool }
+data InputView { id: InputId, size: Size, standing: Standing, retires_at: Moment? }
 InputView is Json { writes_null = true }
 
 fn view(state: State, id: InputId) -> InputView {
   input = corpus.find_input(state, id)
-  InputView { id, size: input.rank.size, is_pinned: input.pin is not none }
+  standing = retirement.standing(state, id)
+  retires_at = if standing is :redundant { input.countdown?.ends } else { none }
+  InputView { id, size: input.rank.size, standing, retires_at }
 }
 
 data Upload is Json { content: Content, branches: List<Branch> }
@@ -34,7 +37,7 @@ fn accept(by: Contributor, request: Request, build: Name, sent: Upload) -> Respo
   id = id_of(sent.content)
   database.write(request, by.caller, (state, tx) => {
     is_new = corpus.add_input(edit state, id, sent.content, tx.user_id)
-    corpus.report(edit state, build, id, sent.branches)
+    corpus.report(edit state, build, id, sent.branches, tx.now)
     http.json_of(if is_new { 201 } else { 200 }, view(state, id))
   })
 }
@@ -42,8 +45,8 @@ fn accept(by: Contributor, request: Request, build: Name, sent: Upload) -> Respo
 data Report is Json { branches: List<Branch> }
 
 fn measure(by: Contributor, request: Request, build: Name, id: InputId, sent: Report) -> Response {
-  database.write(request, by.caller, (state, _) => {
-    corpus.report(edit state, build, id, sent.branches)
+  database.write(request, by.caller, (state, tx) => {
+    corpus.report(edit state, build, id, sent.branches, tx.now)
     http.json_of(200, view(state, id))
   })
 }

@@ -30,14 +30,15 @@ data NewPin is Json { reason: PinReason }
 
 fn add(caller: Maintainer, request: Request, id: InputId, new: NewPin) -> Response {
   database.write(request, caller, (state, tx) => {
-    corpus.set_pin(edit state, id, Pin { reason: new.reason, maintainer: tx.user_id, at: tx.now })
+    pin = Pin { reason: new.reason, maintainer: tx.user_id, at: tx.now }
+    corpus.set_pin(edit state, id, pin, tx.now)
     http.empty(204)
   })
 }
 
 fn remove(caller: Maintainer, request: Request, id: InputId) -> Response {
-  database.write(request, caller, (state, _) => {
-    corpus.set_pin(edit state, id, none)
+  database.write(request, caller, (state, tx) => {
+    corpus.set_pin(edit state, id, none, tx.now)
     http.empty(204)
   })
 }

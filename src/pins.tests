@@ -11,7 +11,7 @@ test "a pin says why and by whom, and only a maintainer removes it" {
     expect ann.put("/pins/{id("a")}", `{"reason":"mine"}`).status() == 403
     expect pin("a").status() == 204
     expect ann.delete("/pins/{id("a")}").status() == 403
-    expect upload(ann, "v1", "a", [2]).json_at("is_pinned") == "true"
+    expect upload(ann, "v1", "a", [2]).text_at("standing") == "pinned"
 
     pins = ann.get("/pins")
     expect pins.int_at("items.size") == 1 and pins.text_at("items.0.id") == id("a")

@@ -48,7 +48,14 @@ pub data Rank { size: Size, arrival: Int }
 pub type PinReason = Text where 1 <= it.size <= 4000
 pub data Pin { reason: PinReason, maintainer: Text, at: Moment }
 
-pub data Input { rank: Rank, contributor: Text, pin: Pin? = none }
+// From a second to ten years.
+pub type GraceSeconds = Int where 1 <= it <= 3650 * 86_400
+
+// The grace period of an input that's redundant on `build`. Adding a build doesn't visit every
+// input, so one of these may be left from an earlier build, and then it means nothing.
+pub data Countdown { build: Name, ends: Moment }
+
+pub data Input { rank: Rank, contributor: Text, pin: Pin? = none, countdown: Countdown? = none }
 
 pub data InputIndexes { pinned_at: store.Index<Moment> }
 
@@ -73,6 +80,12 @@ pub MeasurementIndexes is store.Indexes<(Name, InputId), Measurement> {
 // doesn't write the input's branches again.
 pub data Chosen {}
 
+pub data WorkingIndexes { input: store.Index<InputId> }
+
+pub WorkingIndexes is store.Indexes<(Name, InputId), Chosen> {
+  fn add_keys(edit self, key: (Name, InputId), _chosen: Chosen) { @input.add(key.1) }
+}
+
 pub type State {
   pub keys: store.Table<Name, Key, store.InMemory, KeyIndexes> = store.Table(),
   pub builds: store.Table<Name, Build> = store.Table(),
@@ -81,8 +94,9 @@ pub type State {
   pub contents: store.Table<InputId, Frozen<List<u8>>> = store.Table(),
   pub measurements: store.Table<(Name, InputId), Measurement, store.InMemory, MeasurementIndexes> =
     store.Table(),
-  pub working: store.Table<(Name, InputId), Chosen> = store.Table(),
+  pub working: store.Table<(Name, InputId), Chosen, store.InMemory, WorkingIndexes> = store.Table(),
   pub arrivals: Int = 0,
+  pub grace_seconds: GraceSeconds = 7 * 86_400,
 }
 
 pub State is store.Tables
@@ -98,8 +112,17 @@ pub State is saved_state.Stored {
 
   fn rules(before: State, after: State, edit tx: Tx) {
     // A new table won't compile until it's listed here.
-    State { keys, builds, current_build, inputs, contents, measurements, working, arrivals: _ } =
-      after
+    State {
+      keys,
+      builds,
+      current_build,
+      inputs,
+      contents,
+      measurements,
+      working,
+      arrivals: _,
+      grace_seconds,
+    } = after
 
     leaves_settings = keys.all_changes(before.keys, (_, _, _) => false)
       and builds.all_changes(before.builds, (_, was, _) => was is not none)
@@ -147,7 +170,26 @@ pub State is saved_state.Stored {
     all_kept =
       working.all_changes(before.working, ((_, id), _, now) => now is none or inputs.has(id))
     tx.guard_rule("a working set has only inputs that are kept", all_kept)
+
+    full_grace = inputs.all_new_values(
+      before.inputs,
+      input => input.countdown,
+      countdown => {
+        started = countdown else return true
+        started.build == current_build and started.ends >= tx.now + 1s * grace_seconds
+      },
+    )
+    tx.guard_rule("a countdown lasts a whole grace period", full_grace)
+
+    only_unneeded = inputs.all_changes(before.inputs, (id, _, _) => after.may_count_down(id))
+      and working.all_changes(before.working, ((_, id), _, _) => after.may_count_down(id))
+    tx.guard_rule("an input that's pinned or in a working set has no countdown", only_unneeded)
   }
+}
+
+fn State.may_count_down(self, id: InputId) -> Bool {
+  input = @inputs.get(id) else return true
+  input.countdown is none or (input.pin is none and @working.count_by(it => it.input, id) == 0)
 }
 
 // Returns the builds whose reached branches or working set a change has touched.

@@ -103,3 +103,29 @@ test "only a maintainer changes a pin" {
   expect broken_rule(state => pin(edit state, "b")) is none
   expect broken_rule(state => pin(edit state, "b"), role: 1) == "only a maintainer changes a pin"
 }
+
+const week = 168h
+
+fn count_down(edit state: State, id: InputId, build: Name, left: Duration) {
+  expect state.inputs.update(id, input => {
+    input.countdown = Countdown { build, ends: Moment.epoch() + left }
+  })
+}
+
+test "a countdown lasts a whole grace period" {
+  rule = "a countdown lasts a whole grace period"
+  expect broken_rule(state => count_down(edit state, "b", "v1", week)) is none
+  expect broken_rule(state => count_down(edit state, "b", "v1", week - 1ms)) == rule
+  expect broken_rule(state => count_down(edit state, "b", "v2", week)) == rule
+}
+
+test "an input that's pinned or in a working set has no countdown" {
+  rule = "an input that's pinned or in a working set has no countdown"
+  expect broken_rule(state => count_down(edit state, "a", "v1", week)) == rule
+  broken = broken_rule(state => {
+    pin(edit state, "b")
+    count_down(edit state, "b", "v1", week)
+  })
+
+  expect broken == rule
+}
