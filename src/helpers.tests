@@ -1,7 +1,7 @@
 // What the scenario tests share. They run the real server on a simulated network, disk and clock.
 import codec
 import json
-import server/scenarios { Reply, TestClient, as_user }
+import server/scenarios { Reply, TestClient, as_user, move_clock, wait }
 import ./main
 import ./state
 
@@ -50,3 +50,9 @@ pub fn unpin(content: Str) -> Reply { maintainer().delete("/pins/{id(content)}")
 
 pub fn show(content: Str) -> Reply { maintainer().get("/inputs/{id(content)}") }
 pub fn standing_of(content: Str) -> Text { show(content).text_at("standing") }
+
+// Moves the date on, and gives the work that has come due a few seconds to be done.
+pub fn pass(time: Duration) {
+  move_clock(time)
+  wait(3s)
+}

@@ -11,6 +11,7 @@ import ./builds
 import ./inputs
 import ./keys
 import ./pins
+import ./retirement
 import ./state { database, maintainer_role }
 
 fn add_routes(edit router: http.Router<Text>) {
@@ -18,6 +19,7 @@ fn add_routes(edit router: http.Router<Text>) {
   builds.add_routes(edit router)
   inputs.add_routes(edit router)
   pins.add_routes(edit router)
+  retirement.add_routes(edit router)
   router.health("/healthz", () => true)
 }
 

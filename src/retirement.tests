@@ -1,5 +1,8 @@
-import server/scenarios { day, move_clock }
-import ./helpers { add_build, key_holder, pin, show, standing_of, unpin, upload, with_server }
+import server/scenarios { day, kill, move_clock, start }
+import ./helpers {
+  add_build, id, key_holder, maintainer, pass, pin, reached, show, standing_of, unpin, upload,
+  with_server,
+}
 
 with scenarios
 
@@ -41,5 +44,53 @@ test "another report doesn't put retirement off, but being needed starts the cou
     move_clock(day)
     _ = (add_build("v2"), upload(ann, "v2", "long", []))
     expect retires_on("long") == "2027-03-11"
+  })
+}
+
+test "a redundant input retires after its grace period, even if the server was down" {
+  with_server(() => {
+    (_, ann) = (add_build("v1"), key_holder("ann"))
+    _ = (upload(ann, "v1", "long", [1]), upload(ann, "v1", "a", [1]))
+    pass(day * 7 - 1m)
+    expect standing_of("long") == "redundant"
+
+    kill()
+    start([])
+    pass(1m)
+    expect show("long").status() == 404
+    expect ann.get("/inputs/{id("long")}/content").status() == 404
+    expect standing_of("a") == "working" and reached("v1") == [1]
+
+    // It can come back, and what it once reached is forgotten.
+    expect upload(ann, "v1", "long", []).status() == 201
+    expect ann.get("/builds/v1/inputs/{id("long")}/branches").body == `{"branches":[]}`
+  })
+}
+
+test "pinned and unmeasured inputs stay, and so do those that an older build needs" {
+  with_server(() => {
+    (_, ann) = (add_build("v1"), key_holder("ann"))
+    for content in ["a", "pinned", "unmeasured", "spare"] { _ = upload(ann, "v1", content, [1]) }
+    _ = (pin("pinned"), add_build("v2"), upload(ann, "v1", "late", [1]))
+    for content in ["a", "pinned", "spare"] { _ = upload(ann, "v2", content, []) }
+
+    pass(day * 365)
+    for content in ["a", "pinned", "unmeasured", "late"] { expect show(content).status() == 200 }
+    expect show("spare").status() == 404
+  })
+}
+
+test "a new grace period applies to the countdowns that begin after it" {
+  with_server(() => {
+    (_, ann) = (add_build("v1"), key_holder("ann"))
+    _ = upload(ann, "v1", "before", [])
+    expect ann.put("/grace-period", `{"seconds":60}`).status() == 403
+    expect maintainer().put("/grace-period", `{"seconds":0}`).status() == 400
+    expect maintainer().put("/grace-period", `{"seconds":60}`).status() == 200
+    expect ann.get("/grace-period").int_at("seconds") == 60
+    _ = upload(ann, "v1", "after", [])
+
+    pass(1m)
+    expect show("before").status() == 200 and show("after").status() == 404
   })
 }

@@ -57,22 +57,24 @@ pub data Countdown { build: Name, ends: Moment }
 
 pub data Input { rank: Rank, contributor: Text, pin: Pin? = none, countdown: Countdown? = none }
 
-pub data InputIndexes { pinned_at: store.Index<Moment> }
+pub data InputIndexes { pinned_at: store.Index<Moment>, countdown_ends: store.Due }
 
 pub InputIndexes is store.Indexes<InputId, Input> {
   fn add_keys(edit self, _id: InputId, input: Input) {
     if input.pin is some(pin) { @pinned_at.add(pin.at) }
+    @countdown_ends.add(input.countdown?.ends)
   }
 }
 
 // What one input reached on one build, in order, once each.
 pub data Measurement { rank: Rank, branches: Branches }
 
-pub data MeasurementIndexes { rank: store.Index<(Name, Int, Int)> }
+pub data MeasurementIndexes { rank: store.Index<(Name, Int, Int)>, input: store.Index<InputId> }
 
 pub MeasurementIndexes is store.Indexes<(Name, InputId), Measurement> {
   fn add_keys(edit self, key: (Name, InputId), measurement: Measurement) {
     @rank.add((key.0, measurement.rank.size, measurement.rank.arrival))
+    @input.add(key.1)
   }
 }
 
@@ -127,8 +129,9 @@ pub State is saved_state.Stored {
     leaves_settings = keys.all_changes(before.keys, (_, _, _) => false)
       and builds.all_changes(before.builds, (_, was, _) => was is not none)
       and current_build == before.current_build
+      and grace_seconds == before.grace_seconds
     tx.guard_rule(
-      "only a maintainer manages keys and builds",
+      "only a maintainer manages keys, builds and the grace period",
       tx.role >= maintainer_role or leaves_settings,
     )
 
@@ -170,6 +173,36 @@ pub State is saved_state.Stored {
     all_kept =
       working.all_changes(before.working, ((_, id), _, now) => now is none or inputs.has(id))
     tx.guard_rule("a working set has only inputs that are kept", all_kept)
+
+    pinned_stay =
+      inputs.all_changes(before.inputs, (_, was, now) => { now is not none or was?.pin is none })
+    kept_pinned = tx.keeps_rule("a pinned input stays", pinned_stay)
+    proved require kept_pinned
+
+    unmeasured_stay = inputs.all_changes(before.inputs, (id, _, now) => {
+      now is not none or (current_build is some(name) and before.measurements.has((name, id)))
+    })
+
+    kept_unmeasured =
+      tx.keeps_rule("an input stays until it's measured on the current build", unmeasured_stay)
+    proved require kept_unmeasured
+
+    working_stay = inputs.all_changes(before.inputs, (id, _, now) => {
+      now is not none or working.count_by(it => it.input, id) == 0
+    })
+
+    kept_working = tx.keeps_rule("an input in a working set stays", working_stay)
+    proved require kept_working
+
+    waits_out_grace = inputs.all_changes(before.inputs, (_, was, now) => {
+      now is not none
+        or (was?.countdown is some(countdown)
+          and countdown.build == current_build
+          and countdown.ends <= tx.now)
+    })
+
+    kept_grace = tx.keeps_rule("an input stays until its countdown ends", waits_out_grace)
+    proved require kept_grace
 
     full_grace = inputs.all_new_values(
       before.inputs,

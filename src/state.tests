@@ -28,7 +28,10 @@ fn sample() -> State {
 
 // Returns the name of the first rule that the edit breaks.
 fn broken_rule(make_edit: fn(edit State), role: Int = maintainer_role) -> Text? {
-  before = sample()
+  broken_from(sample(), role, make_edit)
+}
+
+fn broken_from(before: State, role: Int, make_edit: fn(edit State)) -> Text? {
   var after = copy before, tx = saved_state.fake_tx("mia", Moment.epoch(), role)
   make_edit(edit after)
   saved_state.run_rules(before, after, edit tx)
@@ -42,12 +45,13 @@ test "a build keeps its name and its branch count" {
   expect broken_rule(state => state.builds.remove("v1")) == rule
 }
 
-test "only a maintainer manages keys and builds" {
-  rule = "only a maintainer manages keys and builds"
+test "only a maintainer manages keys, builds and the grace period" {
+  rule = "only a maintainer manages keys, builds and the grace period"
   key = Key { role: :reader, hash: "00" }
   expect broken_rule(state => state.keys.put("ann", key)) is none
   expect broken_rule(state => state.keys.put("ann", key), role: 1) == rule
   expect broken_rule(state => state.builds.put("v2", Build { branch_count: 5 }), role: 1) == rule
+  expect broken_rule(state => { state.grace_seconds = 1 }, role: 1) == rule
   expect broken_rule(state => { state.current_build = none }, role: 1) == rule
 }
 
@@ -128,4 +132,29 @@ test "an input that's pinned or in a working set has no countdown" {
   })
 
   expect broken == rule
+}
+
+// Returns the first rule that retiring "b" breaks, once its countdown has ended and `prepare` has
+// been applied.
+fn broken_by_retiring(prepare: fn(edit State)) -> Text? {
+  var before = sample()
+  count_down(edit before, "b", "v1", 0s)
+  prepare(edit before)
+  broken_from(before, maintainer_role, state => {
+    state.inputs.remove("b")
+    state.contents.remove("b")
+  })
+}
+
+test "only an input that's redundant, and has waited, may retire" {
+  expect broken_by_retiring(_ => {}) is none
+  expect broken_by_retiring(state => pin(edit state, "b")) == "a pinned input stays"
+  expect broken_by_retiring(state => state.measurements.remove(("v1", "b")))
+    == "an input stays until it's measured on the current build"
+  expect broken_by_retiring(state => state.working.put(("v0", "b"), Chosen {}))
+    == "an input in a working set stays"
+
+  too_soon = "an input stays until its countdown ends"
+  expect broken_by_retiring(state => count_down(edit state, "b", "v1", 1ms)) == too_soon
+  expect broken_by_retiring(state => count_down(edit state, "b", "v0", 0s)) == too_soon
 }
