@@ -2,6 +2,7 @@
 import error
 import json { Json }
 import server/http { Created, Reply, Request, Response }
+import server/jobs
 import server/verbs { Verbs }
 import ./access { Maintainer, Reader }
 import ./corpus
@@ -16,6 +17,14 @@ pub fn add_routes(edit router: http.Router<Text>) {
   router.read("GET /builds/:build/branches", list_branches)
   router.read("GET /builds/:build/working-set", list_working_set)
   router.read("GET /builds/:build/unmeasured", list_unmeasured)
+  router.write("DELETE /builds/:build", close)
+  router.background(() => {
+    jobs.when_due(
+      database,
+      state => state.builds.times(it => it.clear_at),
+      (state, tx, name) => { corpus.clear_build(edit state, name, tx.now) },
+    )
+  })
 }
 
 data BuildView is Json {
@@ -54,9 +63,21 @@ fn add(caller: Maintainer, request: Request, new: NewBuild) -> Response {
   })
 }
 
+fn close(caller: Maintainer, request: Request, build: Name) -> Response {
+  database.write(request, caller, (state, tx) => {
+    tx.allow_when_full()  // This is how a maintainer makes room.
+    corpus.close_build(edit state, build, tx.now)
+    http.empty(204)
+  })
+}
+
 fn list(_: Reader, request: Request, wanted: Wanted) -> Page<BuildView> {
   database.read(request, state => {
-    Page.of(state.builds.all().page(wanted.from, wanted.limit, (name, _) => view(state, name)))
+    page = state.builds.all().page<BuildView>(wanted.from, wanted.limit, (name, build) => {
+      if build.is_open { view(state, name) } else { none }
+    })
+
+    Page.of(page)
   })
 }
 

@@ -1,5 +1,7 @@
-import server/scenarios { anonymous, kill, start }
-import ./helpers { add_build, id, key_holder, lists, upload, with_server }
+import server/scenarios { anonymous, day, kill, start }
+import ./helpers {
+  add_build, id, key_holder, lists, maintainer, pass, show, standing_of, upload, with_server,
+}
 
 with scenarios
 
@@ -73,5 +75,33 @@ test "a new build becomes current, and lists what hasn't been measured on it" {
     expect ann.get("/builds").json_at("items.1")
       == `{"name":"v9","is_current":false,"branch_count":10,"branches_reached":2,`
         + `"working_inputs":1,"unmeasured_inputs":0}`
+  })
+}
+
+test "closing an older build lets the inputs that only it needed retire" {
+  with_server(() => {
+    (_, ann) = (add_build("v1"), key_holder("ann"))
+    _ = (upload(ann, "v1", "old", [1]), upload(ann, "v1", "unmeasured", [2]))
+    expect maintainer().delete("/builds/v1").status() == 409
+    _ = (add_build("v2"), upload(ann, "v2", "a", [1]), upload(ann, "v2", "old", [1]))
+    pass(day * 30)
+    expect ann.delete("/builds/v1").status() == 403
+    expect maintainer().delete("/builds/v1").status() == 204
+
+    pass(0s)
+    expect standing_of("old") == "redundant"
+    pass(day * 7)
+    expect show("old").status() == 404 and standing_of("unmeasured") == "unmeasured"
+  })
+}
+
+test "a closed build takes no reports, and its name isn't used again" {
+  with_server(() => {
+    (_, _, ann) = (add_build("v1"), add_build("v2"), key_holder("ann"))
+    _ = maintainer().delete("/builds/v1")
+    expect upload(ann, "v1", "a", [1]).status() == 410
+    expect ann.get("/builds/v1/working-set").status() == 410
+    expect ann.get("/builds").int_at("items.size") == 1
+    expect add_build("v1").status() == 409
   })
 }

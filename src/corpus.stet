@@ -6,7 +6,12 @@ import ./retirement
 import ./state { Build, Chosen, Input, InputId, Measurement, Name, Pin, Rank, State }
 
 pub fn find_build(state: State, name: Name) -> Build {
-  state.builds.get(name) else fail error.not_found("there's no such build")
+  build = state.builds.get(name) else fail error.not_found("there's no such build")
+  if not build.is_open {
+    fail error.new(410, "that build has been closed", code: "closed")
+  }
+
+  build
 }
 
 pub fn find_input(state: State, id: InputId) -> Input {
@@ -61,4 +66,30 @@ pub fn set_pin(edit state: State, id: InputId, take pin: Pin?, now: Moment) {
   input.pin = pin
   state.inputs.put(id, input)
   retirement.update_countdown(edit state, id, now)
+}
+
+// Gives up a build's working set. `clear_build` does the work, which may be too much for one
+// change.
+pub fn close_build(edit state: State, name: Name, now: Moment) {
+  branch_count = find_build(state, name).branch_count
+  if state.current_build == name {
+    fail error.conflict("the current build can't be closed", code: "is_current")
+  }
+
+  state.builds.put(name, Build { branch_count, is_open: false, clear_at: now })
+}
+
+const clearing_batch = 500
+
+// Removes the next batch of a closed build's measurements.
+pub fn clear_build(edit state: State, name: Name, now: Moment) {
+  for key in state.measurements.all().under(name).limit(clearing_batch).keys() {
+    state.measurements.remove(key)
+    state.working.remove(key)
+    retirement.update_countdown(edit state, key.1, now)
+  }
+
+  var build = state.builds.get(name) else panic("a row that's due is there")
+  build.clear_at = if state.measurements.count_under(name) == 0 { none } else { now + 1ms }
+  state.builds.put(name, build)
 }

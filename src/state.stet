@@ -32,7 +32,20 @@ pub KeyIndexes is store.Indexes<Name, Key> {
 }
 
 // `reached` has the branches of every report that the build has accepted, in order, once each.
-pub data Build { branch_count: BranchCount, reached: Branches = cover.no_branches() }
+// A closed build keeps its row, so that its name can't be used again, and `clear_at` is when the
+// next batch of its measurements is to be removed.
+pub data Build {
+  branch_count: BranchCount,
+  reached: Branches = cover.no_branches(),
+  is_open: Bool = true,
+  clear_at: Moment? = none,
+}
+
+pub data BuildIndexes { clear_at: store.Due }
+
+pub BuildIndexes is store.Indexes<Name, Build> {
+  fn add_keys(edit self, _name: Name, build: Build) { @clear_at.add(build.clear_at) }
+}
 
 pub type Content = List<u8> where it.size <= 1 << 20, "must be at most 1 MiB"
 
@@ -90,7 +103,7 @@ pub WorkingIndexes is store.Indexes<(Name, InputId), Chosen> {
 
 pub type State {
   pub keys: store.Table<Name, Key, store.InMemory, KeyIndexes> = store.Table(),
-  pub builds: store.Table<Name, Build> = store.Table(),
+  pub builds: store.Table<Name, Build, store.InMemory, BuildIndexes> = store.Table(),
   pub current_build: Name? = none,
   pub inputs: store.Table<InputId, Input, store.InMemory, InputIndexes> = store.Table(),
   pub contents: store.Table<InputId, Frozen<List<u8>>> = store.Table(),
@@ -127,7 +140,7 @@ pub State is saved_state.Stored {
     } = after
 
     leaves_settings = keys.all_changes(before.keys, (_, _, _) => false)
-      and builds.all_changes(before.builds, (_, was, _) => was is not none)
+      and builds.all_changes(before.builds, (_, was, now) => was?.is_open == now?.is_open)
       and current_build == before.current_build
       and grace_seconds == before.grace_seconds
     tx.guard_rule(
@@ -144,6 +157,16 @@ pub State is saved_state.Stored {
     })
 
     tx.guard_rule("a build keeps its name and its branch count", builds_stay)
+
+    stay_closed = builds.all_changes(
+      before.builds,
+      (_, was, now) => was?.is_open != false or now?.is_open == false,
+    )
+    tx.guard_rule("a closed build stays closed", stay_closed)
+
+    current_is_open =
+      current_build.map(name => builds.read(name, build => build.is_open) == true) else true
+    tx.guard_rule("the current build is open", current_is_open)
 
     has_content = inputs.all_changes(
       before.inputs,
@@ -162,7 +185,7 @@ pub State is saved_state.Stored {
     })
       and builds.all_changes(before.builds, (_, was, now) => {
         earlier = was else return true
-        now is some(build) and cover.includes(build.reached, earlier.reached)
+        now is some(build) and (not build.is_open or cover.includes(build.reached, earlier.reached))
       })
 
     tx.guard_rule("a build records every branch that's reported on it", all_recorded)
@@ -249,6 +272,8 @@ fn builds_to_check(before: State, after: State) -> Set<Name> {
 // This adds up the working set's branches for itself, and doesn't rely on how the set was chosen.
 fn State.is_covered(self, name: Name) -> Bool {
   build = @builds.get(name) else return false
+  if not build.is_open { return true }
+
   var is_reached = List.filled(build.branch_count, false)
   for row in @working.all().under(name) {
     measurement = @measurements.get(row.key()) else return false

@@ -158,3 +158,18 @@ test "only an input that's redundant, and has waited, may retire" {
   expect broken_by_retiring(state => count_down(edit state, "b", "v1", 1ms)) == too_soon
   expect broken_by_retiring(state => count_down(edit state, "b", "v0", 0s)) == too_soon
 }
+
+test "only a maintainer closes a build, for good, and never the current one" {
+  closed = Build { branch_count: 10, is_open: false }
+  expect broken_rule(state => state.builds.put("v1", closed)) == "the current build is open"
+
+  var before = sample()
+  before.builds.put("v0", Build { branch_count: 10 })
+  expect broken_from(before, maintainer_role, state => state.builds.put("v0", closed)) is none
+  expect broken_from(before, contributor_role, state => state.builds.put("v0", closed))
+    == "only a maintainer manages keys, builds and the grace period"
+
+  before.builds.put("v0", closed)
+  expect broken_from(before, maintainer_role, state => state.builds.put("v0", build_with([])))
+    == "a closed build stays closed"
+}
