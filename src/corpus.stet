@@ -21,8 +21,8 @@ pub fn find_input(state: State, id: InputId) -> Input {
 // Returns false if the corpus already has this input.
 pub fn add_input(edit state: State, id: InputId, content: [u8], contributor: Str) -> Bool {
   if state.inputs.has(id) { return false }
-  state.arrivals += 1
-  rank = Rank { size: content.size, arrival: state.arrivals }
+  state.record_change(id)
+  rank = Rank { size: content.size, arrival: state.revision }
   state.inputs.insert(id, Input { rank, contributor })
   state.contents.insert(id, Frozen.of(copy content))
   true

@@ -8,6 +8,7 @@ import server/http
 import server/saved_state
 import ./access
 import ./builds
+import ./changes
 import ./inputs
 import ./keys
 import ./pins
@@ -20,6 +21,7 @@ fn add_routes(edit router: http.Router<Text>) {
   inputs.add_routes(edit router)
   pins.add_routes(edit router)
   retirement.add_routes(edit router)
+  changes.add_routes(edit router)
   router.health("/healthz", () => true)
 }
 

@@ -70,6 +70,7 @@ pub fn end_countdown(edit state: State, edit tx: Tx, id: InputId) {
 
 // Each build still counts the input's branches as reached, and its working set reaches them.
 fn retire(edit state: State, id: InputId) {
+  state.record_change(id)
   state.inputs.remove(id)
   state.contents.remove(id)
   _ = state.measurements.remove_range_by(it => it.input, :exactly(id))

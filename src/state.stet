@@ -101,6 +101,16 @@ pub WorkingIndexes is store.Indexes<(Name, InputId), Chosen> {
   fn add_keys(edit self, key: (Name, InputId), _chosen: Chosen) { @input.add(key.1) }
 }
 
+// The last time that an input was added or retired. The row outlasts the input, so that a test
+// machine hears of its retirement however long it stays away.
+pub data Change { revision: Int }
+
+pub data ChangeIndexes { revision: store.Index<Int> }
+
+pub ChangeIndexes is store.Indexes<InputId, Change> {
+  fn add_keys(edit self, _id: InputId, change: Change) { @revision.add_unique(change.revision) }
+}
+
 pub type State {
   pub keys: store.Table<Name, Key, store.InMemory, KeyIndexes> = store.Table(),
   pub builds: store.Table<Name, Build, store.InMemory, BuildIndexes> = store.Table(),
@@ -110,11 +120,18 @@ pub type State {
   pub measurements: store.Table<(Name, InputId), Measurement, store.InMemory, MeasurementIndexes> =
     store.Table(),
   pub working: store.Table<(Name, InputId), Chosen, store.InMemory, WorkingIndexes> = store.Table(),
-  pub arrivals: Int = 0,
+  pub changes: store.Table<InputId, Change, store.InMemory, ChangeIndexes> = store.Table(),
+  pub revision: Int = 0,  // that of the latest change
   pub grace_seconds: GraceSeconds = 7 * 86_400,
 }
 
 pub State is store.Tables
+
+// Call this when an input is added or retired.
+pub fn State.record_change(edit self, id: InputId) {
+  @revision += 1
+  @changes.put(id, Change { revision: @revision })
+}
 
 pub const database = saved_state.Database<State>.new()
 
@@ -135,7 +152,8 @@ pub State is saved_state.Stored {
       contents,
       measurements,
       working,
-      arrivals: _,
+      changes,
+      revision,
       grace_seconds,
     } = after
 
@@ -240,6 +258,19 @@ pub State is saved_state.Stored {
     only_unneeded = inputs.all_changes(before.inputs, (id, _, _) => after.may_count_down(id))
       and working.all_changes(before.working, ((_, id), _, _) => after.may_count_down(id))
     tx.guard_rule("an input that's pinned or in a working set has no countdown", only_unneeded)
+
+    // A machine's cursor is at most `before.revision`, so it will be sent each of these.
+    all_announced = revision >= before.revision
+      and inputs.all_changes(before.inputs, (id, was, now) => {
+        (was is none) == (now is none)
+          or (changes.get(id) is some(change) and change.revision > before.revision)
+      })
+      and changes.all_changes(before.changes, (_, _, now) => {
+        now is some(change) and before.revision < change.revision <= revision
+      })
+
+    kept_announced = tx.keeps_rule("each addition and retirement is announced", all_announced)
+    proved require kept_announced
   }
 }
 

@@ -141,6 +141,7 @@ fn broken_by_retiring(prepare: fn(edit State)) -> Text? {
   count_down(edit before, "b", "v1", 0s)
   prepare(edit before)
   broken_from(before, maintainer_role, state => {
+    state.record_change("b")
     state.inputs.remove("b")
     state.contents.remove("b")
   })
@@ -172,4 +173,20 @@ test "only a maintainer closes a build, for good, and never the current one" {
   before.builds.put("v0", closed)
   expect broken_from(before, maintainer_role, state => state.builds.put("v0", build_with([])))
     == "a closed build stays closed"
+}
+
+test "each addition and retirement is announced" {
+  rule = "each addition and retirement is announced"
+  unannounced = broken_rule(state => {
+    state.inputs.put("c", Input { rank, contributor: "ann" })
+    state.contents.put("c", Frozen.of([1]))
+  })
+
+  expect unannounced == rule
+  expect broken_rule(state => state.changes.put("a", Change { revision: 1 })) == rule
+  expect broken_rule(state => { state.revision -= 1 }) == rule
+
+  var before = sample()
+  before.record_change("a")
+  expect broken_from(before, maintainer_role, state => state.changes.remove("a")) == rule
 }
