@@ -1,0 +1,207 @@
+// The rules that every change to the State has to follow, whichever route or job makes it. A change
+// that breaks one saves nothing. Those with a `proved require` are also proved never to be broken.
+part of state
+
+pub State is saved_state.Stored {
+  // A key may be revoked while its request waits for its turn.
+  fn check_caller(self, user: saved_state.AppUser, _now: Moment) {
+    hash = user.key_hash else return
+    if @keys.count_by(it => it.hash, hash) == 0 { fail error.new(401, code: "key_revoked") }
+  }
+
+  fn rules(before: State, after: State, edit tx: Tx) {
+    // A new table won't compile until it's listed here. Give it a rule first.
+    State {
+      keys: _,
+      builds: _,
+      current_build,
+      inputs,
+      contents: _,
+      measurements: _,
+      working,
+      changes: _,
+      revision: _,
+      grace_seconds: _,
+    } = after
+
+    check_roles(before, after, edit tx)
+    check_builds(before, after, edit tx)
+    check_contents(before, after, edit tx)
+    check_coverage(before, after, edit tx)
+    check_countdowns(before, after, edit tx)
+
+    pinned_stay =
+      inputs.all_changes(before.inputs, (_, was, now) => now is not none or was?.pin is none)
+    kept_pinned = tx.keeps_rule("a pinned input stays", pinned_stay)
+    proved require kept_pinned
+
+    unmeasured_stay = inputs.all_changes(before.inputs, (id, _, now) => {
+      now is not none or (current_build is some(name) and before.measurements.has((name, id)))
+    })
+
+    kept_unmeasured =
+      tx.keeps_rule("an input stays until it's measured on the current build", unmeasured_stay)
+    proved require kept_unmeasured
+
+    working_stay = inputs.all_changes(before.inputs, (id, _, now) => {
+      now is not none or working.count_by(it => it.input, id) == 0
+    })
+
+    kept_working = tx.keeps_rule("an input in a working set stays", working_stay)
+    proved require kept_working
+
+    waits_out_grace = inputs.all_changes(before.inputs, (_, was, now) => {
+      if now is not none { return true }
+      countdown = was?.countdown else return false
+      countdown.build == current_build and countdown.ends <= tx.now
+    })
+
+    kept_grace = tx.keeps_rule("an input stays until its countdown ends", waits_out_grace)
+    proved require kept_grace
+
+    kept_announced =
+      tx.keeps_rule("each addition and retirement is announced", is_announced(before, after))
+    proved require kept_announced
+  }
+}
+
+fn check_roles(before: State, after: State, edit tx: Tx) {
+  if tx.role >= maintainer_role { return }
+
+  leaves_settings = after.keys.all_changes(before.keys, (_, _, _) => false)
+    and after.builds.all_changes(before.builds, (_, was, now) => was?.is_open == now?.is_open)
+    and after.current_build == before.current_build
+    and after.grace_seconds == before.grace_seconds
+  tx.guard_rule("only a maintainer manages keys, builds and the grace period", leaves_settings)
+
+  leaves_pins = after.inputs.all_changes(before.inputs, (_, was, now) => was?.pin == now?.pin)
+  tx.guard_rule("only a maintainer changes a pin", leaves_pins)
+}
+
+fn check_builds(before: State, after: State, edit tx: Tx) {
+  State { builds, current_build, .. } = after
+
+  // If a name could come to mean another build, a late report would count for the wrong one.
+  builds_stay = builds.all_changes(before.builds, (_, was, now) => {
+    was is none or was?.branch_count == now?.branch_count
+  })
+
+  tx.guard_rule("a build keeps its name and its branch count", builds_stay)
+
+  stay_closed = builds.all_changes(before.builds, (_, was, now) => {
+    was?.is_open != false or now?.is_open == false
+  })
+
+  tx.guard_rule("a closed build stays closed", stay_closed)
+
+  if current_build is some(name) {
+    tx.guard_rule("the current build is open", builds.get(name)?.is_open == true)
+  }
+}
+
+fn check_contents(before: State, after: State, edit tx: Tx) {
+  State { inputs, contents, .. } = after
+  paired = inputs.all_changes(before.inputs, (id, _, _) => inputs.has(id) == contents.has(id))
+  fixed = contents.all_changes(before.contents, (id, was, now) => {
+    inputs.has(id) == contents.has(id) and (was is none or now is none)
+  })
+
+  tx.guard_rule("an input has its content, which never changes", paired and fixed)
+}
+
+// Together, these make each open build's working set reach just what its reports have.
+fn check_coverage(before: State, after: State, edit tx: Tx) {
+  State { builds, inputs, measurements, working, .. } = after
+  all_recorded = measurements.all_changes(before.measurements, ((name, _), _, now) => {
+    measurement = now else return true
+    builds.get(name) is some(build) and cover.includes(build.reached, measurement.branches)
+  })
+
+  none_forgotten = builds.all_changes(before.builds, (_, was, now) => {
+    earlier = was else return true
+    now is some(build) and (not build.is_open or cover.includes(build.reached, earlier.reached))
+  })
+
+  tx.guard_rule(
+    "a build records every branch that's reported on it",
+    all_recorded and none_forgotten,
+  )
+
+  all_covered = builds_to_check(before, after).all(name => is_covered(after, name))
+  tx.guard_rule("a working set reaches exactly its build's branches", all_covered)
+
+  all_kept = working.all_changes(before.working, ((_, id), _, now) => now is none or inputs.has(id))
+  tx.guard_rule("a working set has only inputs that are kept", all_kept)
+}
+
+// Returns the builds whose reached branches or working set a change has touched.
+fn builds_to_check(before: State, after: State) -> Set<Name> {
+  var names = Set<Name>()
+  _ = after.builds.all_changes(before.builds, (name, _, _) => {
+    names.add(name)
+    true
+  })
+
+  _ = after.working.all_changes(before.working, ((name, _), _, _) => {
+    names.add(name)
+    true
+  })
+
+  _ = after.measurements.all_changes(before.measurements, (key, _, _) => {
+    if after.working.has(key) { names.add(key.0) }
+    true
+  })
+
+  names
+}
+
+// This adds up the working set's branches for itself, and doesn't rely on how the set was chosen.
+fn is_covered(state: State, name: Name) -> Bool {
+  build = state.builds.get(name) else return false
+  if not build.is_open { return true }
+
+  var is_reached = List.filled(build.branch_count, false)
+  for row in state.working.all().under(name) {
+    measurement = state.measurements.get(row.key()) else return false
+    for branch in measurement.branches { is_reached[branch] = true }
+  }
+
+  build.reached.all(branch => is_reached[branch])
+    and is_reached.count(it => it) == build.reached.size
+}
+
+fn check_countdowns(before: State, after: State, edit tx: Tx) {
+  State { current_build, inputs, working, grace_seconds, .. } = after
+  full_grace = inputs.all_changes(before.inputs, (_, was, now) => {
+    countdown = now?.countdown else return true
+    countdown == was?.countdown
+      or (countdown.build == current_build and countdown.ends >= tx.now + 1s * grace_seconds)
+  })
+
+  tx.guard_rule("a countdown lasts a whole grace period", full_grace)
+
+  only_unneeded = inputs.all_changes(before.inputs, (id, _, _) => has_fair_countdown(after, id))
+    and working.all_changes(before.working, ((_, id), _, _) => has_fair_countdown(after, id))
+  tx.guard_rule("an input that's pinned or in a working set has no countdown", only_unneeded)
+}
+
+fn has_fair_countdown(state: State, id: InputId) -> Bool {
+  input = state.inputs.get(id) else return true
+  input.countdown is none or (input.pin is none and state.working.count_by(it => it.input, id) == 0)
+}
+
+// A machine's cursor is at most `before.revision`, so it will be sent whatever has a later one.
+fn is_announced(before: State, after: State) -> Bool {
+  State { inputs, changes, revision, .. } = after
+  all_listed = inputs.all_changes(before.inputs, (id, was, now) => {
+    (was is none) == (now is none)
+      or (changes.get(id) is some(change) and change.revision > before.revision)
+  })
+
+  only_forward = revision >= before.revision
+    and changes.all_changes(before.changes, (_, _, now) => {
+      now is some(change) and before.revision < change.revision <= revision
+    })
+
+  all_listed and only_forward
+}
