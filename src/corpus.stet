@@ -3,7 +3,7 @@
 import error
 import ./cover { Branch, BranchCount }
 import ./retirement
-import ./state { Build, Chosen, Input, InputId, Measurement, Name, Pin, Rank, State }
+import ./state { Build, Candidate, Chosen, Input, InputId, Measurement, Name, Pin, Rank, State }
 
 pub fn find_build(state: State, name: Name) -> Build {
   build = state.builds.get(name) else fail error.not_found("there's no such build")
@@ -39,7 +39,8 @@ pub fn report(edit state: State, name: Name, id: InputId, branches: [Branch], no
   )
 
   earlier = state.measurements.get((name, id))?.branches else cover.no_branches()
-  state.measurements.put((name, id), Measurement { rank, branches: cover.union(earlier, branches) })
+  state.measurements.put((name, id), Measurement { branches: cover.union(earlier, branches) })
+  state.candidates.put((name, id), Candidate { rank })
   choose_working_set(edit state, name, build.branch_count, now)
   retirement.update_countdown(edit state, id, now)
 
@@ -51,11 +52,16 @@ pub fn report(edit state: State, name: Name, id: InputId, branches: [Branch], no
 }
 
 fn choose_working_set(edit state: State, name: Name, branch_count: BranchCount, now: Moment) {
-  candidates = state.measurements.all_by(it => it.rank).under(name).to_list()
-  chosen = cover.choose(candidates.map(((_, measurement)) => measurement.branches), branch_count)
-  for i, (key, _) in candidates {
-    if chosen[i] == state.working.has(key) { continue }
-    if chosen[i] { state.working.insert(key, Chosen {}) } else { state.working.remove(key) }
+  keys = state.candidates.all_by(it => it.rank).under(name).keys()
+  reached =
+    keys.map(key => state.measurements.get(key)?.branches else panic("a candidate is measured"))
+  for i, verdict in cover.choose(reached, branch_count) {
+    key = keys[i]
+    if verdict is :outdone { state.candidates.remove(key) }
+
+    is_chosen = verdict is :chosen
+    if is_chosen == state.working.has(key) { continue }
+    if is_chosen { state.working.insert(key, Chosen {}) } else { state.working.remove(key) }
     retirement.update_countdown(edit state, key.1, now)
   }
 }
@@ -85,6 +91,7 @@ const clearing_batch = 500
 pub fn clear_build(edit state: State, name: Name, now: Moment) {
   for key in state.measurements.all().under(name).limit(clearing_batch).keys() {
     state.measurements.remove(key)
+    state.candidates.remove(key)
     state.working.remove(key)
     retirement.update_countdown(edit state, key.1, now)
   }

@@ -11,9 +11,13 @@ pub type Branches = Frozen<List<Branch>>
 
 pub fn no_branches() -> Branches { Frozen.of([]) }
 
-// Given each input's branches, shortest input first, returns whether each is in the working set.
+// An input is `outdone` if shorter ones reach all of its branches. One in `reserve` is the shortest
+// for some branch, but isn't needed while a longer one is chosen, so its turn may still come.
+pub type Verdict = chosen | reserve | outdone
+
+// Given each input's branches, shortest input first, returns which of them make the working set.
 // It goes from the longest input to the shortest, and drops each one that the rest can do without.
-pub fn choose(inputs: [Branches], branch_count: BranchCount) -> List<Bool> {
+pub fn choose(inputs: [Branches], branch_count: BranchCount) -> List<Verdict> {
   require every input in inputs {
     every branch in input { branch < branch_count }
   }
@@ -27,17 +31,20 @@ pub fn choose(inputs: [Branches], branch_count: BranchCount) -> List<Bool> {
 
   // Each chosen input has a branch that no shorter input reaches, and no other chosen one.
   claim every i in 0..inputs.size {
-    if result[i] {
+    if result[i] is :chosen {
       any branch in inputs[i] { is_needed_for(inputs, result, i, branch) }
     }
   }
 
+  claim every i in 0..inputs.size { (result[i] is :outdone) == is_outdone(inputs, i) }
+
   shortest = shortest_by_branch(inputs, branch_count)
-  var chosen = List.filled(inputs.size, false), covered = List.filled(branch_count, false)
+  var verdicts = List.filled(inputs.size, Verdict.outdone)
+  var covered = List.filled(branch_count, false)
   for i in reverse 0..inputs.size {
-    invariant every j in 0..i { not chosen[j] }
+    invariant every j in 0..i { verdicts[j] is :outdone }
     invariant every branch in 0..branch_count {
-      covered[branch] == is_reached(inputs, chosen, branch)
+      covered[branch] == is_reached(inputs, verdicts, branch)
     }
 
     invariant every branch in 0..branch_count {
@@ -45,31 +52,48 @@ pub fn choose(inputs: [Branches], branch_count: BranchCount) -> List<Bool> {
     }
 
     invariant every j in i..inputs.size {
-      if chosen[j] {
-        any branch in inputs[j] { is_needed_for(inputs, chosen, j, branch) }
+      if verdicts[j] is :chosen {
+        any branch in inputs[j] { is_needed_for(inputs, verdicts, j, branch) }
       }
     }
 
+    invariant every j in i..inputs.size { (verdicts[j] is :outdone) == is_outdone(inputs, j) }
+
+    if not inputs[i].any(branch => shortest[branch] == i) { continue }
     if inputs[i].any(branch => shortest[branch] == i and not covered[branch]) {
-      chosen[i] = true
+      verdicts[i] = :chosen
       set_all(edit covered, inputs[i], true)
+    } else {
+      verdicts[i] = :reserve
     }
   }
 
-  chosen
+  verdicts
 }
 
 spec fn reaches(input: Branches, branch: Int) -> Bool {
   any each in input { each == branch }
 }
 
-spec fn is_reached(inputs: [Branches], chosen: [Bool], branch: Int) -> Bool {
-  any i in 0..inputs.size { chosen.get(i) == true and reaches(inputs[i], branch) }
+spec fn is_reached(inputs: [Branches], verdicts: [Verdict], branch: Int) -> Bool {
+  any i in 0..inputs.size {
+    verdicts.get(i) is some(:chosen) and reaches(inputs[i], branch)
+  }
 }
 
-spec fn is_needed_for(inputs: [Branches], chosen: [Bool], at: Int, branch: Int) -> Bool {
+spec fn is_outdone(inputs: [Branches], at: Int) -> Bool {
+  require 0 <= at < inputs.size
+
+  every branch in inputs[at] {
+    any i in 0..at { reaches(inputs[i], branch) }
+  }
+}
+
+spec fn is_needed_for(inputs: [Branches], verdicts: [Verdict], at: Int, branch: Int) -> Bool {
   every other in 0..inputs.size {
-    if other != at and reaches(inputs[other], branch) { other > at and chosen.get(other) == false }
+    if other != at and reaches(inputs[other], branch) {
+      other > at and verdicts.get(other) is not some(:chosen)
+    }
   }
 }
 

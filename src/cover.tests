@@ -1,5 +1,9 @@
-fn chosen_from(inputs: [List<Branch>]) -> List<Bool> {
+fn verdicts_on(inputs: [List<Branch>]) -> List<Verdict> {
   choose(inputs.map(input => Frozen.of(copy input)), 8)
+}
+
+fn chosen_from(inputs: [List<Branch>]) -> List<Bool> {
+  verdicts_on(inputs).map(verdict => verdict is :chosen)
 }
 
 expect chosen_from([]) == []
@@ -15,6 +19,10 @@ test "a long input gives way to short ones that together reach its branches" {
 
 test "a long input that's needed anyway makes short ones redundant" {
   expect chosen_from([[1], [2], [0, 1, 2], [7]]) == [false, false, true, true]
+}
+
+test "a short input is held in reserve, unless a shorter one outdoes it" {
+  expect verdicts_on([[1], [1], [1, 2]]) == [:reserve, :outdone, :chosen]
 }
 
 type SmallBranch = u32 where it < 8

@@ -18,6 +18,7 @@ pub State is saved_state.Stored {
       inputs,
       contents: _,
       measurements: _,
+      candidates: _,
       working,
       changes: _,
       revision: _,
@@ -111,7 +112,7 @@ fn check_contents(before: State, after: State, edit tx: Tx) {
 
 // Together, these make each open build's working set reach just what its reports have.
 fn check_coverage(before: State, after: State, edit tx: Tx) {
-  State { builds, inputs, measurements, working, .. } = after
+  State { builds, inputs, measurements, candidates, working, .. } = after
   all_recorded = measurements.all_changes(before.measurements, ((name, _), _, now) => {
     measurement = now else return true
     builds.get(name) is some(build) and cover.includes(build.reached, measurement.branches)
@@ -132,6 +133,16 @@ fn check_coverage(before: State, after: State, edit tx: Tx) {
 
   all_kept = working.all_changes(before.working, ((_, id), _, now) => now is none or inputs.has(id))
   tx.guard_rule("a working set has only inputs that are kept", all_kept)
+
+  all_measured = candidates.all_changes(
+    before.candidates,
+    (key, _, now) => now is none or measurements.has(key),
+  )
+    and measurements.all_changes(
+      before.measurements,
+      (key, _, now) => now is not none or not candidates.has(key),
+    )
+  tx.guard_rule("a candidate has been measured on its build", all_measured)
 }
 
 // Returns the builds whose reached branches or working set a change has touched.

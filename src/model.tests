@@ -33,6 +33,7 @@ data File {
   is_pinned: Bool = false,
   days_redundant: Int = 0,
   branches: Map<Int, Set<Int>> = Map(),  // by build
+  outdone_on: Set<Int> = Set(),
 }
 
 data Model {
@@ -41,8 +42,15 @@ data Model {
   current: Int = 0,
 }
 
+// Returns the files that are still in the running on this build, shortest first.
+fn Model.candidates(self, build: Int) -> List<File> {
+  @kept
+    .filter(file => file.branches.has(build) and not file.outdone_on.has(build))
+    .sorted_by(file => file.content.size)
+}
+
 fn Model.working_set(self, build: Int) -> List<Text> {
-  var members = @kept.filter(file => file.branches.has(build)).sorted_by(file => file.content.size)
+  var members = @candidates(build)
   for file in members.reversed() {
     others = members.filter(other => other.content != file.content)
     if reached_by(others, build) == reached_by(members, build) { members = others }
@@ -76,7 +84,17 @@ fn Model.report(edit self, content: Str, build: Int, bits: Int) {
   if is_new { @kept.push(File { content }) }
   @ever_reached.get_or_insert(build, Set()).extend(branches)
   for edit file in @kept {
-    if file.content == content { file.branches.get_or_insert(build, Set()).extend(branches) }
+    if file.content != content { continue }
+    file.branches.get_or_insert(build, Set()).extend(branches)
+    _ = file.outdone_on.swap_remove(build)
+  }
+
+  candidates = @candidates(build)
+  for edit file in @kept {
+    at = candidates.find_where(other => other.content == file.content) else continue
+    if reached_by(candidates[..at], build).has_all(reached_by([file], build)) {
+      file.outdone_on.add(build)
+    }
   }
 }
 

@@ -74,4 +74,5 @@ fn retire(edit state: State, id: InputId) {
   state.inputs.remove(id)
   state.contents.remove(id)
   _ = state.measurements.remove_range_by(it => it.input, :exactly(id))
+  _ = state.candidates.remove_range_by(it => it.input, :exactly(id))
 }

@@ -82,13 +82,23 @@ pub InputIndexes is store.Indexes<InputId, Input> {
 }
 
 // What one input reached on one build, in order, once each.
-pub data Measurement { rank: Rank, branches: Branches }
+pub data Measurement { branches: Branches }
 
-pub data MeasurementIndexes { rank: store.Index<(Name, Int, Int)>, input: store.Index<InputId> }
+pub data MeasurementIndexes { input: store.Index<InputId> }
 
 pub MeasurementIndexes is store.Indexes<(Name, InputId), Measurement> {
-  fn add_keys(edit self, key: (Name, InputId), measurement: Measurement) {
-    @rank.add((key.0, measurement.rank.size, measurement.rank.arrival))
+  fn add_keys(edit self, key: (Name, InputId), _measurement: Measurement) { @input.add(key.1) }
+}
+
+// An input that shorter ones haven't outdone on a build. The working set is chosen from these
+// alone, so an upload takes no longer when many redundant inputs are waiting to retire.
+pub data Candidate { rank: Rank }
+
+pub data CandidateIndexes { rank: store.Index<(Name, Int, Int)>, input: store.Index<InputId> }
+
+pub CandidateIndexes is store.Indexes<(Name, InputId), Candidate> {
+  fn add_keys(edit self, key: (Name, InputId), candidate: Candidate) {
+    @rank.add((key.0, candidate.rank.size, candidate.rank.arrival))
     @input.add(key.1)
   }
 }
@@ -120,6 +130,8 @@ pub type State {
   pub inputs: store.Table<InputId, Input, store.InMemory, InputIndexes> = store.Table(),
   pub contents: store.Table<InputId, Frozen<List<u8>>> = store.Table(),
   pub measurements: store.Table<(Name, InputId), Measurement, store.InMemory, MeasurementIndexes> =
+    store.Table(),
+  pub candidates: store.Table<(Name, InputId), Candidate, store.InMemory, CandidateIndexes> =
     store.Table(),
   pub working: store.Table<(Name, InputId), Chosen, store.InMemory, WorkingIndexes> = store.Table(),
   pub changes: store.Table<InputId, Change, store.InMemory, ChangeIndexes> = store.Table(),

@@ -8,7 +8,7 @@ fn build_with(reached: List<u32>) -> Build {
 }
 
 fn measure(edit state: State, build: Name, id: InputId, branches: List<u32>) {
-  state.measurements.put((build, id), Measurement { rank, branches: Frozen.of(copy branches) })
+  state.measurements.put((build, id), Measurement { branches: Frozen.of(copy branches) })
 }
 
 // The working set is "a", and "b" is redundant.
@@ -189,4 +189,14 @@ test "each addition and retirement is announced" {
   var before = sample()
   before.record_change("a")
   expect broken_from(before, maintainer_role, state => state.changes.remove("a")) == rule
+}
+
+test "a candidate has been measured on its build" {
+  rule = "a candidate has been measured on its build"
+  expect broken_rule(state => state.candidates.put(("v2", "b"), Candidate { rank })) == rule
+
+  var before = sample()
+  before.candidates.put(("v1", "b"), Candidate { rank })
+  expect broken_from(before, maintainer_role, state => state.measurements.remove(("v1", "b")))
+    == rule
 }
