@@ -1,6 +1,7 @@
 // How the corpus takes in inputs and reports of what they reached. These functions work on a plain
 // State. One that fails may leave it half edited, and the store then discards the change.
 import error
+import server/saved_state { Tx }
 import ./cover { Branch, BranchCount }
 import ./retirement
 import ./state { Build, Candidate, Chosen, Input, InputId, Measurement, Name, Pin, Rank, State }
@@ -29,7 +30,7 @@ pub fn add_input(edit state: State, id: InputId, content: [u8], contributor: Str
 }
 
 // Records that an input reached these branches on a build, as well as any reported earlier.
-pub fn report(edit state: State, name: Name, id: InputId, branches: [Branch], now: Moment) {
+pub fn report(edit state: State, tx: Tx, name: Name, id: InputId, branches: [Branch]) {
   var build = find_build(state, name)
   rank = find_input(state, id).rank
   error.check(
@@ -39,10 +40,11 @@ pub fn report(edit state: State, name: Name, id: InputId, branches: [Branch], no
   )
 
   earlier = state.measurements.get((name, id))?.branches else cover.no_branches()
-  state.measurements.put((name, id), Measurement { branches: cover.union(earlier, branches) })
-  state.candidates.put((name, id), Candidate { rank })
-  choose_working_set(edit state, name, build.branch_count, now)
-  retirement.update_countdown(edit state, id, now)
+  all = cover.union(earlier, branches)
+  state.measurements.put((name, id), Measurement { branches: all, last_reporter: tx.user_id })
+  state.candidates.put((name, id), Candidate { rank, branches_reached: all.size })
+  choose_working_set(edit state, name, build.branch_count, tx.now)
+  retirement.update_countdown(edit state, id, tx.now)
 
   reached = cover.union(build.reached, branches)
   if reached.size > build.reached.size {

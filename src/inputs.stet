@@ -37,7 +37,7 @@ fn accept(by: Contributor, request: Request, build: Name, sent: Upload) -> Respo
   id = id_of(sent.content)
   database.write(request, by.caller, (state, tx) => {
     is_new = corpus.add_input(edit state, id, sent.content, tx.user_id)
-    corpus.report(edit state, build, id, sent.branches, tx.now)
+    corpus.report(edit state, tx, build, id, sent.branches)
     http.json_of(if is_new { 201 } else { 200 }, view(state, id))
   })
 }
@@ -46,7 +46,7 @@ data Report is Json { branches: List<Branch> }
 
 fn measure(by: Contributor, request: Request, build: Name, id: InputId, sent: Report) -> Response {
   database.write(request, by.caller, (state, tx) => {
-    corpus.report(edit state, build, id, sent.branches, tx.now)
+    corpus.report(edit state, tx, build, id, sent.branches)
     http.json_of(200, view(state, id))
   })
 }

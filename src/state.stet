@@ -72,34 +72,51 @@ pub data Countdown { build: Name, ends: Moment }
 
 pub data Input { rank: Rank, contributor: Text, pin: Pin? = none, countdown: Countdown? = none }
 
-pub data InputIndexes { pinned_at: store.Index<Moment>, countdown_ends: store.Due }
+// Roughly what an input or a measurement takes besides its content or its branches. It counts
+// toward a contributor's quota, so that empty ones aren't free.
+const row_bytes = 1000
+
+pub data InputIndexes {
+  pinned_at: store.Index<Moment>,
+  countdown_ends: store.Due,
+  bytes: store.Index<Text>,
+}
 
 pub InputIndexes is store.Indexes<InputId, Input> {
   fn add_keys(edit self, _id: InputId, input: Input) {
     if input.pin is some(pin) { @pinned_at.add(pin.at) }
     @countdown_ends.add(input.countdown?.ends)
+    @bytes.add_amount(input.contributor, row_bytes + input.rank.size)
   }
 }
 
 // What one input reached on one build, in order, once each.
-pub data Measurement { branches: Branches }
+pub data Measurement { branches: Branches, last_reporter: Text }
 
-pub data MeasurementIndexes { input: store.Index<InputId> }
+pub data MeasurementIndexes { input: store.Index<InputId>, bytes: store.Index<Text> }
 
 pub MeasurementIndexes is store.Indexes<(Name, InputId), Measurement> {
-  fn add_keys(edit self, key: (Name, InputId), _measurement: Measurement) { @input.add(key.1) }
+  fn add_keys(edit self, key: (Name, InputId), measurement: Measurement) {
+    @input.add(key.1)
+    @bytes.add_amount(measurement.last_reporter, row_bytes + 4 * measurement.branches.size)
+  }
 }
 
 // An input that shorter ones haven't outdone on a build. The working set is chosen from these
 // alone, so an upload takes no longer when many redundant inputs are waiting to retire.
-pub data Candidate { rank: Rank }
+pub data Candidate { rank: Rank, branches_reached: Size }
 
-pub data CandidateIndexes { rank: store.Index<(Name, Int, Int)>, input: store.Index<InputId> }
+pub data CandidateIndexes {
+  rank: store.Index<(Name, Int, Int)>,
+  input: store.Index<InputId>,
+  branches: store.Index<Name>,
+}
 
 pub CandidateIndexes is store.Indexes<(Name, InputId), Candidate> {
   fn add_keys(edit self, key: (Name, InputId), candidate: Candidate) {
     @rank.add((key.0, candidate.rank.size, candidate.rank.arrival))
     @input.add(key.1)
+    @branches.add_amount(key.0, candidate.branches_reached)
   }
 }
 

@@ -2,13 +2,17 @@
 // would notice if a rule were weakened or removed.
 
 const rank = Rank { size: 1, arrival: 1 }
+const candidate = Candidate { rank, branches_reached: 1 }
 
 fn build_with(reached: List<u32>) -> Build {
   Build { branch_count: 10, reached: Frozen.of(copy reached) }
 }
 
 fn measure(edit state: State, build: Name, id: InputId, branches: List<u32>) {
-  state.measurements.put((build, id), Measurement { branches: Frozen.of(copy branches) })
+  state.measurements.put((build, id), Measurement {
+    branches: Frozen.of(copy branches),
+    last_reporter: "mia",
+  })
 }
 
 // The working set is "a", and "b" is redundant.
@@ -193,10 +197,48 @@ test "each addition and retirement is announced" {
 
 test "a candidate has been measured on its build" {
   rule = "a candidate has been measured on its build"
-  expect broken_rule(state => state.candidates.put(("v2", "b"), Candidate { rank })) == rule
+  expect broken_rule(state => state.candidates.put(("v2", "b"), candidate)) == rule
 
   var before = sample()
-  before.candidates.put(("v1", "b"), Candidate { rank })
+  before.candidates.put(("v1", "b"), candidate)
   expect broken_from(before, maintainer_role, state => state.measurements.remove(("v1", "b")))
     == rule
+}
+
+// The sample's two measurements are Mia's, and count for 2,012 bytes.
+fn add_own_input(edit state: State, size: Size) {
+  state.record_change("c")
+  state.inputs.put("c", Input { rank: Rank { size, arrival: 3 }, contributor: "mia" })
+  state.contents.put("c", Frozen.of([]))
+}
+
+test "a contributor's inputs and reports take at most 1 GiB" {
+  message = "Your inputs and reports would take more than 1 GiB."
+  room = (1 << 30) - 2012 - 1000
+  expect broken_rule(state => add_own_input(edit state, room)) is none
+  expect broken_rule(state => add_own_input(edit state, room + 1)) == message
+
+  var full = sample()
+  add_own_input(edit full, room)
+  expect broken_from(full, maintainer_role, state => measure(edit state, "v1", "b", [1, 2]))
+    == message
+}
+
+test "a build has room for 20,000 candidates, with 50 million branches between them" {
+  message = "This build has too many inputs that are each the shortest for some branch."
+  large = Candidate { rank, branches_reached: 50_000_000 }
+  expect broken_rule(state => state.candidates.put(("v1", "a"), large)) is none
+
+  var full = sample()
+  full.candidates.put(("v1", "a"), large)
+  expect broken_from(full, maintainer_role, state => state.candidates.put(("v1", "b"), candidate))
+    == message
+
+  full = sample()
+  for i in 1..20_000 { full.candidates.put(("v1", "{i}"), candidate) }
+  expect broken_from(full, maintainer_role, state => state.candidates.put(("v1", "a"), candidate))
+    is none
+  full.candidates.put(("v1", "a"), candidate)
+  expect broken_from(full, maintainer_role, state => state.candidates.put(("v1", "b"), candidate))
+    == message
 }
