@@ -10,8 +10,9 @@ import ./retirement { Standing }
 import ./state { database, id_of, Content, InputId, Name, State }
 
 pub fn add_routes(edit router: http.Router<Text>) {
-  // The largest input, in base64, fits here along with every branch of the largest build.
-  router.with(http.Options { max_body: 10 << 20, cpu: 1s }, group => {
+  // The largest input, in base64, fits here along with every branch of the largest build. At the
+  // quotas' limits, one that replaces a whole working set takes about 2 s.
+  router.with(http.Options { max_body: 10 << 20, cpu: 5s }, group => {
     group.write("POST /builds/:build/inputs", accept)
     group.write("POST /builds/:build/inputs/:id/branches", measure)
   })
