@@ -19,7 +19,7 @@ pub fn sign_in(maintainers: config.Tokens, request: http.SignInRequest) -> auth.
   auth.by_hash(request.bearer(), hash => {
     (name, key) = database.state().keys.find(it => it.hash, codec.hex(hash)) else return :unknown
 
-    // A maintainer's name can't have a colon, so the two are never taken for one caller.
+    // The prefix keeps a holder apart from a maintainer who has the same name.
     :found("holder:{name}", key.role.rank)
   })
 }

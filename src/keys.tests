@@ -1,5 +1,6 @@
-import server/scenarios { anonymous, as_user, count_writes_containing }
-import ./helpers { key_holder, maintainer, with_server }
+import tasks
+import server/scenarios { count_writes_containing, wait }
+import ./helpers { add_build, key_holder, maintainer, show, upload, with_server }
 
 with scenarios
 
@@ -31,5 +32,21 @@ test "keys are listed in pages, and a token is neither listed nor saved" {
     second = maintainer().get("/keys?limit=1&from={first.text_at("next")}")
     expect second.body == `{"items":[{"name":"bo","role":"contributor"}],"next":null}`
     expect count_writes_containing(token) == 0
+  })
+}
+
+test "an upload isn't saved if its key is revoked while it arrives" {
+  with_server(() => {
+    (_, ann) = (add_build("v1"), key_holder("ann"))
+    (sent, revoked) = tasks.all(
+      () => upload(ann.with_slow_body(4s), "v1", "a", [1]),
+      () => {
+        wait(2s)
+        maintainer().delete("/keys/ann")
+      },
+    )
+
+    expect revoked.status() == 204 and sent.status() == 401
+    expect show("a").status() == 404
   })
 }
