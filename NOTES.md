@@ -13,3 +13,21 @@
 5. No input is retired until it has been redundant for a whole grace period.
 6. A test machine that applies the changes since its last visit has exactly the inputs that are kept.
 7. Only a maintainer can pin or unpin an input, manage builds or let someone in.
+
+Rules 1 and 2 are about builds that are still open.
+
+## Other rules
+- The newest build is always the current one. To go back to older code, add it under a new name.
+- A build's name is never used again, and the current build can't be closed. A closed build's routes answer 410.
+- A build's or a key's name has 1 to 100 letters, digits, dots, dashes or underscores, and doesn't start with a dot.
+- An upload for an older build that's still open is accepted, and is unmeasured on the current one.
+- Branches may be sent in any order, and repeated. A report of none counts as a measurement. One with a number that the build doesn't have is refused whole.
+- Of two inputs of one size, the one that arrived first is preferred.
+- Once shorter inputs reach all of an input's branches, it isn't considered for that build's working set again unless it's reported again.
+- Pins have no say in the working set. Pinning a pinned input replaces the reason, and unpinning one that isn't pinned does nothing.
+- Uploading a redundant input again doesn't put its retirement off. Its grace period starts afresh if it stops being redundant for a time, as when a build is added.
+- A new grace period, from a second to ten years, applies only to countdowns that begin afterward.
+- An input that's past its time can still be pinned until it has gone, which usually takes a second or two.
+- A retired input can be uploaded again, and is then new. Its id stays in the list of changes for good, so a cursor never expires. A cursor that's ahead of the server gets 409.
+- An input counts toward its first uploader's quota, and a measurement toward its last reporter's, at 4 bytes a branch. Each also counts for 1,000 bytes. Going over a quota gets 409.
+- A key's token is shown once. Revoking a key leaves its holder's uploads, and a new key with the same name takes over their quota.

@@ -1,3 +1,80 @@
 # Corpus keeper
 
 An HTTP service that collects a library's generated test inputs, and keeps a small working set that still reaches every code branch that has been reached so far.
+
+Contributors upload each input with the numbered branches that it reached on a build. For each build, the service goes from the longest input to the shortest, and leaves out of the working set each one that the rest can do without. An input is *redundant* if it isn't pinned, has been measured on the current build, and is in no open build's working set. Once it has been redundant for a whole grace period, it's *retired*, which deletes it. Test machines mirror the inputs that are kept, by asking what has changed.
+
+## Running it
+
+    stet build
+    export TOKEN=$(openssl rand -hex 16)
+    MAINTAINER_TOKENS=mia:$TOKEN tmp/main &
+
+`MAINTAINER_TOKENS` is a list of name:token pairs, separated by commas. It listens on `HOST` and `PORT` (127.0.0.1:8080), answers to the names in `HOSTS`, and saves its data in the folder `DATA` (data/). It also holds all of that in memory.
+
+    api() { curl -s -H "Authorization: Bearer $TOKEN" "127.0.0.1:8080$@"; echo; }
+
+    api /builds --json '{"name": "v1", "branch_count": 5000}'
+    api /builds/v1/inputs --json '{"content": "WzEsMl0=", "branches": [1, 2]}'   # the file [1,2]
+    api /builds/v1/inputs --json '{"content": "W10=", "branches": [1, 2, 7]}'    # [] replaces it
+    api /builds/v1/working-set
+
+    ID=$(printf '[1,2]' | sha256sum | cut -c1-64)
+    api /inputs/$ID                                         # redundant, and retires in a week
+    api /pins/$ID -X PUT --json '{"reason": "crashed 0.9"}' # now it stays
+    api '/changes?since=0'
+    api /inputs/$ID/content
+    api /keys --json '{"name": "ann", "role": "contributor"}'   # the reply has Ann's token
+
+## Routes
+
+Each needs a bearer token, apart from `GET /healthz`. A contributor may also do what a reader may, and a maintainer may do everything. An input's id is the SHA-256 hash of its content, in hex.
+
+| Who | Route | What it does |
+|-|-|-|
+| reader | `GET /changes?since=0&limit=1000` | The ids that were `added` and `retired`, with `next` and `has_more` |
+| reader | `GET /inputs/:id` | Its `size`, `standing` and `retires_at` |
+| reader | `GET /inputs/:id/content` | Its bytes |
+| reader | `GET /current-build`, `GET /builds` | The current build, or the open ones, with their counts |
+| reader | `GET /builds/:build/working-set` | The ids in the working set |
+| reader | `GET /builds/:build/unmeasured` | The ids that have no report on this build |
+| reader | `GET /builds/:build/branches` | Every branch that has been reached |
+| reader | `GET /builds/:build/inputs/:id/branches` | The branches that one input reached |
+| reader | `GET /pins`, `GET /grace-period` | The pins with their reasons, and the grace period |
+| contributor | `POST /builds/:build/inputs` | Uploads `{"content": BASE64, "branches": […]}`. It's 201, or 200 if the input is already kept |
+| contributor | `POST /builds/:build/inputs/:id/branches` | Reports `{"branches": […]}` for an input that's kept |
+| maintainer | `POST /builds` | Adds `{"name", "branch_count"}`, which becomes the current build. Its branches are numbered from 0 |
+| maintainer | `DELETE /builds/:build` | Closes an older build, and gives up its working set |
+| maintainer | `PUT /pins/:id`, `DELETE /pins/:id` | Pins an input with `{"reason"}`, or unpins it |
+| maintainer | `PUT /grace-period` | Sets `{"seconds"}`. It starts as 7 days |
+| maintainer | `POST /keys`, `GET /keys`, `DELETE /keys/:name` | Issues, lists and revokes keys, as `{"name", "role"}`. The role is `reader` or `contributor` |
+
+A standing is `pinned`, `working`, `unmeasured`, `needed_by_older_build` or `redundant`. Lists of ids, builds, pins and keys come as `{"items", "next"}`, and take `limit` (up to 10,000) and `from`, which is the last page's `next`. An error is `{"error", "message"}`.
+
+**A test machine** starts with `since=0`. It downloads what was added, deletes what was retired, saves `next` as its new `since`, and repeats while `has_more` is true. It can ignore a retired id that it never had, and a download that gets 404, since that input has just retired. If the server is restored from a backup, have each machine empty its copy and start from 0.
+
+**After adding a build,** have a contributor's machine run the `unmeasured` inputs and report their branches. Then close the older build when you no longer need its working set.
+
+**Reports are trusted.** If a false one has pushed good inputs out of the working set, add a new build before their grace period ends. They're then unmeasured, so they stay.
+
+**Limits.** An input may be 1 MiB, and a build may have a million branches. Each contributor may store 1 GiB of inputs and reports. A build may have 20,000 inputs that are each the shortest for some branch, with 50 million branches between them. Uploads take turns, and each takes longer as there are more of those: about 30 ms with a working set of 2,000 inputs that reach 1,400 branches each.
+
+## What's proved, and what's tested
+
+**Proved of the function that chooses a working set,** for any inputs that it's given in order:
+- The chosen inputs reach every branch that the given ones do.
+- Each chosen input has a branch that no earlier input reaches, and no other chosen one. So none can be left out.
+
+That it's given the right inputs, shortest first, is only tested.
+
+**Proved of every route and job,** given that the store works as documented:
+- An input is never retired while it's pinned, unmeasured on the current build, or in a working set.
+- An input is never retired before its countdown on the current build has ended.
+- Each addition and retirement is recorded under a later revision than any before that change.
+
+**Checked at every change,** which isn't saved if it would break one of these:
+- Each open build's working set, by its measurements on that build, reaches exactly the branches that have been recorded for that build.
+- A countdown lasts a whole grace period, and stops when its input is pinned or joins a working set.
+- Only a maintainer changes pins, builds, keys or the grace period.
+
+**Only tested:** that a report is saved as it was sent and under its own build, that redundant inputs do retire, and that a machine which follows the changes ends up with the kept inputs. Those are compared with a plain model over generated steps. Other tests cover each route's access, callers at the same time, crashes and disk faults, and the largest upload on the built server.
