@@ -31,6 +31,8 @@ pub fn add_input(edit state: State, id: InputId, content: [u8], contributor: Str
 
 // Records that an input reached these branches on a build, as well as any reported earlier.
 pub fn report(edit state: State, tx: Tx, name: Name, id: InputId, branches: [Branch]) {
+  claim state.has_inputs_of(old state)
+
   var build = find_build(state, name)
   rank = find_input(state, id).rank
   error.check(
@@ -54,6 +56,8 @@ pub fn report(edit state: State, tx: Tx, name: Name, id: InputId, branches: [Bra
 }
 
 fn choose_working_set(edit state: State, name: Name, branch_count: BranchCount, now: Moment) {
+  claim state.has_inputs_of(old state)
+
   keys = state.candidates.all_by(it => it.rank).under(name).keys()
   reached =
     keys.map(key => state.measurements.get(key)?.branches else panic("a candidate is measured"))
