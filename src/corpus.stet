@@ -1,5 +1,5 @@
-// How the corpus takes in inputs and reports of what they reached. These functions work on a plain
-// State. One that fails may leave it half edited, and the store then discards the change.
+// How the corpus takes in inputs, reports and pins, and gives up a build. These functions work on a
+// plain State. One that fails may leave it half edited, and the store then discards the change.
 import error
 import server/saved_state { Tx }
 import ./cover { Branch, BranchCount }

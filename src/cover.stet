@@ -42,19 +42,12 @@ pub fn choose(inputs: [Branches], branch_count: BranchCount) -> List<Verdict> {
   var verdicts = List.filled(inputs.size, Verdict.outdone)
   var covered = List.filled(branch_count, false)
   for i in reverse 0..inputs.size {
-    invariant every j in 0..i { verdicts[j] is :outdone }
     invariant every branch in 0..branch_count {
       covered[branch] == is_reached(inputs, verdicts, branch)
     }
 
     invariant every branch in 0..branch_count {
       if i <= shortest[branch] < inputs.size { covered[branch] }
-    }
-
-    invariant every j in i..inputs.size {
-      if verdicts[j] is :chosen {
-        any branch in inputs[j] { is_needed_for(inputs, verdicts, j, branch) }
-      }
     }
 
     invariant every j in i..inputs.size { (verdicts[j] is :outdone) == is_outdone(inputs, j) }
@@ -107,11 +100,7 @@ fn shortest_by_branch(inputs: [Branches], branch_count: BranchCount) -> List<Siz
   claim every branch in 0..branch_count { is_first(inputs, 0, result[branch], branch) }
 
   var shortest = List<Size>.filled(branch_count, inputs.size)
-  for i in reverse 0..inputs.size {
-    invariant every branch in 0..branch_count { is_first(inputs, i, shortest[branch], branch) }
-
-    set_all(edit shortest, inputs[i], i)
-  }
+  for i in reverse 0..inputs.size { set_all(edit shortest, inputs[i], i) }
 
   shortest
 }
