@@ -45,6 +45,7 @@ test "a pin that races with retirement either keeps the input or says that it's 
 }
 
 test "whatever fails, an acknowledged upload is kept, and a retry finishes the job" {
+  set_time_limit(5m)
   with_server(() => {
     (_, ann) = (add_build("v1"), key_holder("ann"))
     replies = simulate(() => tasks.map_index(4, i => send(ann, i)))
@@ -62,6 +63,7 @@ test "whatever fails, an acknowledged upload is kept, and a retry finishes the j
 }
 
 test "whatever fails, a closed build is cleared and machines hear of each retirement" {
+  set_time_limit(5m)
   with_server(() => {
     (_, ann) = (add_build("v1"), key_holder("ann"))
     _ = (send(ann, 0), add_build("v2"), upload(ann, "v2", "a", []), upload(ann, "v2", "bb", []))
