@@ -1,6 +1,6 @@
 // Takes generated steps on the real server and in a slow, plain model, and compares the two after
 // each. A test machine follows the changes meanwhile, and has to end up with just what's kept.
-import json
+import json { Json }
 import random
 import server/scenarios { day, kill, start }
 import ./helpers {
@@ -11,27 +11,33 @@ import ./helpers {
 type FileNumber = Int where 0 <= it < 5
 type BuildsBack = Int where 0 <= it < 2
 type BranchBits = Int where 0 <= it < 16
+type GraceDays = Int where 1 <= it <= 3
 
 const files: List<Text> = ["a", "b", "cc", "dd", "eee"]
 
 type Step =
   | report(FileNumber, BranchBits)
   | report_on_older(FileNumber, BuildsBack, BranchBits)
+  | measure(FileNumber, BranchBits)
   | pin(FileNumber)
   | unpin(FileNumber)
   | add_build
   | close_build(BuildsBack)
+  | set_grace(GraceDays)
   | pass_a_day
   | fetch_a_page
   | crash
 
-// An input retires on the second day, with half a day to spare on either side.
-const grace_seconds = 36 * 3600
+// An input retires on the last of these days, with half a day to spare on either side.
+fn grace_period(days: GraceDays) -> Duration { day * days - 12h }
+
+// A countdown begins at some time during a step, so the model knows its end just that closely.
+data Countdown { days_left: Int, earliest_end: Moment, latest_end: Moment }
 
 data File {
   content: Text,
   is_pinned: Bool = false,
-  days_redundant: Int = 0,
+  countdown: Countdown? = none,
   branches: Map<Int, Set<Int>> = Map(),  // by build
   outdone_on: Set<Int> = Set(),
 }
@@ -40,6 +46,7 @@ data Model {
   kept: List<File> = [],                     // in the order that they arrived
   ever_reached: Map<Int, Set<Int>> = Map(),  // by build, for those that are open
   current: Int = 0,
+  grace_days: GraceDays = 2,
 }
 
 // Returns the files that are still in the running on this build, shortest first.
@@ -71,8 +78,19 @@ fn Model.is_redundant(self, file: File) -> Bool {
     and not @ever_reached.any((build, _) => @working_set(build).has(file.content))
 }
 
+fn Model.standing(self, file: File) -> Text {
+  if @is_redundant(file) { return "redundant" }
+  if file.is_pinned { return "pinned" }
+  if not file.branches.has(@current) { return "unmeasured" }
+  if @working_set(@current).has(file.content) { "working" } else { "needed_by_older_build" }
+}
+
+fn branches_in(bits: Int) -> List<Int> {
+  [0, 1, 2, 3].filter(branch => ((bits >> branch) & 1) == 1)
+}
+
 fn Model.report(edit self, content: Str, build: Int, bits: Int) {
-  branches = [0, 1, 2, 3].filter(branch => ((bits >> branch) & 1) == 1)
+  branches = branches_in(bits)
   status = upload(maintainer(), "v{build}", content, branches).status()
   if not @ever_reached.has(build) {
     expect status == if build < 0 { 404 } else { 410 }
@@ -82,6 +100,19 @@ fn Model.report(edit self, content: Str, build: Int, bits: Int) {
   is_new = not @kept.any(file => file.content == content)
   expect status == if is_new { 201 } else { 200 }
   if is_new { @kept.push(File { content }) }
+  @record(content, build, branches)
+}
+
+// Reports on the current build by the input's id, without its content.
+fn Model.measure(edit self, content: Str, bits: Int) {
+  body = json.object().put("branches", branches_in(bits)).finish()
+  reply = maintainer().post("/builds/v{@current}/inputs/{id(content)}/branches", body)
+  is_kept = @kept.any(file => file.content == content)
+  expect reply.status() == if is_kept { 200 } else { 404 }
+  if is_kept { @record(content, @current, branches_in(bits)) }
+}
+
+fn Model.record(edit self, content: Str, build: Int, branches: [Int]) {
   @ever_reached.get_or_insert(build, Set()).extend(branches)
   for edit file in @kept {
     if file.content != content { continue }
@@ -112,19 +143,42 @@ fn Model.add_build(edit self) {
   expect add_build("v{@current}").status() == 201
 }
 
-// Lets some days pass, which may be none.
-fn Model.age(edit self, days: Int) {
-  redundant = @kept.map(file => @is_redundant(file))
-  for i, is_redundant in redundant {
-    @kept[i].days_redundant = if is_redundant { @kept[i].days_redundant + days } else { 0 }
+fn Model.set_grace(edit self, days: GraceDays) {
+  @grace_days = days
+  body = json.object().put("seconds", grace_period(days).seconds()).finish()
+  expect maintainer().put("/grace-period", body).status() == 200
+}
+
+// Call this after each step, with the time that it began.
+fn Model.update_countdowns(edit self, began: Moment) {
+  fresh = Countdown {
+    days_left: @grace_days,
+    earliest_end: Moment.from_ms(began.ms()) + grace_period(@grace_days),
+    latest_end: Clock.now() + grace_period(@grace_days),
   }
 
-  @kept.retain(file => file.days_redundant < 2)
+  redundant = @kept.map(file => @is_redundant(file))
+  for i, is_redundant in redundant {
+    @kept[i].countdown = if is_redundant { @kept[i].countdown else fresh } else { none }
+  }
+}
+
+fn Model.pass_days(edit self, days: Int) {
+  pass(day * days)
+  for edit file in @kept {
+    if edit file.countdown is some(countdown) { countdown.days_left -= days }
+  }
+
+  @kept.retain(file => not (file.countdown is some(countdown) and countdown.days_left <= 0))
 }
 
 fn Model.compare(self) {
   for content in files {
-    expect show(content).status() == if @kept.any(it => it.content == content) { 200 } else { 404 }
+    if @kept.first_where(it => it.content == content) is some(file) {
+      @compare_input(file)
+    } else {
+      expect show(content).status() == 404
+    }
   }
 
   for build, branches in @ever_reached {
@@ -132,7 +186,51 @@ fn Model.compare(self) {
     expect lists("/builds/v{build}/working-set", members.map(member => member[..]))
     expect reached_by(@kept.filter(file => members.has(file.content)), build) == branches
     expect reached("v{build}") == branches.keys().sorted()
+
+    unmeasured = @kept.filter(file => not file.branches.has(build))
+    expect lists("/builds/v{build}/unmeasured", unmeasured.map(file => file.content[..]))
   }
+
+  @compare_counts()
+}
+
+fn Model.compare_input(self, file: File) {
+  shown = show(file.content)
+  expect shown.status() == 200 and shown.int_at("size") == file.content.size
+  expect shown.text_at("standing") == @standing(file)
+  if file.countdown is some(countdown) {
+    retires_at = json.decode<Moment>(shown.json_at("retires_at"))
+    expect countdown.earliest_end <= retires_at <= countdown.latest_end
+  } else {
+    expect shown.json_at("retires_at") == "null"
+  }
+
+  for build, branches in file.branches {
+    if not @ever_reached.has(build) { continue }
+    measured = maintainer().get("/builds/v{build}/inputs/{id(file.content)}/branches")
+    expect measured.json_at("branches") == json.encode(branches.keys().sorted())
+  }
+}
+
+data Counts is Json {
+  name: Text,
+  is_current: Bool,
+  branches_reached: Int,
+  working_inputs: Int,
+  unmeasured_inputs: Int,
+}
+
+fn Model.compare_counts(self) {
+  expected = @ever_reached.map((build, branches) => Counts {
+    name: "v{build}",
+    is_current: build == @current,
+    branches_reached: branches.size,
+    working_inputs: @working_set(build).size,
+    unmeasured_inputs: @kept.count(file => not file.branches.has(build)),
+  })
+
+  listed = json.decode<List<Counts>>(maintainer().get("/builds").json_at("items"))
+  expect listed == expected.sorted_by(counts => counts.name)
 }
 
 data Machine { ids: Set<Text> = Set(), cursor: Int = 0 }
@@ -150,12 +248,14 @@ fn play(steps: [Step]) {
   with_server(() => {
     var model = Model { current: -1 }, machine = Machine {}
     model.add_build()
-    expect maintainer().put("/grace-period", "\{\"seconds\":{grace_seconds}}").status() == 200
+    model.set_grace(2)
     for step in steps {
+      began = Clock.now()
       match step {
         :report(file, bits) => model.report(files[file], model.current, bits)
         :report_on_older(file, back, bits) =>
           model.report(files[file], model.current - 1 - back, bits)
+        :measure(file, bits) => model.measure(files[file], bits)
         :pin(file) => model.set_pin(files[file], true)
         :unpin(file) => model.set_pin(files[file], false)
         :add_build => model.add_build()
@@ -165,10 +265,8 @@ fn play(steps: [Step]) {
           expect (maintainer().delete("/builds/v{build}").status() == 204) == was_open
           pass(0s)
         }
-        :pass_a_day => {
-          pass(day)
-          model.age(1)
-        }
+        :set_grace(days) => model.set_grace(days)
+        :pass_a_day => model.pass_days(1)
         :fetch_a_page => _ = machine.fetch_a_page()
         :crash => {
           kill()
@@ -176,13 +274,12 @@ fn play(steps: [Step]) {
         }
       }
 
-      model.age(0)
+      model.update_countdowns(began)
       model.compare()
     }
 
     // Whatever is redundant by now has to retire.
-    pass(day * 2)
-    model.age(2)
+    model.pass_days(3)
     model.compare()
     while machine.fetch_a_page() {}
     expect machine.ids == Set.of(model.kept.map(file => id(file.content)))
@@ -200,7 +297,7 @@ test "the server agrees with the model on long runs" with scenarios {
   var rng = random.new(each(0..6))
   play(List.filled_by(120, _ => {
     (file, back, bits) = (rng.below(5), rng.below(2), rng.below(16) & rng.below(16))
-    match rng.below(20) {
+    match rng.below(23) {
       0..=6 => Step.report(file, bits)
       7 => :report_on_older(file, back, bits)
       8 => :pin(file)
@@ -209,6 +306,8 @@ test "the server agrees with the model on long runs" with scenarios {
       12..=13 => :close_build(back)
       14..=16 => :pass_a_day
       17..=18 => :fetch_a_page
+      19..=20 => :measure(file, bits)
+      21 => :set_grace(1 + rng.below(3))
       else => :crash
     }
   }))
