@@ -29,6 +29,7 @@ pub State is saved_state.Stored {
     check_builds(before, after, edit tx)
     check_contents(before, after, edit tx)
     check_coverage(before, after, edit tx)
+    check_ranks(before, after, edit tx)
     check_countdowns(before, after, edit tx)
     check_quotas(before, after, edit tx)
 
@@ -180,6 +181,30 @@ fn is_covered(state: State, name: Name) -> Bool {
 
   build.reached.all(branch => is_reached[branch])
     and is_reached.count(it => it) == build.reached.size
+}
+
+// The working set is chosen by the candidates' ranks, and the quotas add up their sizes.
+fn check_ranks(before: State, after: State, edit tx: Tx) {
+  State { inputs, contents, measurements, candidates, .. } = after
+  true_ranks = inputs.all_changes(before.inputs, (id, was, now) => {
+    rank = now?.rank else return true
+    if was is some(earlier) { return rank == earlier.rank }
+    contents.get(id)?.size == rank.size and rank.arrival > before.revision
+  })
+
+  tx.guard_rule("an input is ranked by its size and arrival, for good", true_ranks)
+
+  true_candidates = candidates.all_changes(
+    before.candidates,
+    (key, _, _) => has_true_candidate(after, key),
+  ) and measurements.all_changes(before.measurements, (key, _, _) => has_true_candidate(after, key))
+  tx.guard_rule("a candidate has its input's rank and its measurement's size", true_candidates)
+}
+
+fn has_true_candidate(state: State, key: (Name, InputId)) -> Bool {
+  candidate = state.candidates.get(key) else return true
+  state.inputs.get(key.1)?.rank == candidate.rank
+    and state.measurements.get(key)?.branches.size == candidate.branches_reached
 }
 
 fn check_countdowns(before: State, after: State, edit tx: Tx) {

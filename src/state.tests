@@ -205,40 +205,79 @@ test "a candidate has been measured on its build" {
     == rule
 }
 
-// The sample's two measurements are Mia's, and count for 2,012 bytes.
-fn add_own_input(edit state: State, size: Size) {
+// Adds an input of Mia's, with this many bytes.
+fn add_own_input(edit state: State, size: Size, ranked_as: Rank? = none) {
   state.record_change("c")
-  state.inputs.put("c", Input { rank: Rank { size, arrival: 3 }, contributor: "mia" })
-  state.contents.put("c", Frozen.of([]))
+  state.inputs.put("c", Input {
+    rank: ranked_as else Rank { size, arrival: 1 },
+    contributor: "mia",
+  })
+
+  state.contents.put("c", Frozen.of(List.filled(size, u8(0))))
+}
+
+test "an input is ranked by its size and arrival, for good" {
+  rule = "an input is ranked by its size and arrival, for good"
+  expect broken_rule(state => add_own_input(edit state, 1, rank)) is none
+
+  wrong = each(Rank { ..rank, size: 0 }, Rank { ..rank, size: 2 }, Rank { ..rank, arrival: 0 })
+  expect broken_rule(state => add_own_input(edit state, 1, wrong)) == rule
+  expect broken_rule(state => state.inputs.put("b", Input { rank: wrong, contributor: "ann" }))
+    == rule
+}
+
+test "a candidate has its input's rank and its measurement's size" {
+  rule = "a candidate has its input's rank and its measurement's size"
+  expect broken_rule(state => state.candidates.put(("v1", "b"), candidate)) is none
+
+  wrong = each(
+    Candidate { ..candidate, rank: Rank { ..rank, size: 0 } },
+    Candidate { ..candidate, rank: Rank { ..rank, arrival: 0 } },
+    Candidate { ..candidate, branches_reached: 0 },
+  )
+  expect broken_rule(state => state.candidates.put(("v1", "b"), wrong)) == rule
+
+  var before = sample()
+  before.candidates.put(("v1", "b"), candidate)
+  expect broken_from(before, maintainer_role, state => measure(edit state, "v1", "b", [1, 2]))
+    == rule
+}
+
+// Leaves Mia this many bytes of her quota. The sample's two measurements are hers, and count for
+// 2,012 bytes.
+fn sample_with_room(room: Size) -> State {
+  var state = sample()
+  size = (1 << 30) - 2012 - 1000 - room
+  state.inputs.put("large", Input { rank: Rank { ..rank, size }, contributor: "mia" })
+  state
 }
 
 test "a contributor's inputs and reports take at most 1 GiB" {
   message = "Your inputs and reports would take more than 1 GiB."
-  room = (1 << 30) - 2012 - 1000
-  expect broken_rule(state => add_own_input(edit state, room)) is none
-  expect broken_rule(state => add_own_input(edit state, room + 1)) == message
+  nearly_full = sample_with_room(1005)
+  expect broken_from(nearly_full, maintainer_role, state => add_own_input(edit state, 5)) is none
+  expect broken_from(nearly_full, maintainer_role, state => add_own_input(edit state, 6)) == message
 
-  var full = sample()
-  add_own_input(edit full, room)
+  full = sample_with_room(0)
   expect broken_from(full, maintainer_role, state => measure(edit state, "v1", "b", [1, 2]))
     == message
 }
 
+fn broken_by_a_candidate(before: State) -> Text? {
+  broken_from(before, maintainer_role, state => state.candidates.put(("v1", "b"), candidate))
+}
+
 test "a build has room for 20,000 candidates, with 50 million branches between them" {
   message = "This build has too many inputs that are each the shortest for some branch."
-  large = Candidate { rank, branches_reached: 50_000_000 }
-  expect broken_rule(state => state.candidates.put(("v1", "a"), large)) is none
-
   var full = sample()
-  full.candidates.put(("v1", "a"), large)
-  expect broken_from(full, maintainer_role, state => state.candidates.put(("v1", "b"), candidate))
-    == message
+  full.candidates.put(("v1", "a"), Candidate { rank, branches_reached: 49_999_999 })
+  expect broken_by_a_candidate(full) is none
+  full.candidates.put(("v1", "a"), Candidate { rank, branches_reached: 50_000_000 })
+  expect broken_by_a_candidate(full) == message
 
   full = sample()
   for i in 1..20_000 { full.candidates.put(("v1", "{i}"), candidate) }
-  expect broken_from(full, maintainer_role, state => state.candidates.put(("v1", "a"), candidate))
-    is none
+  expect broken_by_a_candidate(full) is none
   full.candidates.put(("v1", "a"), candidate)
-  expect broken_from(full, maintainer_role, state => state.candidates.put(("v1", "b"), candidate))
-    == message
+  expect broken_by_a_candidate(full) == message
 }
