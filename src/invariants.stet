@@ -29,6 +29,7 @@ pub State is saved_state.Stored {
     check_builds(before, after, edit tx)
     check_contents(before, after, edit tx)
     check_coverage(before, after, edit tx)
+    check_measurements(before, after, edit tx)
     check_ranks(before, after, edit tx)
     check_countdowns(before, after, edit tx)
     check_quotas(before, after, edit tx)
@@ -181,6 +182,28 @@ fn is_covered(state: State, name: Name) -> Bool {
 
   build.reached.all(branch => is_reached[branch])
     and is_reached.count(it => it) == build.reached.size
+}
+
+fn check_measurements(before: State, after: State, edit tx: Tx) {
+  State { builds, inputs, measurements, .. } = after
+  none_lost = measurements.all_changes(before.measurements, ((name, id), was, now) => {
+    earlier = was else return true
+    if now is some(later) { return cover.includes(later.branches, earlier.branches) }
+    not inputs.has(id) or builds.get(name)?.is_open == false
+  })
+
+  tx.guard_rule("a measurement stays whole until its input retires or its build closes", none_lost)
+
+  // If one outlasted its input, that input would count as measured when it was uploaded again.
+  all_kept = measurements.all_changes(before.measurements, ((_, id), _, now) => {
+    now is none or inputs.has(id)
+  })
+
+  none_left = inputs.all_changes(before.inputs, (id, _, now) => {
+    now is not none or measurements.count_by(it => it.input, id) == 0
+  })
+
+  tx.guard_rule("only an input that's kept has measurements", all_kept and none_left)
 }
 
 // The working set is chosen by the candidates' ranks, and the quotas add up their sizes.

@@ -145,10 +145,15 @@ fn broken_by_retiring(prepare: fn(edit State)) -> Text? {
   count_down(edit before, "b", "v1", 0s)
   prepare(edit before)
   broken_from(before, maintainer_role, state => {
-    state.record_change("b")
-    state.inputs.remove("b")
-    state.contents.remove("b")
+    remove_input(edit state, "b")
+    state.measurements.remove(("v1", "b"))
   })
+}
+
+fn remove_input(edit state: State, id: InputId) {
+  state.record_change(id)
+  state.inputs.remove(id)
+  state.contents.remove(id)
 }
 
 test "only an input that's redundant, and has waited, may retire" {
@@ -203,6 +208,26 @@ test "a candidate has been measured on its build" {
   before.candidates.put(("v1", "b"), candidate)
   expect broken_from(before, maintainer_role, state => state.measurements.remove(("v1", "b")))
     == rule
+}
+
+test "a measurement stays whole until its input retires or its build closes" {
+  rule = "a measurement stays whole until its input retires or its build closes"
+  expect broken_rule(state => measure(edit state, "v1", "b", [])) == rule
+  expect broken_rule(state => measure(edit state, "v1", "b", [1])) == rule
+  expect broken_rule(state => state.measurements.remove(("v1", "b"))) == rule
+
+  is_open = each(true, false)
+  var before = sample()
+  before.builds.put("v0", Build { branch_count: 10, is_open })
+  measure(edit before, "v0", "b", [])
+  broken = broken_from(before, maintainer_role, state => state.measurements.remove(("v0", "b")))
+  expect if is_open { broken == rule } else { broken is none }
+}
+
+test "only an input that's kept has measurements" {
+  rule = "only an input that's kept has measurements"
+  expect broken_rule(state => measure(edit state, "v1", "c", [1])) == rule
+  expect broken_rule(state => remove_input(edit state, "b")) == rule
 }
 
 // Adds an input of Mia's, with this many bytes.
