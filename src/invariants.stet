@@ -30,6 +30,7 @@ pub State is saved_state.Stored {
     check_contents(before, after, edit tx)
     check_coverage(before, after, edit tx)
     check_measurements(before, after, edit tx)
+    check_reports(before, after, edit tx)
     check_ranks(before, after, edit tx)
     check_countdowns(before, after, edit tx)
     check_quotas(before, after, edit tx)
@@ -101,6 +102,15 @@ fn check_builds(before: State, after: State, edit tx: Tx) {
   if current_build is some(name) {
     tx.guard_rule("the current build is open", builds.get(name)?.is_open == true)
   }
+
+  // Going back to an older build would revive the countdowns that are left from it.
+  never_back = current_build == before.current_build
+    or (current_build is some(name) and not before.builds.has(name))
+  new_is_current = builds.all_changes(before.builds, (name, was, _) => {
+    was is not none or current_build == name
+  })
+
+  tx.guard_rule("the newest build is the current one", never_back and new_is_current)
 }
 
 fn check_contents(before: State, after: State, edit tx: Tx) {
@@ -204,6 +214,21 @@ fn check_measurements(before: State, after: State, edit tx: Tx) {
   })
 
   tx.guard_rule("only an input that's kept has measurements", all_kept and none_left)
+}
+
+// A build gains branches only through its own measurements, so these keep builds from being mixed.
+fn check_reports(before: State, after: State, edit tx: Tx) {
+  var reported_on = Set<Name>()
+  _ = after.measurements.all_changes(before.measurements, ((name, _), _, now) => {
+    if now is not none { reported_on.add(name) }
+    true
+  })
+
+  tx.guard_rule("a new build has no measurements", reported_on.all(name => before.builds.has(name)))
+  tx.guard_rule("a change reports on one build at most", reported_on.size <= 1)
+
+  // A job has no role, so it can't copy one build's reports to another later.
+  tx.guard_rule("only a contributor reports", reported_on.is_empty() or tx.role >= contributor_role)
 }
 
 // The working set is chosen by the candidates' ranks, and the quotas add up their sizes.

@@ -42,9 +42,14 @@ fn broken_from(before: State, role: Int, make_edit: fn(edit State)) -> Text? {
   tx.broken_rule.map(rule => "{rule.text()}")
 }
 
+fn add_build(edit state: State, name: Name, reached: List<u32> = []) {
+  state.builds.put(name, build_with(reached))
+  state.current_build = name
+}
+
 test "a build keeps its name and its branch count" {
   rule = "a build keeps its name and its branch count"
-  expect broken_rule(state => state.builds.put("v2", Build { branch_count: 5 })) is none
+  expect broken_rule(state => add_build(edit state, "v2")) is none
   expect broken_rule(state => state.builds.put("v1", Build { branch_count: 5 })) == rule
   expect broken_rule(state => state.builds.remove("v1")) == rule
 }
@@ -85,7 +90,7 @@ test "a working set reaches exactly its build's branches" {
 
 test "another build's measurement doesn't count for a working set" {
   broken = broken_rule(state => {
-    state.builds.put("v2", build_with([1, 2]))
+    add_build(edit state, "v2", [1, 2])
     state.working.put(("v2", "a"), Chosen {})
   })
 
@@ -228,6 +233,46 @@ test "only an input that's kept has measurements" {
   rule = "only an input that's kept has measurements"
   expect broken_rule(state => measure(edit state, "v1", "c", [1])) == rule
   expect broken_rule(state => remove_input(edit state, "b")) == rule
+}
+
+fn sample_with_two_builds() -> State {
+  var state = sample()
+  add_build(edit state, "v2")
+  state
+}
+
+test "the newest build is the current one" {
+  rule = "the newest build is the current one"
+  expect broken_rule(state => state.builds.put("v2", build_with([]))) == rule
+  expect broken_rule(state => { state.current_build = none }) == rule
+  before = sample_with_two_builds()
+  expect broken_from(before, maintainer_role, state => { state.current_build = "v1" }) == rule
+}
+
+test "a new build doesn't start with an older one's measurements" {
+  broken = broken_rule(state => {
+    add_build(edit state, "v2", [1, 2])
+    measure(edit state, "v2", "a", [1, 2])
+    state.working.put(("v2", "a"), Chosen {})
+  })
+
+  expect broken == "a new build has no measurements"
+}
+
+test "a change reports on one build at most" {
+  before = sample_with_two_builds()
+  expect broken_from(before, contributor_role, state => measure(edit state, "v2", "b", [])) is none
+  broken = broken_from(before, contributor_role, state => {
+    measure(edit state, "v1", "b", [1, 2])
+    measure(edit state, "v2", "b", [])
+  })
+
+  expect broken == "a change reports on one build at most"
+}
+
+test "neither a reader nor a job records a report" {
+  expect broken_rule(state => measure(edit state, "v1", "b", [1, 2]), role: 0)
+    == "only a contributor reports"
 }
 
 // Adds an input of Mia's, with this many bytes.
