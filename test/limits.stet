@@ -1,0 +1,120 @@
+// Checks that the built server accepts uploads in time at README.md's limits: 20,000 inputs in the
+// working set, with 50 million branches between them, on a build of a million branches.
+import web
+import server/rules
+import server/saved_state { Tx }
+import server/store
+import /src/state { Candidate, Change, Chosen, InputId, Measurement, Name, Rank }
+import ./support/built_server { Build, is_refused, maintainer, start, stop, upload }
+
+const branch_count = 1_000_000
+const input_count = 20_000
+const branches_each = 2500
+
+// The server itself refuses an upload that takes 5 s of CPU time. This also allows for waiting.
+const time_allowed = 15s
+
+// Uploading this many inputs would take an hour, so the script writes the server's data itself.
+// These are the State's tables, without its indexes or its rules.
+data Seed {
+  builds: store.Table<Name, state.Build> = store.Table(),
+  current_build: Name? = none,
+  inputs: store.Table<InputId, state.Input> = store.Table(),
+  contents: store.Table<InputId, Frozen<List<u8>>> = store.Table(),
+  measurements: store.Table<(Name, InputId), Measurement> = store.Table(),
+  candidates: store.Table<(Name, InputId), Candidate> = store.Table(),
+  working: store.Table<(Name, InputId), Chosen> = store.Table(),
+  changes: store.Table<InputId, Change> = store.Table(),
+  revision: Int = 0,
+}
+
+Seed is store.Tables
+
+Seed is saved_state.Stored {
+  fn rules(_before: Seed, _after: Seed, edit _tx: Tx) {}
+}
+
+// Input i alone reaches branch i. Its others are spread over the build, which is the slowest case.
+fn branches_of(i: Int) -> List<Int> {
+  stride = (branch_count - input_count) / branches_each
+  [i] + List.filled_by(branches_each - 1, at => input_count + at * stride + i % stride)
+}
+
+fn Seed.add(edit self, i: Int) {
+  content = "input {i}"
+  id = state.id_of(content)
+  @revision += 1
+  @changes.insert(id, Change { revision: @revision })
+  rank = Rank { size: content.size, arrival: @revision }
+  @inputs.insert(id, state.Input { rank, contributor: "mia" })
+  @contents.insert(id, Frozen.of(copy content.bytes))
+
+  branches = Frozen.of(branches_of(i).map(branch => u32(branch)))
+  @measurements.insert(("v1", id), Measurement { branches, last_reporter: "mia" })
+  @candidates.insert(("v1", id), Candidate { rank, branches_reached: branches_each })
+  @working.insert(("v1", id), Chosen {})
+}
+
+// Saves all of the inputs but number 0.
+fn save_seed() {
+  var is_reached = List.filled(branch_count, false)
+  for i in 1..input_count {
+    for branch in branches_of(i) { is_reached[branch] = true }
+  }
+
+  reached = Frozen.of(List.filled_by(branch_count, i => u32(i)).filter(i => is_reached[i]))
+  numbers = List.filled_by(input_count - 1, i => i + 1)
+  database = saved_state.Database<Seed>.new()
+  with saved_state.Store = database.open() {
+    database.change(rules.no_caller(), (seed, _) => {
+      seed.builds.insert("v1", state.Build { branch_count, reached })
+      seed.current_build = "v1"
+    })
+
+    for batch in numbers.chunks(1000) {
+      database.change(rules.no_caller(), (seed, _) => {
+        for i in batch { seed.add(i) }
+      })
+    }
+
+    database.close()
+  }
+}
+
+fn upload_in_time(api: web.Client, content: Str, branches: [Int], standing: Str) {
+  began = Clock.monotonic()
+  input = upload(api, content, branches)
+  took = Clock.monotonic() - began
+  Console.print("\"{content}\" took {took}")
+  if input.standing != standing { panic("an upload has the wrong standing") }
+  if took > time_allowed { panic("an upload took too long") }
+}
+
+fn main() {
+  save_seed()
+  (server, api) = (start(), maintainer())
+
+  upload_in_time(api, "input 0", branches_of(0), "working")
+  if api.get_json<Build>("/current-build").working_inputs != input_count {
+    panic("the working set isn't at its limit")
+  }
+
+  upload_in_time(api, "one with nothing new", branches_of(7), "redundant")
+  if not is_refused(api, "one too many", [branch_count - 1], 409) {
+    panic("an input over the limit wasn't refused")
+  }
+
+  // This is the most work that one upload can cause: it replaces the whole working set.
+  upload_in_time(
+    api,
+    "short",
+    List.filled_by(branch_count, i => i * 7919 % branch_count),
+    "working",
+  )
+  if api.get_json<Build>("/current-build")
+      != (Build { branches_reached: branch_count, working_inputs: 1 }) {
+    panic("the working set is wrong")
+  }
+
+  stop(server)
+}

@@ -1,0 +1,44 @@
+// What the scripts share. Each starts in an empty folder, with the program's path in PROGRAM, a
+// free port in PORT, and its address in URL.
+import exec
+import json { Json }
+import settings
+import web
+
+pub data Upload is Json { content: List<u8>, branches: List<Int> }
+pub data Input is Json { id: Text, standing: Text }
+pub data Build is Json { branches_reached: Int, working_inputs: Int }
+
+const token = "a-long-token-for-the-maintainer"
+
+// Starts the server, and waits until it says that it's ready.
+pub fn start() -> exec.Child {
+  program = settings.program("PROGRAM") else panic("PROGRAM isn't set")
+  options = exec.Start {
+    output: :pipe,
+    env: [exec.Variable { name: "MAINTAINER_TOKENS", value: "mia:{token}" }],
+    overrides: exec.any_environment(),
+  }
+
+  :started(server) = exec.start(program, options) else panic("the server didn't start")
+  if Exec.stream(server, :output)?.next() is none { panic("the server didn't start") }
+  server
+}
+
+pub fn stop(server: exec.Child) {
+  if exec.stop(server, :term, 10s) is not :exited(0) { panic("the server didn't stop cleanly") }
+}
+
+pub fn maintainer() -> web.Client {
+  url = settings.url("URL") else panic("URL isn't set")
+  web.Client { site: web.site(url), auth: web.bearer_from_secret(token, url) }
+}
+
+pub fn upload(api: web.Client, content: [u8], branches: [Int]) -> Input {
+  api.post_json<Input>("/builds/v1/inputs", json.encode(Upload { content, branches }))
+}
+
+pub fn is_refused(api: web.Client, content: [u8], branches: [Int], status: Int) -> Bool {
+  request = web.Request { method: "POST", body: :json(json.encode(Upload { content, branches })) }
+  api.send("/builds/v1/inputs", request).status() == some(status)
+}
