@@ -2,9 +2,12 @@
 // plain State. One that fails may leave it half edited, and the store then discards the change.
 import error
 import server/saved_state { Tx }
-import ./cover { Branch, BranchCount }
+import ./cover { Branch, BranchCount, Verdict }
 import ./retirement
-import ./state { Build, Candidate, Chosen, Input, InputId, Measurement, Name, Pin, Rank, State }
+import ./state {
+  Build, Candidate, Chosen, Input, InputId, Measurement, Name, Pin, Rank, State,
+  same_build_stays_exact, closed_build_is_ignored,
+}
 
 pub fn find_build(state: State, name: Name) -> Build {
   build = state.builds.get(name) else fail error.not_found("there's no such build")
@@ -32,7 +35,49 @@ pub fn add_input(edit state: State, id: InputId, content: [u8], contributor: Str
 // Records that an input reached these branches on a build, as well as any reported earlier.
 pub fn report(edit state: State, tx: Tx, name: Name, id: InputId, branches: [Branch]) {
   claim state.has_inputs_of(old state)
+  claim if succeeds and (old state).is_valid() { state.is_valid() }
 
+  // The report is recorded as it was sent, and no other build changes.
+  claim if succeeds { state.adds_report(old state, (name, id), branches) }
+  claim every other: Name { other == name or state.has_same_build(old state, other) }
+
+  spec before = state
+  branch_count = find_build(state, name).branch_count
+  add_measurement(edit state, tx, name, id, branches)
+  spec measured = state
+  choose_working_set(edit state, name, branch_count, tx.now)
+  retirement.update_countdown(edit state, id, tx.now)
+
+  prove every other: Name { other == name or state.has_same_build(before, other) }
+  prove if before.is_valid() { state.has_linked_rows() }
+  prove if before.is_valid() { state.records_every_report() }
+  prove if before.is_valid() { state.has_exact_working_set(name) } by {
+    prove before.has_exact_working_set(name)
+    prove every branch: Branch {
+      if state.build_reaches(name, branch) { measured.candidates_reach(name, branch) }
+    }
+  }
+
+  prove every other: Name {
+    if before.is_valid() and other != name { state.has_exact_working_set(other) }
+  } by {
+    same_build_stays_exact(before, state, other)
+  }
+}
+
+// Saves a report, and makes its input a candidate for the working set.
+fn add_measurement(edit state: State, tx: Tx, name: Name, id: InputId, branches: [Branch]) {
+  claim if succeeds { state.adds_report(old state, (name, id), branches) }
+  claim every other: Name { other == name or state.has_same_build(old state, other) }
+  claim if (old state).has_linked_rows() { state.has_linked_rows() }
+  claim if (old state).records_every_report() { state.records_every_report() }
+  claim if succeeds and (old state).has_linked_rows() and (old state).has_exact_working_set(name) {
+    every branch: Branch {
+      if state.build_reaches(name, branch) { state.candidates_reach(name, branch) }
+    }
+  }
+
+  spec before = state
   var build = find_build(state, name)
   rank = find_input(state, id).rank
   error.check(
@@ -45,27 +90,127 @@ pub fn report(edit state: State, tx: Tx, name: Name, id: InputId, branches: [Bra
   all = cover.union(earlier, branches)
   state.measurements.put((name, id), Measurement { branches: all, last_reporter: tx.user_id })
   state.candidates.put((name, id), Candidate { rank, branches_reached: all.size })
-  choose_working_set(edit state, name, build.branch_count, tx.now)
-  retirement.update_countdown(edit state, id, tx.now)
 
   reached = cover.union(build.reached, branches)
-  if reached.size > build.reached.size {
+  if reached != build.reached {
     build.reached = reached
     state.builds.put(name, build)
   }
+
+  prove state.adds_report(before, (name, id), branches)
+  prove every other: Name { state.is_open(other) == before.is_open(other) }
+  prove every branch in branches { state.input_reaches((name, id), branch) }
+  prove every branch: Branch {
+    if branches.has(branch) { state.candidates_reach(name, branch) }
+  }
+
+  prove every branch: Branch {
+    if before.has_linked_rows() and before.working_set_reaches(name, branch) {
+      state.candidates_reach(name, branch)
+    }
+  }
+}
+
+// Returns a build's candidates, shortest first.
+fn ranked_candidates(state: State, name: Name) -> List<(Name, InputId)> {
+  claim every key in result { key.0 == name and state.candidates.row(key) is not none }
+  claim every key: (Name, InputId) {
+    if key.0 == name and state.candidates.row(key) is not none { result.has(key) }
+  }
+
+  claim result.all_distinct(key => key)
+
+  keys = state.candidates.all_by(it => it.rank).under(name).keys()
+
+  // The store promises this too, but not in a form that a proof can use.
+  var seen = Set<InputId>()
+  for done, key in keys {
+    invariant every i in 0..done { seen.has(keys[i].1) }
+    invariant every j in 0..done {
+      every i in 0..j { keys[i] != keys[j] }
+    }
+
+    if seen.has(key.1) { panic("a candidate has one rank") }
+    seen.add(key.1)
+  }
+
+  keys
 }
 
 fn choose_working_set(edit state: State, name: Name, branch_count: BranchCount, now: Moment) {
   claim state.has_inputs_of(old state)
+  claim if (old state).has_linked_rows() { state.has_linked_rows() }
+  claim every other: Name { other == name or state.has_same_build(old state, other) }
+  claim every branch: Branch {
+    if (old state).candidates_reach(name, branch) { state.working_set_reaches(name, branch) }
+  }
 
-  keys = state.candidates.all_by(it => it.rank).under(name).keys()
+  spec before = state
+  keys = ranked_candidates(state, name)
+  verdicts = judge(state, keys, branch_count)
+  apply_verdicts(edit state, keys, verdicts, now)
+  prove every key: (Name, InputId) {
+    if key.0 != name { not keys.has(key) }
+  }
+
+  prove every key in keys {
+    every branch: Branch {
+      if before.input_reaches(key, branch) { state.working_set_reaches(name, branch) }
+    }
+  }
+}
+
+fn judge(state: State, keys: [(Name, InputId)], branch_count: BranchCount) -> List<Verdict> {
+  claim result.size == keys.size
+  claim every key in keys {
+    every branch: Branch {
+      if state.input_reaches(key, branch) {
+        any i in 0..keys.size {
+          result[i] is :chosen and state.input_reaches(keys[i], branch)
+        }
+      }
+    }
+  }
+
   reached =
     keys.map(key => state.measurements.get(key)?.branches else panic("a candidate is measured"))
-  for i, verdict in cover.choose(reached, branch_count) {
-    key = keys[i]
-    if verdict is :outdone { state.candidates.remove(key) }
+  prove every i in 0..keys.size {
+    every branch: Branch {
+      state.input_reaches(keys[i], branch) == reached[i].has(branch)
+    }
+  }
 
-    is_chosen = verdict is :chosen
+  cover.choose(reached, branch_count)
+}
+
+fn apply_verdicts(edit state: State, keys: [(Name, InputId)], verdicts: [Verdict], now: Moment) {
+  proved require verdicts.size == keys.size and keys.all_distinct(key => key)
+  proved require every key in keys { state.candidates.row(key) is not none }
+  claim state.has_inputs_of(old state)
+  claim if (old state).has_linked_rows() { state.has_linked_rows() }
+  claim every i in 0..keys.size {
+    (state.working.row(keys[i]) is not none) == (verdicts[i] is :chosen)
+  }
+
+  claim every key: (Name, InputId) {
+    keys.has(key) or identical(state.working.row(key), (old state).working.row(key))
+  }
+
+  for done, key in keys {
+    invariant state.has_inputs_of(old state)
+    invariant if (old state).has_linked_rows() { state.has_linked_rows() }
+    invariant every i in done..keys.size { state.candidates.row(keys[i]) is not none }
+    invariant every i in 0..done {
+      (state.working.row(keys[i]) is not none) == (verdicts[i] is :chosen)
+    }
+
+    invariant every other: (Name, InputId) {
+      keys.has(other) or identical(state.working.row(other), (old state).working.row(other))
+    }
+
+    if verdicts[done] is :outdone { state.candidates.remove(key) }
+
+    is_chosen = verdicts[done] is :chosen
     if is_chosen == state.working.has(key) { continue }
     if is_chosen { state.working.insert(key, Chosen {}) } else { state.working.remove(key) }
     retirement.update_countdown(edit state, key.1, now)
@@ -95,14 +240,23 @@ const clearing_batch = 500
 
 // Removes the next batch of a closed build's measurements.
 pub fn clear_build(edit state: State, name: Name, now: Moment) {
+  claim if (old state).is_valid() { state.is_valid() }
+
+  var build = state.builds.get(name) else panic("a row that's due is there")
+  if build.is_open { panic("only a closed build is due to be cleared") }
   for key in state.measurements.all().under(name).limit(clearing_batch).keys() {
+    invariant if (old state).has_linked_rows() { state.has_linked_rows() }
+    invariant every other: Name { other == name or state.has_same_build(old state, other) }
+
     state.measurements.remove(key)
     state.candidates.remove(key)
     state.working.remove(key)
     retirement.update_countdown(edit state, key.1, now)
   }
 
-  var build = state.builds.get(name) else panic("a row that's due is there")
   build.clear_at = if state.measurements.count_under(name) == 0 { none } else { now + 1ms }
   state.builds.put(name, build)
+  prove if (old state).is_valid() { state.is_valid() } by {
+    closed_build_is_ignored(old state, state, name)
+  }
 }

@@ -67,6 +67,11 @@ pub State is saved_state.Stored {
     kept_announced =
       tx.keeps_rule("each addition and retirement is announced", is_announced(before, after))
     proved require kept_announced
+
+    // Only the tests that break a rule on purpose skip the proof.
+    if not tx.skips_proof {
+      proved require if before.is_valid() { after.is_valid() }
+    }
   }
 }
 

@@ -5,7 +5,8 @@ import server/jobs
 import server/saved_state { Tx }
 import server/verbs { Verbs }
 import ./access { Maintainer, Reader }
-import ./state { database, Countdown, GraceSeconds, InputId, State }
+import ./state { Name, database, Countdown, GraceSeconds, InputId, State }
+import ./cover
 
 pub fn add_routes(edit router: http.Router<Text>) {
   router.read("GET /grace-period", show_grace_period)
@@ -57,6 +58,8 @@ pub fn update_countdown(edit state: State, id: InputId, now: Moment) {
 }
 
 pub fn end_countdown(edit state: State, edit tx: Tx, id: InputId) {
+  claim if (old state).is_valid() { state.is_valid() }
+
   input = state.inputs.get(id) else panic("a row that's due is there")
   is_over = input.countdown is some(countdown)
     and countdown.build == state.current_build
@@ -70,9 +73,59 @@ pub fn end_countdown(edit state: State, edit tx: Tx, id: InputId) {
 
 // Each build still counts the input's branches as reached, and its working set reaches them.
 fn retire(edit state: State, id: InputId) {
+  proved require every key: (Name, InputId) { key.1 != id or state.working.row(key) is none }
+  claim if (old state).is_valid() { state.is_valid() }
+  claim every key: (Name, InputId) {
+    identical(
+      state.measurements.row(key),
+      if key.1 == id { none } else { (old state).measurements.row(key) },
+    )
+  }
+
   state.record_change(id)
   state.inputs.remove(id)
   state.contents.remove(id)
-  _ = state.measurements.remove_range_by(it => it.input, :exactly(id))
-  _ = state.candidates.remove_range_by(it => it.input, :exactly(id))
+  keys = state.measurements.all_with_key(it => it.input, id).keys()
+  prove every key in keys { key.1 == id }
+  prove every key: (Name, InputId) {
+    if key.1 == id and state.measurements.row(key) is not none { keys.has(key) }
+  }
+
+  for done, key in keys {
+    invariant every each: (Name, InputId) {
+      identical(
+        state.measurements.row(each),
+        if keys[..done].has(each) { none } else { (old state).measurements.row(each) },
+      )
+    }
+
+    invariant every each: (Name, InputId) {
+      identical(
+        state.candidates.row(each),
+        if keys[..done].has(each) { none } else { (old state).candidates.row(each) },
+      )
+    }
+
+    state.measurements.remove(key)
+    state.candidates.remove(key)
+  }
+
+  prove every key: (Name, InputId) {
+    identical(
+      state.measurements.row(key),
+      if key.1 == id { none } else { (old state).measurements.row(key) },
+    )
+  }
+
+  prove if (old state).has_linked_rows() { state.has_linked_rows() }
+  prove if (old state).records_every_report() { state.records_every_report() }
+  prove every name: Name {
+    every branch: cover.Branch {
+      state.working_set_reaches(name, branch) == (old state).working_set_reaches(name, branch)
+    }
+  }
+
+  prove every name: Name {
+    if (old state).has_exact_working_set(name) { state.has_exact_working_set(name) }
+  }
 }

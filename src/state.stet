@@ -1,12 +1,12 @@
 // The stored data. invariants.stet has the rules that every change to it has to follow.
-part invariants
+part invariants, validity
 
 import codec
 import error
 import sha256
 import server/saved_state { Tx }
 import server/store
-import ./cover { BranchCount, Branches }
+import ./cover { Branch, BranchCount, Branches }
 
 const name_characters =
   ascii_set_where(c => c is 'a'..='z' | 'A'..='Z' | '0'..='9' | '.' | '_' | '-')

@@ -1,0 +1,117 @@
+// What's true of every State that the server saves. None of this runs: a new State is proved to be
+// valid here, and invariants.stet has every route and job prove that it stays so.
+part of state
+
+pub spec fn State.is_valid(self) -> Bool {
+  @has_linked_rows()
+    and @records_every_report()
+    and every name: Name { @has_exact_working_set(name) }
+}
+
+pub proof fn new_state_is_valid() { claim State {}.is_valid() }
+
+// If the build is open, its working set reaches just the branches that it has recorded.
+pub spec fn State.has_exact_working_set(self, name: Name) -> Bool {
+  every branch: Branch {
+    if @is_open(name) {
+      @working_set_reaches(name, branch) == @build_reaches(name, branch)
+    }
+  }
+}
+
+// Each open build has recorded every branch that a kept input reaches on it.
+pub spec fn State.records_every_report(self) -> Bool {
+  every key: (Name, InputId) {
+    every branch: Branch {
+      if @is_open(key.0) and @input_reaches(key, branch) { @build_reaches(key.0, branch) }
+    }
+  }
+}
+
+// A working set is made of candidates, each of those is measured, and each measurement has its
+// build and its input.
+pub spec fn State.has_linked_rows(self) -> Bool {
+  every key: (Name, InputId) {
+    (@working.row(key) is none or @candidates.row(key) is not none)
+      and (@candidates.row(key) is none or @measurements.row(key) is not none)
+      and (@measurements.row(key) is none
+        or (@builds.row(key.0) is not none and @inputs.row(key.1) is not none))
+  }
+}
+
+pub spec fn State.is_open(self, name: Name) -> Bool { @builds.row(name)?.is_open == true }
+
+pub spec fn State.build_reaches(self, name: Name, branch: Branch) -> Bool {
+  @builds.row(name) is some(build) and build.reached.has(branch)
+}
+
+pub spec fn State.input_reaches(self, key: (Name, InputId), branch: Branch) -> Bool {
+  @measurements.row(key) is some(measurement) and measurement.branches.has(branch)
+}
+
+pub spec fn State.working_set_reaches(self, name: Name, branch: Branch) -> Bool {
+  any key: (Name, InputId) {
+    key.0 == name and @working.row(key) is not none and @input_reaches(key, branch)
+  }
+}
+
+pub spec fn State.candidates_reach(self, name: Name, branch: Branch) -> Bool {
+  any key: (Name, InputId) {
+    key.0 == name and @candidates.row(key) is not none and @input_reaches(key, branch)
+  }
+}
+
+// Whether this is `earlier` with one more report, and no other change to what has been reached.
+pub spec fn State.adds_report(
+  self,
+  earlier: State,
+  key: (Name, InputId),
+  branches: [Branch],
+) -> Bool {
+  (every each: (Name, InputId) {
+    (@measurements.row(each) is not none)
+      == (each == key or earlier.measurements.row(each) is not none)
+  })
+    and (every each: (Name, InputId) {
+      every branch: Branch {
+        @input_reaches(each, branch)
+          == (earlier.input_reaches(each, branch) or (each == key and branches.has(branch)))
+      }
+    })
+    and (every name: Name {
+      every branch: Branch {
+        @build_reaches(name, branch)
+          == (earlier.build_reaches(name, branch) or (name == key.0 and branches.has(branch)))
+      }
+    })
+}
+
+// Whether a build, its measurements and its working set are just as they were.
+pub spec fn State.has_same_build(self, earlier: State, name: Name) -> Bool {
+  identical(@builds.row(name), earlier.builds.row(name)) and every key: (Name, InputId) {
+    if key.0 == name {
+      identical(@measurements.row(key), earlier.measurements.row(key))
+        and identical(@working.row(key), earlier.working.row(key))
+    }
+  }
+}
+
+pub proof fn same_build_stays_exact(before: State, after: State, name: Name) {
+  require before.has_exact_working_set(name), after.has_same_build(before, name)
+  claim after.has_exact_working_set(name)
+}
+
+pub proof fn closed_build_is_ignored(before: State, after: State, name: Name) {
+  require before.is_valid(), after.has_linked_rows(), not after.is_open(name)
+  require every other: Name { other == name or after.has_same_build(before, other) }
+  claim after.is_valid()
+
+  prove every other: Name {
+    if other != name { after.has_exact_working_set(other) }
+  } by {
+    same_build_stays_exact(before, after, other)
+  }
+
+  prove every key: (Name, InputId) { key.0 == name or after.has_same_build(before, key.0) }
+  prove after.records_every_report()
+}
