@@ -36,6 +36,12 @@ pub fn add_input(edit state: State, id: InputId, content: [u8], contributor: Str
 pub fn report(edit state: State, tx: Tx, name: Name, id: InputId, branches: [Branch]) {
   claim state.has_inputs_of(old state)
   claim if succeeds and (old state).is_valid() { state.is_valid() }
+  claim if succeeds {
+    state.keeps_coverage_of(old state) and state.keeps_builds_apart(old state)
+  }
+
+  // It's refused only for a build that isn't open, an input that isn't kept or an unknown branch.
+  claim succeeds == is_acceptable(old state, name, id, branches)
 
   // The report is recorded as it was sent, and no other build changes.
   claim if succeeds { state.adds_report(old state, (name, id), branches) }
@@ -63,6 +69,13 @@ pub fn report(edit state: State, tx: Tx, name: Name, id: InputId, branches: [Bra
   } by {
     same_build_stays_exact(before, state, other)
   }
+}
+
+spec fn is_acceptable(state: State, name: Name, id: InputId, branches: [Branch]) -> Bool {
+  state.builds.row(name) is some(build)
+    and build.is_open
+    and state.inputs.row(id) is not none
+    and every branch in branches { branch < build.branch_count }
 }
 
 // Saves a report, and makes its input a candidate for the working set.
@@ -241,10 +254,12 @@ const clearing_batch = 500
 // Removes the next batch of a closed build's measurements.
 pub fn clear_build(edit state: State, name: Name, now: Moment) {
   claim if (old state).is_valid() { state.is_valid() }
+  claim state.keeps_coverage_of(old state) and state.keeps_builds_apart(old state)
 
   var build = state.builds.get(name) else panic("a row that's due is there")
   if build.is_open { panic("only a closed build is due to be cleared") }
   for key in state.measurements.all().under(name).limit(clearing_batch).keys() {
+    invariant every each: (Name, InputId) { not state.is_newly_measured(old state, each) }
     invariant if (old state).has_linked_rows() { state.has_linked_rows() }
     invariant every other: Name { other == name or state.has_same_build(old state, other) }
 

@@ -35,6 +35,10 @@ fn view(state: State, id: InputId) -> InputView {
 data Upload is Json { content: Content, branches: List<Branch> }
 
 fn accept(by: Contributor, request: Request, build: Name, sent: Upload) -> Response {
+  claim before corpus.report(_, _, name, _, branches) {
+    name == build and branches == sent.branches
+  }
+
   id = id_of(sent.content)
   database.write(request, by.caller, (state, tx) => {
     is_new = corpus.add_input(edit state, id, sent.content, tx.user_id)
@@ -46,6 +50,10 @@ fn accept(by: Contributor, request: Request, build: Name, sent: Upload) -> Respo
 data Report is Json { branches: List<Branch> }
 
 fn measure(by: Contributor, request: Request, build: Name, id: InputId, sent: Report) -> Response {
+  claim before corpus.report(_, _, name, input, branches) {
+    name == build and input == id and branches == sent.branches
+  }
+
   database.write(request, by.caller, (state, tx) => {
     corpus.report(edit state, tx, build, id, sent.branches)
     http.json_of(200, view(state, id))

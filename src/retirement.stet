@@ -59,6 +59,7 @@ pub fn update_countdown(edit state: State, id: InputId, now: Moment) {
 
 pub fn end_countdown(edit state: State, edit tx: Tx, id: InputId) {
   claim if (old state).is_valid() { state.is_valid() }
+  claim state.keeps_coverage_of(old state) and state.keeps_builds_apart(old state)
 
   input = state.inputs.get(id) else panic("a row that's due is there")
   is_over = input.countdown is some(countdown)
@@ -75,6 +76,7 @@ pub fn end_countdown(edit state: State, edit tx: Tx, id: InputId) {
 fn retire(edit state: State, id: InputId) {
   proved require every key: (Name, InputId) { key.1 != id or state.working.row(key) is none }
   claim if (old state).is_valid() { state.is_valid() }
+  claim state.keeps_coverage_of(old state) and state.keeps_builds_apart(old state)
   claim every key: (Name, InputId) {
     identical(
       state.measurements.row(key),

@@ -61,6 +61,43 @@ pub spec fn State.candidates_reach(self, name: Name, branch: Branch) -> Bool {
   }
 }
 
+// No branch is forgotten by an open build, or by a kept input's measurement on one.
+pub spec fn State.keeps_coverage_of(self, earlier: State) -> Bool {
+  by_builds = every name: Name {
+    every branch: Branch {
+      if @is_open(name) and earlier.build_reaches(name, branch) { @build_reaches(name, branch) }
+    }
+  }
+
+  by_inputs = every key: (Name, InputId) {
+    if @is_open(key.0)
+        and @inputs.row(key.1) is not none
+        and earlier.measurements.row(key) is not none {
+      @measurements.row(key) is not none and every branch: Branch {
+        if earlier.input_reaches(key, branch) { @input_reaches(key, branch) }
+      }
+    }
+  }
+
+  by_builds and by_inputs
+}
+
+// All that has been measured since `earlier` is on one build, which was already open then.
+pub spec fn State.keeps_builds_apart(self, earlier: State) -> Bool {
+  every key: (Name, InputId) {
+    if @is_newly_measured(earlier, key) {
+      earlier.is_open(key.0) and every other: (Name, InputId) {
+        if @is_newly_measured(earlier, other) { other.0 == key.0 }
+      }
+    }
+  }
+}
+
+pub spec fn State.is_newly_measured(self, earlier: State, key: (Name, InputId)) -> Bool {
+  @measurements.row(key) is not none
+    and not identical(@measurements.row(key), earlier.measurements.row(key))
+}
+
 // Whether this is `earlier` with one more report, and no other change to what has been reached.
 pub spec fn State.adds_report(
   self,
@@ -68,22 +105,22 @@ pub spec fn State.adds_report(
   key: (Name, InputId),
   branches: [Branch],
 ) -> Bool {
-  (every each: (Name, InputId) {
-    (@measurements.row(each) is not none)
-      == (each == key or earlier.measurements.row(each) is not none)
-  })
-    and (every each: (Name, InputId) {
-      every branch: Branch {
-        @input_reaches(each, branch)
-          == (earlier.input_reaches(each, branch) or (each == key and branches.has(branch)))
-      }
-    })
-    and (every name: Name {
-      every branch: Branch {
-        @build_reaches(name, branch)
-          == (earlier.build_reaches(name, branch) or (name == key.0 and branches.has(branch)))
-      }
-    })
+  just_it_is_measured = @measurements.row(key) is not none and every other: (Name, InputId) {
+    other == key or identical(@measurements.row(other), earlier.measurements.row(other))
+  }
+
+  input_gains_them = every branch: Branch {
+    @input_reaches(key, branch) == (earlier.input_reaches(key, branch) or branches.has(branch))
+  }
+
+  just_its_build_gains_them = every name: Name {
+    every branch: Branch {
+      @build_reaches(name, branch)
+        == (earlier.build_reaches(name, branch) or (name == key.0 and branches.has(branch)))
+    }
+  }
+
+  just_it_is_measured and input_gains_them and just_its_build_gains_them
 }
 
 // Whether a build, its measurements and its working set are just as they were.
