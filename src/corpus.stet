@@ -56,6 +56,7 @@ pub fn report(edit state: State, tx: Tx, name: Name, id: InputId, branches: [Bra
 
   prove every other: Name { other == name or state.has_same_build(before, other) }
   prove if before.is_valid() { state.has_linked_rows() }
+  prove if before.is_valid() { state.has_true_ranks() }
   prove if before.is_valid() { state.records_every_report() }
   prove if before.is_valid() { state.has_exact_working_set(name) } by {
     prove before.has_exact_working_set(name)
@@ -83,6 +84,7 @@ fn add_measurement(edit state: State, tx: Tx, name: Name, id: InputId, branches:
   claim if succeeds { state.adds_report(old state, (name, id), branches) }
   claim every other: Name { other == name or state.has_same_build(old state, other) }
   claim if (old state).has_linked_rows() { state.has_linked_rows() }
+  claim if (old state).has_true_ranks() { state.has_true_ranks() }
   claim if (old state).records_every_report() { state.records_every_report() }
   claim if succeeds and (old state).has_linked_rows() and (old state).has_exact_working_set(name) {
     every branch: Branch {
@@ -131,11 +133,44 @@ fn ranked_candidates(state: State, name: Name) -> List<(Name, InputId)> {
     if key.0 == name and state.candidates.row(key) is not none { result.has(key) }
   }
 
-  claim result.all_distinct(key => key)
+  claim if state.has_true_ranks() { is_shortest_first(state, result) }
 
   keys = state.candidates.all_by(it => it.rank).under(name).keys()
+  prove every key in keys { key.0 == name and state.candidates.row(key) is not none }
+  prove every j in 0..keys.size {
+    every i in 0..j { ranked_size(state, keys[i]) <= ranked_size(state, keys[j]) }
+  }
 
-  // The store promises this too, but not in a form that a proof can use.
+  prove every j in 0..keys.size {
+    every i in 0..j {
+      if ranked_size(state, keys[i]) == ranked_size(state, keys[j]) {
+        ranked_arrival(state, keys[i]) <= ranked_arrival(state, keys[j])
+      }
+    }
+  }
+
+  prove every key in keys {
+    if state.has_true_ranks() {
+      ranked_size(state, key) == state.size_of(key.1)
+        and ranked_arrival(state, key) == state.arrival_of(key.1)
+    }
+  }
+
+  keys
+}
+
+spec fn ranked_size(state: State, key: (Name, InputId)) -> Int {
+  state.candidates.row(key)?.rank.size else 0
+}
+
+spec fn ranked_arrival(state: State, key: (Name, InputId)) -> Int {
+  state.candidates.row(key)?.rank.arrival else 0
+}
+
+// The store promises this of an index's walk, but not in a form that a proof can use.
+fn check_distinct(keys: [(Name, InputId)]) {
+  claim keys.all_distinct(key => key)
+
   var seen = Set<InputId>()
   for done, key in keys {
     invariant every i in 0..done { seen.has(keys[i].1) }
@@ -146,22 +181,70 @@ fn ranked_candidates(state: State, name: Name) -> List<(Name, InputId)> {
     if seen.has(key.1) { panic("a candidate has one rank") }
     seen.add(key.1)
   }
+}
 
-  keys
+spec fn is_shortest_first(state: State, keys: [(Name, InputId)]) -> Bool {
+  every j in 0..keys.size {
+    every i in 0..j { not state.prefers(keys[j].1, keys[i].1) }
+  }
+}
+
+// Whether this member of a working set is the only one with this branch, and no candidate that has
+// it was to be preferred.
+spec fn is_best_for(before: State, after: State, key: (Name, InputId), branch: Branch) -> Bool {
+  before.input_reaches(key, branch) and every other: (Name, InputId) {
+    if other != key
+        and other.0 == key.0
+        and before.candidates.row(other) is not none
+        and before.input_reaches(other, branch) {
+      after.working.row(other) is none and not before.prefers(other.1, key.1)
+    }
+  }
 }
 
 fn choose_working_set(edit state: State, name: Name, branch_count: BranchCount, now: Moment) {
   claim state.has_inputs_of(old state)
   claim if (old state).has_linked_rows() { state.has_linked_rows() }
+  claim if (old state).has_true_ranks() { state.has_true_ranks() }
   claim every other: Name { other == name or state.has_same_build(old state, other) }
   claim every branch: Branch {
     if (old state).candidates_reach(name, branch) { state.working_set_reaches(name, branch) }
   }
 
+  claim every key: (Name, InputId) {
+    if (old state).has_linked_rows()
+        and (old state).has_true_ranks()
+        and key.0 == name
+        and state.working.row(key) is not none {
+      any branch: Branch { is_best_for(old state, state, key, branch) }
+    }
+  }
+
   spec before = state
   keys = ranked_candidates(state, name)
+  check_distinct(keys)
   verdicts = judge(state, keys, branch_count)
   apply_verdicts(edit state, keys, verdicts, now)
+  prove every i in 0..keys.size {
+    every branch: Branch {
+      if before.has_true_ranks() and is_first_for(before, keys, verdicts, i, branch) {
+        is_best_for(before, state, keys[i], branch)
+      }
+    }
+  }
+
+  prove every i in 0..keys.size {
+    if before.has_true_ranks() and verdicts[i] is :chosen {
+      any branch: Branch { is_best_for(before, state, keys[i], branch) }
+    }
+  }
+
+  prove every key: (Name, InputId) {
+    if before.has_linked_rows() and key.0 == name and state.working.row(key) is not none {
+      keys.has(key)
+    }
+  }
+
   prove every key: (Name, InputId) {
     if key.0 != name { not keys.has(key) }
   }
@@ -185,6 +268,12 @@ fn judge(state: State, keys: [(Name, InputId)], branch_count: BranchCount) -> Li
     }
   }
 
+  claim every i in 0..keys.size {
+    if result[i] is :chosen {
+      any branch: Branch { is_first_for(state, keys, result, i, branch) }
+    }
+  }
+
   reached =
     keys.map(key => state.measurements.get(key)?.branches else panic("a candidate is measured"))
   prove every i in 0..keys.size {
@@ -196,11 +285,26 @@ fn judge(state: State, keys: [(Name, InputId)], branch_count: BranchCount) -> Li
   cover.choose(reached, branch_count)
 }
 
+spec fn is_first_for(
+  state: State,
+  keys: [(Name, InputId)],
+  verdicts: [Verdict],
+  at: Int,
+  branch: Branch,
+) -> Bool {
+  0 <= at < keys.size and state.input_reaches(keys[at], branch) and every other in 0..keys.size {
+    if other != at and state.input_reaches(keys[other], branch) {
+      other > at and verdicts.get(other) is not some(:chosen)
+    }
+  }
+}
+
 fn apply_verdicts(edit state: State, keys: [(Name, InputId)], verdicts: [Verdict], now: Moment) {
   proved require verdicts.size == keys.size and keys.all_distinct(key => key)
   proved require every key in keys { state.candidates.row(key) is not none }
   claim state.has_inputs_of(old state)
   claim if (old state).has_linked_rows() { state.has_linked_rows() }
+  claim if (old state).has_true_ranks() { state.has_true_ranks() }
   claim every i in 0..keys.size {
     (state.working.row(keys[i]) is not none) == (verdicts[i] is :chosen)
   }
@@ -212,6 +316,7 @@ fn apply_verdicts(edit state: State, keys: [(Name, InputId)], verdicts: [Verdict
   for done, key in keys {
     invariant state.has_inputs_of(old state)
     invariant if (old state).has_linked_rows() { state.has_linked_rows() }
+    invariant if (old state).has_true_ranks() { state.has_true_ranks() }
     invariant every i in done..keys.size { state.candidates.row(keys[i]) is not none }
     invariant every i in 0..done {
       (state.working.row(keys[i]) is not none) == (verdicts[i] is :chosen)
@@ -253,14 +358,17 @@ const clearing_batch = 500
 
 // Removes the next batch of a closed build's measurements.
 pub fn clear_build(edit state: State, name: Name, now: Moment) {
+  claim state.has_inputs_of(old state)
   claim if (old state).is_valid() { state.is_valid() }
   claim state.keeps_coverage_of(old state) and state.keeps_builds_apart(old state)
 
   var build = state.builds.get(name) else panic("a row that's due is there")
   if build.is_open { panic("only a closed build is due to be cleared") }
   for key in state.measurements.all().under(name).limit(clearing_batch).keys() {
+    invariant state.has_inputs_of(old state)
     invariant every each: (Name, InputId) { not state.is_newly_measured(old state, each) }
     invariant if (old state).has_linked_rows() { state.has_linked_rows() }
+    invariant if (old state).has_true_ranks() { state.has_true_ranks() }
     invariant every other: Name { other == name or state.has_same_build(old state, other) }
 
     state.measurements.remove(key)

@@ -71,6 +71,7 @@ pub State is saved_state.Stored {
     // Only the tests that break a rule on purpose skip the proof.
     if not tx.skips_proof {
       proved require if before.is_valid() { after.is_valid() }
+      proved require after.keeps_ranks_of(before)
       proved require after.keeps_coverage_of(before)
       proved require after.keeps_builds_apart(before)
     }

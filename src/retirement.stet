@@ -45,6 +45,9 @@ pub fn standing(state: State, id: InputId) -> Standing {
 // Starts or stops an input's countdown, or leaves it running. Call this after anything that may
 // have changed the input's standing.
 pub fn update_countdown(edit state: State, id: InputId, now: Moment) {
+  claim state.has_inputs_of(old state)
+  claim if (old state).has_true_ranks() { state.has_true_ranks() }
+
   var input = state.inputs.get(id) else panic("only an input that's kept has a standing")
   if standing(state, id) is :redundant and state.current_build is some(build) {
     if input.countdown?.build == build { return }
@@ -120,6 +123,7 @@ fn retire(edit state: State, id: InputId) {
   }
 
   prove if (old state).has_linked_rows() { state.has_linked_rows() }
+  prove if (old state).has_linked_rows() and (old state).has_true_ranks() { state.has_true_ranks() }
   prove if (old state).records_every_report() { state.records_every_report() }
   prove every name: Name {
     every branch: cover.Branch {

@@ -164,10 +164,4 @@ pub fn State.record_change(edit self, id: InputId) {
   @changes.put(id, Change { revision: @revision })
 }
 
-pub spec fn State.has_inputs_of(self, earlier: State) -> Bool {
-  every id: InputId {
-    if earlier.inputs.row(id) is not none { @inputs.row(id) is not none }
-  }
-}
-
 pub const database = saved_state.Database<State>.new()

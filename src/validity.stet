@@ -4,6 +4,7 @@ part of state
 
 pub spec fn State.is_valid(self) -> Bool {
   @has_linked_rows()
+    and @has_true_ranks()
     and @records_every_report()
     and every name: Name { @has_exact_working_set(name) }
 }
@@ -39,6 +40,26 @@ pub spec fn State.has_linked_rows(self) -> Bool {
   }
 }
 
+// An input's rank has its content's size, and a candidate has its input's rank.
+pub spec fn State.has_true_ranks(self) -> Bool {
+  of_inputs = every id: InputId { @inputs.row(id)?.rank.size == @contents.row(id)?.size }
+  of_candidates = every key: (Name, InputId) {
+    if @candidates.row(key) is some(candidate) { @inputs.row(key.1)?.rank == candidate.rank }
+  }
+
+  of_inputs and of_candidates
+}
+
+pub spec fn State.size_of(self, id: InputId) -> Int { @contents.row(id)?.size else 0 }
+
+pub spec fn State.arrival_of(self, id: InputId) -> Int { @inputs.row(id)?.rank.arrival else 0 }
+
+// Whether the first input is shorter than the second, or is as short and arrived before it.
+pub spec fn State.prefers(self, first: InputId, second: InputId) -> Bool {
+  @size_of(first) < @size_of(second)
+    or (@size_of(first) == @size_of(second) and @arrival_of(first) < @arrival_of(second))
+}
+
 pub spec fn State.is_open(self, name: Name) -> Bool { @builds.row(name)?.is_open == true }
 
 pub spec fn State.build_reaches(self, name: Name, branch: Branch) -> Bool {
@@ -58,6 +79,17 @@ pub spec fn State.working_set_reaches(self, name: Name, branch: Branch) -> Bool 
 pub spec fn State.candidates_reach(self, name: Name, branch: Branch) -> Bool {
   any key: (Name, InputId) {
     key.0 == name and @candidates.row(key) is not none and @input_reaches(key, branch)
+  }
+}
+
+// The same inputs are kept, with the same ranks.
+pub spec fn State.has_inputs_of(self, earlier: State) -> Bool {
+  every id: InputId { @inputs.row(id)?.rank == earlier.inputs.row(id)?.rank }
+}
+
+pub spec fn State.keeps_ranks_of(self, earlier: State) -> Bool {
+  every id: InputId {
+    if @inputs.row(id) is some(now) and earlier.inputs.row(id) is some(was) { now.rank == was.rank }
   }
 }
 
@@ -139,7 +171,10 @@ pub proof fn same_build_stays_exact(before: State, after: State, name: Name) {
 }
 
 pub proof fn closed_build_is_ignored(before: State, after: State, name: Name) {
-  require before.is_valid(), after.has_linked_rows(), not after.is_open(name)
+  require before.is_valid(),
+    after.has_linked_rows(),
+    after.has_true_ranks(),
+    not after.is_open(name)
   require every other: Name { other == name or after.has_same_build(before, other) }
   claim after.is_valid()
 
