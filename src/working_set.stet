@@ -1,0 +1,232 @@
+// Chooses a build's working set from its candidates, and stores it.
+import ./cover
+import ./retirement
+import ./state
+
+pub fn choose_working_set(
+  edit state: state.State,
+  name: state.Name,
+  branch_count: cover.BranchCount,
+  now: Moment,
+) {
+  claim state.has_inputs_of(old state)
+  claim if (old state).has_linked_rows() { state.has_linked_rows() }
+  claim if (old state).has_true_ranks() { state.has_true_ranks() }
+  claim every other: state.Name { other == name or state.has_same_build(old state, other) }
+  claim every branch: cover.Branch {
+    if (old state).candidates_reach(name, branch) { state.working_set_reaches(name, branch) }
+  }
+
+  claim every key: (state.Name, state.InputId) {
+    if (old state).has_linked_rows()
+        and (old state).has_true_ranks()
+        and key.0 == name
+        and state.working.row(key) is not none {
+      any branch: cover.Branch { is_best_for(old state, state, key, branch) }
+    }
+  }
+
+  spec before = state
+  keys = ranked_candidates(state, name)
+  check_distinct(keys)
+  verdicts = judge(state, keys, branch_count)
+  apply_verdicts(edit state, keys, verdicts, now)
+  prove every i in 0..keys.size {
+    every branch: cover.Branch {
+      if before.has_true_ranks() and is_first_for(before, keys, verdicts, i, branch) {
+        is_best_for(before, state, keys[i], branch)
+      }
+    }
+  }
+
+  prove every i in 0..keys.size {
+    if before.has_true_ranks() and verdicts[i] is :chosen {
+      any branch: cover.Branch { is_best_for(before, state, keys[i], branch) }
+    }
+  }
+
+  prove every key: (state.Name, state.InputId) {
+    if before.has_linked_rows() and key.0 == name and state.working.row(key) is not none {
+      keys.has(key)
+    }
+  }
+
+  prove every key: (state.Name, state.InputId) {
+    if key.0 != name { not keys.has(key) }
+  }
+
+  prove every key in keys {
+    every branch: cover.Branch {
+      if before.input_reaches(key, branch) { state.working_set_reaches(name, branch) }
+    }
+  }
+}
+
+// Whether this member of a working set is the only one with this branch, and no candidate that has
+// it was to be preferred.
+spec fn is_best_for(
+  before: state.State,
+  after: state.State,
+  key: (state.Name, state.InputId),
+  branch: cover.Branch,
+) -> Bool {
+  before.input_reaches(key, branch) and every other: (state.Name, state.InputId) {
+    if other != key
+        and other.0 == key.0
+        and before.candidates.row(other) is not none
+        and before.input_reaches(other, branch) {
+      after.working.row(other) is none and not before.prefers(other.1, key.1)
+    }
+  }
+}
+
+// Returns a build's candidates, shortest first.
+fn ranked_candidates(state: state.State, name: state.Name) -> List<(state.Name, state.InputId)> {
+  claim every key in result { key.0 == name and state.candidates.row(key) is not none }
+  claim every key: (state.Name, state.InputId) {
+    if key.0 == name and state.candidates.row(key) is not none { result.has(key) }
+  }
+
+  claim if state.has_true_ranks() { is_shortest_first(state, result) }
+
+  keys = state.candidates.all_by(it => it.rank).under(name).keys()
+  prove every key in keys { key.0 == name and state.candidates.row(key) is not none }
+  prove every j in 0..keys.size {
+    every i in 0..j { ranked_size(state, keys[i]) <= ranked_size(state, keys[j]) }
+  }
+
+  prove every j in 0..keys.size {
+    every i in 0..j {
+      if ranked_size(state, keys[i]) == ranked_size(state, keys[j]) {
+        ranked_arrival(state, keys[i]) <= ranked_arrival(state, keys[j])
+      }
+    }
+  }
+
+  prove every key in keys {
+    if state.has_true_ranks() {
+      ranked_size(state, key) == state.size_of(key.1)
+        and ranked_arrival(state, key) == state.arrival_of(key.1)
+    }
+  }
+
+  keys
+}
+
+spec fn ranked_size(state: state.State, key: (state.Name, state.InputId)) -> Int {
+  state.candidates.row(key)?.rank.size else 0
+}
+
+spec fn ranked_arrival(state: state.State, key: (state.Name, state.InputId)) -> Int {
+  state.candidates.row(key)?.rank.arrival else 0
+}
+
+// The store promises this of an index's walk, but not in a form that a proof can use.
+fn check_distinct(keys: [(state.Name, state.InputId)]) {
+  claim keys.all_distinct(key => key)
+
+  var seen = Set<state.InputId>()
+  for done, key in keys {
+    invariant every i in 0..done { seen.has(keys[i].1) }
+    invariant every j in 0..done {
+      every i in 0..j { keys[i] != keys[j] }
+    }
+
+    if seen.has(key.1) { panic("a candidate has one rank") }
+    seen.add(key.1)
+  }
+}
+
+spec fn is_shortest_first(state: state.State, keys: [(state.Name, state.InputId)]) -> Bool {
+  every j in 0..keys.size {
+    every i in 0..j { not state.prefers(keys[j].1, keys[i].1) }
+  }
+}
+
+fn judge(
+  state: state.State,
+  keys: [(state.Name, state.InputId)],
+  branch_count: cover.BranchCount,
+) -> List<cover.Verdict> {
+  claim result.size == keys.size
+  claim every key in keys {
+    every branch: cover.Branch {
+      if state.input_reaches(key, branch) {
+        any i in 0..keys.size {
+          result[i] is :chosen and state.input_reaches(keys[i], branch)
+        }
+      }
+    }
+  }
+
+  claim every i in 0..keys.size {
+    if result[i] is :chosen {
+      any branch: cover.Branch { is_first_for(state, keys, result, i, branch) }
+    }
+  }
+
+  reached =
+    keys.map(key => state.measurements.get(key)?.branches else panic("a candidate is measured"))
+  prove every i in 0..keys.size {
+    every branch: cover.Branch {
+      state.input_reaches(keys[i], branch) == reached[i].has(branch)
+    }
+  }
+
+  cover.choose(reached, branch_count)
+}
+
+spec fn is_first_for(
+  state: state.State,
+  keys: [(state.Name, state.InputId)],
+  verdicts: [cover.Verdict],
+  at: Int,
+  branch: cover.Branch,
+) -> Bool {
+  0 <= at < keys.size and state.input_reaches(keys[at], branch) and every other in 0..keys.size {
+    if other != at and state.input_reaches(keys[other], branch) {
+      other > at and verdicts.get(other) is not some(:chosen)
+    }
+  }
+}
+
+fn apply_verdicts(
+  edit state: state.State,
+  keys: [(state.Name, state.InputId)],
+  verdicts: [cover.Verdict],
+  now: Moment,
+) {
+  proved require verdicts.size == keys.size and keys.all_distinct(key => key)
+  proved require every key in keys { state.candidates.row(key) is not none }
+  claim state.has_inputs_of(old state)
+  claim if (old state).has_linked_rows() { state.has_linked_rows() }
+  claim if (old state).has_true_ranks() { state.has_true_ranks() }
+  claim every i in 0..keys.size {
+    (state.working.row(keys[i]) is not none) == (verdicts[i] is :chosen)
+  }
+
+  claim every key: (state.Name, state.InputId) {
+    keys.has(key) or identical(state.working.row(key), (old state).working.row(key))
+  }
+
+  for done, key in keys {
+    invariant state.has_inputs_of(old state)
+    invariant if (old state).has_linked_rows() { state.has_linked_rows() }
+    invariant if (old state).has_true_ranks() { state.has_true_ranks() }
+    invariant every i in done..keys.size { state.candidates.row(keys[i]) is not none }
+    invariant every i in 0..done {
+      (state.working.row(keys[i]) is not none) == (verdicts[i] is :chosen)
+    }
+
+    invariant every other: (state.Name, state.InputId) {
+      keys.has(other) or identical(state.working.row(other), (old state).working.row(other))
+    }
+
+    if verdicts[done] is :outdone { state.candidates.remove(key) }
+
+    is_chosen = verdicts[done] is :chosen
+    if is_chosen == state.working.has(key) { continue }
+    if is_chosen { state.working.insert(key, state.Chosen {}) } else { state.working.remove(key) }
+    retirement.update_countdown(edit state, key.1, now)
+  }
+}
