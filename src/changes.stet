@@ -25,18 +25,111 @@ fn list(_: Reader, request: Request, wanted: Wanted) -> Changes {
   database.read(request, state => changes_since(state, wanted.since, wanted.limit))
 }
 
-pub fn changes_since(state: State, since: Int, limit: PageSize) -> Changes {
+pub fn changes_since(state: State, since: Revision, limit: PageSize) -> Changes {
+  claim fails == (since > state.revision)
+  claim if succeeds and state.has_complete_feed() { is_page(state, since, result) }
+  claim if succeeds { result.added.size + result.retired.size <= limit }
+
   if since > state.revision {
     fail error.conflict("this corpus has no such revision, so start again from 0", code: "ahead")
   }
 
-  var found = Changes { next: since }
-  for row in state.changes.all_by(it => it.revision).after(since).limit(limit) {
-    id = row.key()
-    if state.inputs.has(id) { found.added.push(id) } else { found.retired.push(id) }
-    found.next = row.value().revision
+  ids = changed_ids(state, since, limit)
+  next = if ids.last() is some(id) {
+    state.changes.get(id)?.revision else panic("a walk's rows are there")
+  } else {
+    since
   }
 
-  found.has_more = found.next < state.revision
-  found
+  prove every id: InputId {
+    if state.has_complete_feed() { ids.has(id) == (since < state.revision_of(id) <= next) }
+  }
+
+  Changes {
+    added: ids.filter(id => state.inputs.has(id)),
+    retired: ids.filter(id => not state.inputs.has(id)),
+    next,
+    has_more: next < state.revision,
+  }
+}
+
+// A page has just the changes from `since` to its `next`, each in the right list. If there are any
+// to send, it moves the cursor on, so a machine that keeps asking comes to the end.
+spec fn is_page(state: State, since: Int, page: Changes) -> Bool {
+  has_just_its_changes = every id: InputId {
+    is_due = since < state.revision_of(id) <= page.next
+    page.added.has(id) == (is_due and state.is_kept(id))
+      and page.retired.has(id) == (is_due and not state.is_kept(id))
+  }
+
+  has_just_its_changes
+    and since <= page.next <= state.revision
+    and (since < page.next or since == state.revision)
+    and page.has_more == (page.next < state.revision)
+}
+
+// Returns the first inputs whose last change came after `since`.
+fn changed_ids(state: State, since: Revision, limit: PageSize) -> List<InputId> {
+  claim result.size <= limit
+  claim every id in result {
+    since < state.revision_of(id) <= state.revision_of(result[result.size - 1])
+  }
+
+  claim every id: InputId {
+    if since < state.revision_of(id) and not result.has(id) {
+      result.last() is some(last) and state.revision_of(last) <= state.revision_of(id)
+    }
+  }
+
+  state.changes.all_by(it => it.revision).after(since).limit(limit).keys()
+}
+
+// A test machine is in step if it's right about each input that hasn't changed since its cursor.
+// These lemmas follow one input, which the machine either holds or doesn't. Together they cover any
+// order of pages and changes.
+spec fn is_in_step(state: State, cursor: Int, id: InputId, holds: Bool) -> Bool {
+  0 <= cursor <= state.revision and (state.revision_of(id) > cursor or holds == state.is_kept(id))
+}
+
+pub proof fn new_machine_is_in_step(state: State, id: InputId) {
+  require state.is_valid()
+  claim is_in_step(state, 0, id, holds: false)
+}
+
+pub proof fn change_leaves_machine_in_step(
+  before: State,
+  after: State,
+  cursor: Int,
+  id: InputId,
+  holds: Bool,
+) {
+  require is_in_step(before, cursor, id, holds), after.announces_changes_from(before)
+  claim is_in_step(after, cursor, id, holds)
+}
+
+pub proof fn page_leaves_machine_in_step(
+  state: State,
+  cursor: Int,
+  page: Changes,
+  id: InputId,
+  holds: Bool,
+) {
+  require is_in_step(state, cursor, id, holds), is_page(state, cursor, page)
+  claim is_in_step(state, page.next, id, holds_after(page, id, holds))
+}
+
+pub proof fn last_page_leaves_just_what_is_kept(
+  state: State,
+  cursor: Int,
+  page: Changes,
+  id: InputId,
+  holds: Bool,
+) {
+  require state.is_valid(), is_in_step(state, cursor, id, holds)
+  require is_page(state, cursor, page), not page.has_more
+  claim holds_after(page, id, holds) == state.is_kept(id)
+}
+
+spec fn holds_after(page: Changes, id: InputId, held: Bool) -> Bool {
+  (held or page.added.has(id)) and not page.retired.has(id)
 }

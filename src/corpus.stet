@@ -58,6 +58,7 @@ pub fn report(edit state: State, tx: Tx, name: Name, id: InputId, branches: [Bra
   prove every other: Name { other == name or state.has_same_build(before, other) }
   prove if before.is_valid() { state.has_linked_rows() }
   prove if before.is_valid() { state.has_true_ranks() }
+  prove if before.is_valid() { state.has_complete_feed() }
   prove if before.is_valid() { state.records_every_report() }
   prove if before.is_valid() { state.has_exact_working_set(name) } by {
     prove before.has_exact_working_set(name)

@@ -74,6 +74,7 @@ pub State is saved_state.Stored {
       proved require after.keeps_ranks_of(before)
       proved require after.keeps_coverage_of(before)
       proved require after.keeps_builds_apart(before)
+      proved require after.announces_changes_from(before)
     }
   }
 }

@@ -123,6 +123,8 @@ fn retire(edit state: State, id: InputId) {
   }
 
   prove if (old state).has_linked_rows() { state.has_linked_rows() }
+  prove state.revision_of(id) == state.revision
+  prove if (old state).has_complete_feed() { state.has_complete_feed() }
   prove if (old state).has_linked_rows() and (old state).has_true_ranks() { state.has_true_ranks() }
   prove if (old state).records_every_report() { state.records_every_report() }
   prove every name: Name {

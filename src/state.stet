@@ -160,6 +160,8 @@ pub State is store.Tables
 
 // Call this when an input is added or retired.
 pub fn State.record_change(edit self, id: InputId) {
+  claim @revision_of(id) == @revision
+
   @revision += 1
   @changes.put(id, Change { revision: @revision })
 }

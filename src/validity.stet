@@ -5,6 +5,7 @@ part of state
 pub spec fn State.is_valid(self) -> Bool {
   @has_linked_rows()
     and @has_true_ranks()
+    and @has_complete_feed()
     and @records_every_report()
     and every name: Name { @has_exact_working_set(name) }
 }
@@ -50,6 +51,30 @@ pub spec fn State.has_true_ranks(self) -> Bool {
   of_inputs and of_candidates
 }
 
+// Each input that's kept is in the list of changes, each change has a revision of its own, and the
+// State's revision is that of the last.
+pub spec fn State.has_complete_feed(self) -> Bool {
+  all_listed = every id: InputId {
+    if @inputs.row(id) is not none or @changes.row(id) is not none {
+      0 < @revision_of(id) <= @revision
+    }
+  }
+
+  all_distinct = every first: InputId {
+    every second: InputId {
+      if 0 < @revision_of(first) and @revision_of(first) == @revision_of(second) { first == second }
+    }
+  }
+
+  ends_at_revision = @revision == 0 or any id: InputId { @revision_of(id) == @revision }
+  @revision >= 0 and all_listed and all_distinct and ends_at_revision
+}
+
+// When an input was last added or retired, or 0 if it never was.
+pub spec fn State.revision_of(self, id: InputId) -> Int { @changes.row(id)?.revision else 0 }
+
+pub spec fn State.is_kept(self, id: InputId) -> Bool { @inputs.row(id) is not none }
+
 pub spec fn State.size_of(self, id: InputId) -> Int { @contents.row(id)?.size else 0 }
 
 pub spec fn State.arrival_of(self, id: InputId) -> Int { @inputs.row(id)?.rank.arrival else 0 }
@@ -90,6 +115,14 @@ pub spec fn State.has_inputs_of(self, earlier: State) -> Bool {
 pub spec fn State.keeps_ranks_of(self, earlier: State) -> Bool {
   every id: InputId {
     if @inputs.row(id) is some(now) and earlier.inputs.row(id) is some(was) { now.rank == was.rank }
+  }
+}
+
+// Each input is as it was, or has a revision later than any cursor that `earlier` gave out.
+pub spec fn State.announces_changes_from(self, earlier: State) -> Bool {
+  @revision >= earlier.revision and every id: InputId {
+    @revision_of(id) > earlier.revision
+      or (@revision_of(id) == earlier.revision_of(id) and @is_kept(id) == earlier.is_kept(id))
   }
 }
 
@@ -175,6 +208,7 @@ pub proof fn closed_build_is_ignored(before: State, after: State, name: Name) {
     after.has_linked_rows(),
     after.has_true_ranks(),
     not after.is_open(name)
+  require after.has_complete_feed()
   require every other: Name { other == name or after.has_same_build(before, other) }
   claim after.is_valid()
 
