@@ -277,6 +277,14 @@ fn check_countdowns(before: State, after: State, edit tx: Tx) {
   only_unneeded = inputs.all_changes(before.inputs, (id, _, _) => has_fair_countdown(after, id))
     and working.all_changes(before.working, ((_, id), _, _) => has_fair_countdown(after, id))
   tx.guard_rule("an input that's pinned or in a working set has no countdown", only_unneeded)
+
+  // Otherwise an input could retire as soon as it was measured.
+  only_measured = inputs.all_changes(before.inputs, (id, was, now) => {
+    countdown = now?.countdown else return true
+    countdown == was?.countdown or after.measurements.has((countdown.build, id))
+  })
+
+  tx.guard_rule("a countdown doesn't start until its input is measured", only_measured)
 }
 
 fn has_fair_countdown(state: State, id: InputId) -> Bool {

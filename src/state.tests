@@ -249,6 +249,12 @@ test "the newest build is the current one" {
   expect broken_from(before, maintainer_role, state => { state.current_build = "v1" }) == rule
 }
 
+test "a countdown doesn't start until its input is measured" {
+  before = sample_with_two_builds()
+  expect broken_from(before, maintainer_role, state => count_down(edit state, "b", "v2", week))
+    == "a countdown doesn't start until its input is measured"
+}
+
 test "a new build doesn't start with an older one's measurements" {
   broken = broken_rule(state => {
     add_build(edit state, "v2", [1, 2])
