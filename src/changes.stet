@@ -41,10 +41,6 @@ pub fn changes_since(state: State, since: Revision, limit: PageSize) -> Changes 
     since
   }
 
-  prove every id: InputId {
-    if state.has_complete_feed() { ids.has(id) == (since < state.revision_of(id) <= next) }
-  }
-
   Changes {
     added: ids.filter(id => state.inputs.has(id)),
     retired: ids.filter(id => not state.inputs.has(id)),

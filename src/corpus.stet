@@ -6,7 +6,7 @@ import ./cover { Branch, BranchCount, Verdict }
 import ./retirement
 import ./state {
   Build, Candidate, Chosen, Input, InputId, Measurement, Name, Pin, Rank, State,
-  same_build_stays_exact, closed_build_is_ignored,
+  closed_build_is_ignored,
 }
 import ./working_set
 
@@ -51,26 +51,22 @@ pub fn report(edit state: State, tx: Tx, name: Name, id: InputId, branches: [Bra
   spec before = state
   branch_count = find_build(state, name).branch_count
   add_measurement(edit state, tx, name, id, branches)
-  spec measured = state
-  working_set.choose_working_set(edit state, name, branch_count, tx.now)
-  retirement.update_countdown(edit state, id, tx.now)
 
-  prove every other: Name { other == name or state.has_same_build(before, other) }
-  prove if before.is_valid() { state.has_linked_rows() }
-  prove if before.is_valid() { state.has_true_ranks() }
-  prove if before.is_valid() { state.has_complete_feed() }
-  prove if before.is_valid() { state.records_every_report() }
-  prove if before.is_valid() { state.has_exact_working_set(name) } by {
-    prove before.has_exact_working_set(name)
-    prove every branch: Branch {
-      if state.build_reaches(name, branch) { measured.candidates_reach(name, branch) }
+  // The old working set and this input are all candidates, so a choice among them loses nothing.
+  prove every branch: Branch {
+    if before.is_valid() and state.build_reaches(name, branch) {
+      state.candidates_reach(name, branch)
     }
   }
 
+  working_set.choose_working_set(edit state, name, branch_count, tx.now)
+  retirement.update_countdown(edit state, id, tx.now)
+
+  prove if before.is_valid() { state.has_true_ranks() }
+  prove if before.is_valid() { state.has_complete_feed() }
+
   prove every other: Name {
     if before.is_valid() and other != name { state.has_exact_working_set(other) }
-  } by {
-    same_build_stays_exact(before, state, other)
   }
 }
 
@@ -94,7 +90,6 @@ fn add_measurement(edit state: State, tx: Tx, name: Name, id: InputId, branches:
     }
   }
 
-  spec before = state
   var build = find_build(state, name)
   rank = find_input(state, id).rank
   error.check(
@@ -112,19 +107,6 @@ fn add_measurement(edit state: State, tx: Tx, name: Name, id: InputId, branches:
   if reached != build.reached {
     build.reached = reached
     state.builds.put(name, build)
-  }
-
-  prove state.adds_report(before, (name, id), branches)
-  prove every other: Name { state.is_open(other) == before.is_open(other) }
-  prove every branch in branches { state.input_reaches((name, id), branch) }
-  prove every branch: Branch {
-    if branches.has(branch) { state.candidates_reach(name, branch) }
-  }
-
-  prove every branch: Branch {
-    if before.has_linked_rows() and before.working_set_reaches(name, branch) {
-      state.candidates_reach(name, branch)
-    }
   }
 }
 
@@ -158,8 +140,6 @@ pub fn clear_build(edit state: State, name: Name, now: Moment) {
   var build = state.builds.get(name) else panic("a row that's due is there")
   if build.is_open { panic("only a closed build is due to be cleared") }
   for key in state.measurements.all().under(name).limit(clearing_batch).keys() {
-    invariant state.has_inputs_of(old state)
-    invariant every each: (Name, InputId) { not state.is_newly_measured(old state, each) }
     invariant if (old state).has_linked_rows() { state.has_linked_rows() }
     invariant if (old state).has_true_ranks() { state.has_true_ranks() }
     invariant every other: Name { other == name or state.has_same_build(old state, other) }

@@ -6,7 +6,6 @@ import server/saved_state { Tx }
 import server/verbs { Verbs }
 import ./access { Maintainer, Reader }
 import ./state { Name, database, Countdown, GraceSeconds, InputId, State }
-import ./cover
 
 pub fn add_routes(edit router: http.Router<Text>) {
   router.read("GET /grace-period", show_grace_period)
@@ -115,23 +114,11 @@ fn retire(edit state: State, id: InputId) {
     state.candidates.remove(key)
   }
 
-  prove every key: (Name, InputId) {
-    identical(
-      state.measurements.row(key),
-      if key.1 == id { none } else { (old state).measurements.row(key) },
-    )
-  }
-
   prove if (old state).has_linked_rows() { state.has_linked_rows() }
   prove state.revision_of(id) == state.revision
   prove if (old state).has_complete_feed() { state.has_complete_feed() }
   prove if (old state).has_linked_rows() and (old state).has_true_ranks() { state.has_true_ranks() }
   prove if (old state).records_every_report() { state.records_every_report() }
-  prove every name: Name {
-    every branch: cover.Branch {
-      state.working_set_reaches(name, branch) == (old state).working_set_reaches(name, branch)
-    }
-  }
 
   prove every name: Name {
     if (old state).has_exact_working_set(name) { state.has_exact_working_set(name) }

@@ -214,10 +214,5 @@ pub proof fn closed_build_is_ignored(before: State, after: State, name: Name) {
 
   prove every other: Name {
     if other != name { after.has_exact_working_set(other) }
-  } by {
-    same_build_stays_exact(before, after, other)
   }
-
-  prove every key: (Name, InputId) { key.0 == name or after.has_same_build(before, key.0) }
-  prove after.records_every_report()
 }

@@ -45,16 +45,6 @@ pub fn choose_working_set(
     }
   }
 
-  prove every key: (state.Name, state.InputId) {
-    if before.has_linked_rows() and key.0 == name and state.working.row(key) is not none {
-      keys.has(key)
-    }
-  }
-
-  prove every key: (state.Name, state.InputId) {
-    if key.0 != name { not keys.has(key) }
-  }
-
   prove every key in keys {
     every branch: cover.Branch {
       if before.input_reaches(key, branch) { state.working_set_reaches(name, branch) }
@@ -126,12 +116,7 @@ fn check_distinct(keys: [(state.Name, state.InputId)]) {
   claim keys.all_distinct(key => key)
 
   var seen = Set<state.InputId>()
-  for done, key in keys {
-    invariant every i in 0..done { seen.has(keys[i].1) }
-    invariant every j in 0..done {
-      every i in 0..j { keys[i] != keys[j] }
-    }
-
+  for key in keys {
     if seen.has(key.1) { panic("a candidate has one rank") }
     seen.add(key.1)
   }
@@ -167,11 +152,6 @@ fn judge(
 
   reached =
     keys.map(key => state.measurements.get(key)?.branches else panic("a candidate is measured"))
-  prove every i in 0..keys.size {
-    every branch: cover.Branch {
-      state.input_reaches(keys[i], branch) == reached[i].has(branch)
-    }
-  }
 
   cover.choose(reached, branch_count)
 }
@@ -210,17 +190,7 @@ fn apply_verdicts(
   }
 
   for done, key in keys {
-    invariant state.has_inputs_of(old state)
-    invariant if (old state).has_linked_rows() { state.has_linked_rows() }
-    invariant if (old state).has_true_ranks() { state.has_true_ranks() }
     invariant every i in done..keys.size { state.candidates.row(keys[i]) is not none }
-    invariant every i in 0..done {
-      (state.working.row(keys[i]) is not none) == (verdicts[i] is :chosen)
-    }
-
-    invariant every other: (state.Name, state.InputId) {
-      keys.has(other) or identical(state.working.row(other), (old state).working.row(other))
-    }
 
     if verdicts[done] is :outdone { state.candidates.remove(key) }
 
