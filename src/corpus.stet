@@ -2,7 +2,7 @@
 // plain State. One that fails may leave it half edited, and the store then discards the change.
 import error
 import server/saved_state { Tx }
-import ./cover { Branch, BranchCount, Verdict }
+import ./cover { Branch, BranchCount }
 import ./retirement
 import ./state {
   Build, Candidate, Chosen, Input, InputId, Measurement, Name, Pin, Rank, State,
@@ -59,7 +59,7 @@ pub fn report(edit state: State, tx: Tx, name: Name, id: InputId, branches: [Bra
     }
   }
 
-  working_set.choose_working_set(edit state, name, branch_count, tx.now)
+  working_set.choose(edit state, name, branch_count, tx.now)
   retirement.update_countdown(edit state, id, tx.now)
 
   prove if before.is_valid() { state.has_true_ranks() }

@@ -1,5 +1,6 @@
-// What's true of every State that the server saves. None of this runs: a new State is proved to be
-// valid here, and invariants.stet has every route and job prove that it stays so.
+// What's proved of every State that the server saves, and of each step from one to the next. None
+// of this runs. A new State is proved valid here, and invariants.stet has every route and job prove
+// the rest.
 part of state
 
 pub spec fn State.is_valid(self) -> Bool {

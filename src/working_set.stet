@@ -1,28 +1,26 @@
 // Chooses a build's working set from its candidates, and stores it.
-import ./cover
+import ./cover { Branch, BranchCount, Verdict }
 import ./retirement
-import ./state
+import ./state { Chosen, InputId, Name, State }
 
-pub fn choose_working_set(
-  edit state: state.State,
-  name: state.Name,
-  branch_count: cover.BranchCount,
-  now: Moment,
-) {
+pub fn choose(edit state: State, name: Name, branch_count: BranchCount, now: Moment) {
   claim state.has_inputs_of(old state)
   claim if (old state).has_linked_rows() { state.has_linked_rows() }
   claim if (old state).has_true_ranks() { state.has_true_ranks() }
-  claim every other: state.Name { other == name or state.has_same_build(old state, other) }
-  claim every branch: cover.Branch {
+  claim every other: Name { other == name or state.has_same_build(old state, other) }
+
+  // No branch is lost.
+  claim every branch: Branch {
     if (old state).candidates_reach(name, branch) { state.working_set_reaches(name, branch) }
   }
 
-  claim every key: (state.Name, state.InputId) {
+  // No member is needless, or is there in place of a shorter input.
+  claim every key: (Name, InputId) {
     if (old state).has_linked_rows()
         and (old state).has_true_ranks()
         and key.0 == name
         and state.working.row(key) is not none {
-      any branch: cover.Branch { is_best_for(old state, state, key, branch) }
+      any branch: Branch { is_best_for(old state, state, key, branch) }
     }
   }
 
@@ -32,7 +30,7 @@ pub fn choose_working_set(
   verdicts = judge(state, keys, branch_count)
   apply_verdicts(edit state, keys, verdicts, now)
   prove every i in 0..keys.size {
-    every branch: cover.Branch {
+    every branch: Branch {
       if before.has_true_ranks() and is_first_for(before, keys, verdicts, i, branch) {
         is_best_for(before, state, keys[i], branch)
       }
@@ -41,12 +39,12 @@ pub fn choose_working_set(
 
   prove every i in 0..keys.size {
     if before.has_true_ranks() and verdicts[i] is :chosen {
-      any branch: cover.Branch { is_best_for(before, state, keys[i], branch) }
+      any branch: Branch { is_best_for(before, state, keys[i], branch) }
     }
   }
 
   prove every key in keys {
-    every branch: cover.Branch {
+    every branch: Branch {
       if before.input_reaches(key, branch) { state.working_set_reaches(name, branch) }
     }
   }
@@ -54,13 +52,8 @@ pub fn choose_working_set(
 
 // Whether this member of a working set is the only one with this branch, and no candidate that has
 // it was to be preferred.
-spec fn is_best_for(
-  before: state.State,
-  after: state.State,
-  key: (state.Name, state.InputId),
-  branch: cover.Branch,
-) -> Bool {
-  before.input_reaches(key, branch) and every other: (state.Name, state.InputId) {
+spec fn is_best_for(before: State, after: State, key: (Name, InputId), branch: Branch) -> Bool {
+  before.input_reaches(key, branch) and every other: (Name, InputId) {
     if other != key
         and other.0 == key.0
         and before.candidates.row(other) is not none
@@ -71,9 +64,9 @@ spec fn is_best_for(
 }
 
 // Returns a build's candidates, shortest first.
-fn ranked_candidates(state: state.State, name: state.Name) -> List<(state.Name, state.InputId)> {
+fn ranked_candidates(state: State, name: Name) -> List<(Name, InputId)> {
   claim every key in result { key.0 == name and state.candidates.row(key) is not none }
-  claim every key: (state.Name, state.InputId) {
+  claim every key: (Name, InputId) {
     if key.0 == name and state.candidates.row(key) is not none { result.has(key) }
   }
 
@@ -103,39 +96,36 @@ fn ranked_candidates(state: state.State, name: state.Name) -> List<(state.Name, 
   keys
 }
 
-spec fn ranked_size(state: state.State, key: (state.Name, state.InputId)) -> Int {
+spec fn ranked_size(state: State, key: (Name, InputId)) -> Int {
   state.candidates.row(key)?.rank.size else 0
 }
 
-spec fn ranked_arrival(state: state.State, key: (state.Name, state.InputId)) -> Int {
+spec fn ranked_arrival(state: State, key: (Name, InputId)) -> Int {
   state.candidates.row(key)?.rank.arrival else 0
 }
 
 // The store promises this of an index's walk, but not in a form that a proof can use.
-fn check_distinct(keys: [(state.Name, state.InputId)]) {
+fn check_distinct(keys: [(Name, InputId)]) {
   claim keys.all_distinct(key => key)
 
-  var seen = Set<state.InputId>()
+  var seen = Set<InputId>()
   for key in keys {
     if seen.has(key.1) { panic("a candidate has one rank") }
     seen.add(key.1)
   }
 }
 
-spec fn is_shortest_first(state: state.State, keys: [(state.Name, state.InputId)]) -> Bool {
+spec fn is_shortest_first(state: State, keys: [(Name, InputId)]) -> Bool {
   every j in 0..keys.size {
     every i in 0..j { not state.prefers(keys[j].1, keys[i].1) }
   }
 }
 
-fn judge(
-  state: state.State,
-  keys: [(state.Name, state.InputId)],
-  branch_count: cover.BranchCount,
-) -> List<cover.Verdict> {
+// Returns a verdict on each candidate. The claims are `cover.choose`'s, in terms of stored rows.
+fn judge(state: State, keys: [(Name, InputId)], branch_count: BranchCount) -> List<Verdict> {
   claim result.size == keys.size
   claim every key in keys {
-    every branch: cover.Branch {
+    every branch: Branch {
       if state.input_reaches(key, branch) {
         any i in 0..keys.size {
           result[i] is :chosen and state.input_reaches(keys[i], branch)
@@ -146,7 +136,7 @@ fn judge(
 
   claim every i in 0..keys.size {
     if result[i] is :chosen {
-      any branch: cover.Branch { is_first_for(state, keys, result, i, branch) }
+      any branch: Branch { is_first_for(state, keys, result, i, branch) }
     }
   }
 
@@ -157,11 +147,11 @@ fn judge(
 }
 
 spec fn is_first_for(
-  state: state.State,
-  keys: [(state.Name, state.InputId)],
-  verdicts: [cover.Verdict],
+  state: State,
+  keys: [(Name, InputId)],
+  verdicts: [Verdict],
   at: Int,
-  branch: cover.Branch,
+  branch: Branch,
 ) -> Bool {
   0 <= at < keys.size and state.input_reaches(keys[at], branch) and every other in 0..keys.size {
     if other != at and state.input_reaches(keys[other], branch) {
@@ -170,12 +160,7 @@ spec fn is_first_for(
   }
 }
 
-fn apply_verdicts(
-  edit state: state.State,
-  keys: [(state.Name, state.InputId)],
-  verdicts: [cover.Verdict],
-  now: Moment,
-) {
+fn apply_verdicts(edit state: State, keys: [(Name, InputId)], verdicts: [Verdict], now: Moment) {
   proved require verdicts.size == keys.size and keys.all_distinct(key => key)
   proved require every key in keys { state.candidates.row(key) is not none }
   claim state.has_inputs_of(old state)
@@ -185,7 +170,7 @@ fn apply_verdicts(
     (state.working.row(keys[i]) is not none) == (verdicts[i] is :chosen)
   }
 
-  claim every key: (state.Name, state.InputId) {
+  claim every key: (Name, InputId) {
     keys.has(key) or identical(state.working.row(key), (old state).working.row(key))
   }
 
@@ -196,7 +181,7 @@ fn apply_verdicts(
 
     is_chosen = verdicts[done] is :chosen
     if is_chosen == state.working.has(key) { continue }
-    if is_chosen { state.working.insert(key, state.Chosen {}) } else { state.working.remove(key) }
+    if is_chosen { state.working.insert(key, Chosen {}) } else { state.working.remove(key) }
     retirement.update_countdown(edit state, key.1, now)
   }
 }
