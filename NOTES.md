@@ -13,8 +13,9 @@
 5. No input is retired until it has been redundant for a whole grace period.
 6. A test machine that applies the changes since its last visit has exactly the inputs that are kept.
 7. Only a maintainer can pin or unpin an input, manage builds or let someone in.
+8. What a kept input has been reported to reach on a build is never forgotten.
 
-Rules 1 and 2 are about builds that are still open.
+Rules 1, 2 and 8 are about builds that are still open.
 
 ## Other rules
 - The newest build is always the current one. To go back to older code, add it under a new name.

@@ -57,24 +57,38 @@ A standing is `pinned`, `working`, `unmeasured`, `needed_by_older_build` or `red
 
 **Reports are trusted.** If a false one has pushed good inputs out of the working set, add a new build before their grace period ends. They're then unmeasured, so they stay.
 
-**Limits.** An input may be 1 MiB, and a build may have a million branches. Each contributor may store 1 GiB of inputs and reports. A build may have 20,000 inputs that are each the shortest for some branch, with 50 million branches between them. Uploads take turns, and each takes longer as there are more of those: about 30 ms with a working set of 2,000 inputs that reach 1,400 branches each.
+**Limits.** An input may be 1 MiB, and a build may have a million branches. Each contributor may store 1 GiB of inputs and reports. A build may have 20,000 inputs that are each the shortest for some branch, with 50 million branches between them. Uploads take turns, and each takes longer as there are more of those: about 30 ms with a working set of 2,000 inputs that reach 1,400 branches each. At the limits it's about 0.4 s, or 2 s for one that replaces the whole working set.
 
 ## What's proved, and what's tested
 
-**Proved of the function that chooses a working set,** for any inputs that it's given in order:
-- The chosen inputs reach every branch that the given ones do.
-- Each chosen input has a branch that no earlier input reaches, and no other chosen one. So none can be left out.
+The proofs take the store's word for how its tables work. They cover changes that finish, since one that panics or runs out of time saves nothing. They also assume that the data began empty and was written by code that keeps these rules: nothing checks it at startup.
 
-That it's given the right inputs, shortest first, is only tested.
-
-**Proved of every route and job,** given that the store works as documented:
+**Proved of every route and job** (src/invariants.stet and src/validity.stet):
+- Each open build's stored working set, by its measurements on that build, reaches exactly the branches that the build has recorded. Those include every branch of every kept input on it, and an open build forgets none, even when inputs retire.
+- One change adds or edits measurements on one build at most, which was already open. So a new build starts with none.
+- A kept input's measurement on an open build is never removed, and never loses a branch.
+- An input's rank has its content's size, and doesn't change while the input is kept.
 - An input is never retired while it's pinned, unmeasured on the current build, or in a working set.
 - An input is never retired before its countdown on the current build has ended.
 - Each addition and retirement is recorded under a later revision than any before that change.
 
-**Checked at every change,** which isn't saved if it would break one of these:
-- Each open build's working set, by its measurements on that build, reaches exactly the branches that have been recorded for that build.
-- A countdown lasts a whole grace period, and stops when its input is pinned or joins a working set.
-- Only a maintainer changes pins, builds, keys or the grace period.
+**Proved of a report** (src/corpus.stet, src/working_set.stet and src/inputs.stet):
+- The two routes that take reports pass on the build in their path and the branches that were sent.
+- The input and the build gain just those branches, and no other build's measurements or working set change.
+- `report` refuses one only if its build isn't open, its input isn't kept, or the build has no such branch. The quotas are applied after that.
+- Each input in the working set that's then chosen has a branch that no other member reaches, and nor does any candidate that's shorter, or as short and older. A build's candidates are meant to be its measured inputs that shorter ones haven't outdone. That none is dropped before then is only tested.
 
-**Only tested:** that a report is saved as it was sent and under its own build, that redundant inputs do retire, and that a machine which follows the changes ends up with the kept inputs. Those are compared with a plain model over generated steps. Other tests cover each route's access, callers at the same time, crashes and disk faults, and the largest upload on the built server.
+**Proved of the changes that a test machine is sent** (src/changes.stet):
+- A page has just the inputs whose last change is after `since` and no later than `next`, each in the right list, and no more than `limit`. It moves the cursor on unless the machine is up to date. A cursor of 0 or more is refused only if it's ahead of the server.
+- A machine that starts empty and applies each page holds exactly the kept ids as of any page whose `has_more` is false, whatever changed between pages.
+
+These stop at `changes_since`. Reading the query, writing the JSON and downloading the contents are only tested.
+
+**Checked at every change, and not proved.** A change that would break one of these isn't saved:
+- A countdown lasts a whole grace period, starts only once its input is measured on the current build, and stops when its input is pinned or joins a working set.
+- The newest build is the current one, a closed build stays closed, and an input's content never changes.
+- A new input ranks after the earlier ones of its size.
+- Only a maintainer changes pins, builds, keys or the grace period, and neither a reader nor a job records a report.
+- The quotas aren't exceeded.
+
+**Only tested:** that a valid request succeeds, that redundant inputs do retire, and what the replies show. A plain model takes generated steps beside the server, including crashes and new grace periods. After each, they're compared on every input's standing, retirement time and branches, and every open build's working set, unmeasured list and counts. Other tests cover each route's access, callers at the same time, and crashes and disk faults. Scripts run the built server with the largest upload, and with uploads at the limits of 20,000 inputs and 50 million branches, on data that the script writes for it.

@@ -1,5 +1,5 @@
 // The rules that every change to the State has to follow, whichever route or job makes it. A change
-// that breaks one saves nothing. Those with a `proved require` are also proved never to be broken.
+// that breaks one saves nothing. A `proved require` is proved of every route and job.
 part of state
 
 pub State is saved_state.Stored {
