@@ -16,6 +16,9 @@ const time_allowed = 15s
 
 // Uploading this many inputs would take an hour, so the script writes the server's data itself.
 // These are the State's tables, without its indexes or its rules.
+//
+// Don't run `stet accept test/limits.stet`, though a warning suggests it. The data would then be
+// marked as another release's, and the server wouldn't start on it.
 data Seed {
   builds: store.Table<Name, state.Build> = store.Table(),
   current_build: Name? = none,
