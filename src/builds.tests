@@ -41,6 +41,28 @@ test "the working set moves to shorter inputs as they arrive" {
   })
 }
 
+test "a working set that changes while a machine reads it still reaches every branch" {
+  with_server(() => {
+    (_, ann, machine) = (add_build("v1"), key_holder("ann"), key_holder("ci", "reader"))
+    _ = (upload(ann, "v1", "ccc", [1]), upload(ann, "v1", "long", [2]))
+    var page = machine.get("/builds/v1/working-set?limit=1")
+    var listed = json.decode<List<Text>>(page.json_at("items"))
+
+    // This replaces the member whose id comes last with one whose id comes first.
+    _ = upload(ann, "v1", "b", [2])
+    while page.json_at("next") != "null" {
+      page = machine.get("/builds/v1/working-set?limit=1&from={page.text_at("next")}")
+      listed += json.decode<List<Text>>(page.json_at("items"))
+    }
+
+    branches = listed.flat_map(member => {
+      json.decode<List<Int>>(machine.get("/builds/v1/inputs/{member}/branches").json_at("branches"))
+    })
+
+    expect branches.sorted() == [1, 2]
+  })
+}
+
 test "a newcomer that's no better doesn't replace an input" {
   with_server(() => {
     (_, ann) = (add_build("v1"), key_holder("ann"))
