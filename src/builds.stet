@@ -6,7 +6,7 @@ import server/jobs
 import server/verbs { Verbs }
 import ./access { Maintainer, Reader }
 import ./corpus
-import ./cover { BranchCount, Branches }
+import ./cover { Branch, BranchCount, Branches }
 import ./paging { Page, Wanted }
 import ./state { database, Build, InputId, Name, State }
 
@@ -95,11 +95,28 @@ fn list_branches(_: Reader, request: Request, build: Name) -> Reached {
 }
 
 fn list_working_set(_: Reader, request: Request, build: Name, wanted: Wanted) -> Page<InputId> {
-  database.read(request, state => {
-    _ = corpus.find_build(state, build)
-    members = state.working.all().under(build)
-    Page.of(members.page<InputId>(wanted.from, wanted.limit, ((_, id), _) => id))
-  })
+  database.read(request, state => working_set_of(state, build, wanted))
+}
+
+fn working_set_of(state: State, name: Name, wanted: Wanted) -> Page<InputId> {
+  claim succeeds == state.is_open(name)
+  claim if succeeds {
+    every id: InputId {
+      result.items.has(id) == (state.working.row((name, id)) is not none)
+    }
+  }
+
+  // A machine that runs the inputs in one reply reaches just what the build has reached.
+  claim if succeeds and state.is_valid() {
+    every branch: Branch {
+      state.build_reaches(name, branch)
+        == any id in result.items { state.input_reaches((name, id), branch) }
+    }
+  }
+
+  _ = corpus.find_build(state, name)
+  members = state.working.all().under(name)
+  Page.of(members.page<InputId>(wanted.from, wanted.limit, ((_, id), _) => id))
 }
 
 fn list_unmeasured(_: Reader, request: Request, build: Name, wanted: Wanted) -> Page<InputId> {
