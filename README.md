@@ -36,7 +36,7 @@ Each needs a bearer token, apart from `GET /healthz`. A contributor may also do 
 | reader | `GET /inputs/:id` | Its `size`, `standing` and `retires_at` |
 | reader | `GET /inputs/:id/content` | Its bytes |
 | reader | `GET /current-build`, `GET /builds` | The current build, or the open ones, with their counts |
-| reader | `GET /builds/:build/working-set` | The ids in the working set |
+| reader | `GET /builds/:build/working-set` | The ids in the working set, all in one reply |
 | reader | `GET /builds/:build/unmeasured` | The ids that have no report on this build |
 | reader | `GET /builds/:build/branches` | Every branch that has been reached |
 | reader | `GET /builds/:build/inputs/:id/branches` | The branches that one input reached |
@@ -49,7 +49,7 @@ Each needs a bearer token, apart from `GET /healthz`. A contributor may also do 
 | maintainer | `PUT /grace-period` | Sets `{"seconds"}`. It starts as 7 days |
 | maintainer | `POST /keys`, `GET /keys`, `DELETE /keys/:name` | Issues, lists and revokes keys, as `{"name", "role"}`. The role is `reader` or `contributor` |
 
-A standing is `pinned`, `working`, `unmeasured`, `needed_by_older_build` or `redundant`. Lists of ids, builds, pins and keys come as `{"items", "next"}`, and take `limit` (up to 10,000) and `from`, which is the last page's `next`. An error is `{"error", "message"}`.
+A standing is `pinned`, `working`, `unmeasured`, `needed_by_older_build` or `redundant`. Lists of ids, builds, pins and keys come as `{"items", "next"}`, and take `limit` (up to 10,000) and `from`, which is the last page's `next`. A working set ignores those, and its `next` is always null. An error is `{"error", "message"}`.
 
 **A test machine** starts with `since=0`. It downloads what was added, deletes what was retired, saves `next` as its new `since`, and repeats while `has_more` is true. It can ignore a retired id that it never had, and a download that gets 404, since that input has just retired. If the server is restored from a backup, have each machine empty its copy and start from 0.
 

@@ -94,11 +94,13 @@ fn list_branches(_: Reader, request: Request, build: Name) -> Reached {
   database.read(request, state => Reached { branches: corpus.find_build(state, build).reached })
 }
 
-fn list_working_set(_: Reader, request: Request, build: Name, wanted: Wanted) -> Page<InputId> {
-  database.read(request, state => working_set_of(state, build, wanted))
+fn list_working_set(_: Reader, request: Request, build: Name) -> Page<InputId> {
+  database.read(request, state => working_set_of(state, build))
 }
 
-fn working_set_of(state: State, name: Name, wanted: Wanted) -> Page<InputId> {
+// It's always one page, since parts of two working sets needn't reach every branch between them.
+// The quota on candidates limits its size.
+fn working_set_of(state: State, name: Name) -> Page<InputId> {
   claim succeeds == state.is_open(name)
   claim if succeeds {
     every id: InputId {
@@ -115,8 +117,7 @@ fn working_set_of(state: State, name: Name, wanted: Wanted) -> Page<InputId> {
   }
 
   _ = corpus.find_build(state, name)
-  members = state.working.all().under(name)
-  Page.of(members.page<InputId>(wanted.from, wanted.limit, ((_, id), _) => id))
+  Page { items: state.working.all().under(name).keys().map(key => key.1), next: none }
 }
 
 fn list_unmeasured(_: Reader, request: Request, build: Name, wanted: Wanted) -> Page<InputId> {

@@ -1,5 +1,6 @@
 // Checks that the built server accepts uploads in time at README.md's limits: 20,000 inputs in the
 // working set, with 50 million branches between them, on a build of a million branches.
+import json { Json }
 import web
 import server/rules
 import server/saved_state { Tx }
@@ -93,6 +94,8 @@ fn upload_in_time(api: web.Client, content: Str, branches: [Int], standing: Str)
   if took > time_allowed { panic("an upload took too long") }
 }
 
+data Members is Json { items: List<Text> }
+
 fn main() {
   save_seed()
   (server, api) = (start(), maintainer())
@@ -100,6 +103,10 @@ fn main() {
   upload_in_time(api, "input 0", branches_of(0), "working")
   if api.get_json<Build>("/current-build").working_inputs != input_count {
     panic("the working set isn't at its limit")
+  }
+
+  if api.get_json<Members>("/builds/v1/working-set").items.size != input_count {
+    panic("the working set wasn't sent whole")
   }
 
   upload_in_time(api, "one with nothing new", branches_of(7), "redundant")
