@@ -49,3 +49,11 @@ test "a cursor that this corpus never gave is refused" {
     expect machine.get("/changes?since=-1").status() == 400
   })
 }
+
+// The list of changes has nothing on an input that was lost in a restore, so it's never retired.
+test "a machine that's ahead of the server is told to empty its copy" {
+  with_server(() => {
+    refusal = key_holder("ci", "reader").get("/changes?since=1")
+    expect refusal.text_at("message").contains("empty your copy")
+  })
+}
