@@ -51,7 +51,7 @@ Each needs a bearer token, apart from `GET /healthz`. A contributor may also do 
 
 A standing is `pinned`, `working`, `unmeasured`, `needed_by_older_build` or `redundant`. Lists of ids, builds, pins and keys come as `{"items", "next"}`, and take `limit` (up to 10,000) and `from`, which is the last page's `next`. A working set ignores those, and its `next` is always null. An error is `{"error", "message"}`.
 
-**A test machine** starts with `since=0`. It downloads what was added, deletes what was retired, saves `next` as its new `since`, and repeats while `has_more` is true. It can ignore a retired id that it never had, and a download that gets 404, since that input has just retired. If the server is restored from a backup, have each machine empty its copy and start from 0.
+**A test machine** starts with `since=0`. It downloads what was added, deletes what was retired, saves `next` as its new `since`, and repeats while `has_more` is true. It can ignore a retired id that it never had, and a download that gets 404, since that input has just retired. If it gets 409, it has to empty its copy and start from 0. After a restore from a backup, have every machine do that, since the server can't always tell which ones are out of step.
 
 **After adding a build,** have a contributor's machine run the `unmeasured` inputs and report their branches. Then close the older build when you no longer need its working set.
 

@@ -31,7 +31,10 @@ pub fn changes_since(state: State, since: Revision, limit: PageSize) -> Changes 
   claim if succeeds { result.added.size + result.retired.size <= limit }
 
   if since > state.revision {
-    fail error.conflict("this corpus has no such revision, so start again from 0", code: "ahead")
+    fail error.conflict(
+      "this corpus has no such revision, so empty your copy and start from 0",
+      code: "ahead",
+    )
   }
 
   ids = changed_ids(state, since, limit)
