@@ -73,10 +73,10 @@ The proofs take the store's word for how its tables work. They cover changes tha
 - Each addition and retirement is recorded under a later revision than any before that change.
 
 **Proved of a report** (src/corpus.stet, src/working_set.stet and src/inputs.stet):
-- The two routes that take reports pass on the build in their path and the branches that were sent.
+- The two routes that take reports pass on the build in their path and the branches that were sent, and do so before they show the input. An upload is stored and reported under the id of its content.
 - The input and the build gain just those branches, and no other build's measurements or working set change.
 - `report` refuses one only if its build isn't open, its input isn't kept, or the build has no such branch. The quotas are applied after that.
-- Each input in the working set that's then chosen has a branch that no other member reaches, and nor does any candidate that's shorter, or as short and older. A build's candidates are meant to be its measured inputs that shorter ones haven't outdone. That none is dropped before then is only tested.
+- The working set is then chosen afresh, with that input as a candidate. Each member has a branch that no other member reaches, and nor does any candidate that's shorter, or as short and older. A build's candidates are meant to be its measured inputs that shorter ones haven't outdone. That none is dropped before then is only tested.
 
 **Proved of the changes that a test machine is sent** (src/changes.stet):
 - A page has just the inputs whose last change is after `since` and no later than `next`, each in the right list, and no more than `limit`. It moves the cursor on unless the machine is up to date. A cursor of 0 or more is refused only if it's ahead of the server.

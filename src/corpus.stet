@@ -48,6 +48,10 @@ pub fn report(edit state: State, tx: Tx, name: Name, id: InputId, branches: [Bra
   claim if succeeds { state.adds_report(old state, (name, id), branches) }
   claim every other: Name { other == name or state.has_same_build(old state, other) }
 
+  // The working set is chosen afresh, even if the report has no new branch.
+  claim if succeeds { working_set.choose(name: name) returned _ }
+  claim before working_set.choose(given, _, _, _) { given.candidates.row((name, id)) is not none }
+
   spec before = state
   branch_count = find_build(state, name).branch_count
   add_measurement(edit state, tx, name, id, branches)

@@ -35,9 +35,15 @@ fn view(state: State, id: InputId) -> InputView {
 data Upload is Json { content: Content, branches: List<Branch> }
 
 fn accept(by: Contributor, request: Request, build: Name, sent: Upload) -> Response {
-  claim before corpus.report(_, _, name, _, branches) {
-    name == build and branches == sent.branches
+  claim before corpus.add_input(_, input, content, _) {
+    input == id_of(sent.content) and content == sent.content
   }
+
+  claim before corpus.report(_, _, name, input, branches) {
+    name == build and input == id_of(sent.content) and branches == sent.branches
+  }
+
+  claim before view(_, _) { corpus.report returned _ }
 
   id = id_of(sent.content)
   database.write(request, by.caller, (state, tx) => {
@@ -53,6 +59,8 @@ fn measure(by: Contributor, request: Request, build: Name, id: InputId, sent: Re
   claim before corpus.report(_, _, name, input, branches) {
     name == build and input == id and branches == sent.branches
   }
+
+  claim before view(_, _) { corpus.report returned _ }
 
   database.write(request, by.caller, (state, tx) => {
     corpus.report(edit state, tx, build, id, sent.branches)
