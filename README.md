@@ -53,9 +53,9 @@ A standing is `pinned`, `working`, `unmeasured`, `needed_by_older_build` or `red
 
 **A test machine** starts with `since=0`. It downloads what was added, deletes what was retired, saves `next` as its new `since`, and repeats while `has_more` is true. It can ignore a retired id that it never had, and a download that gets 404, since that input has just retired. If it gets 409, it has to empty its copy and start from 0. After a restore from a backup, have every machine do that, since the server can't always tell which ones are out of step.
 
-**After adding a build,** have a contributor's machine run the `unmeasured` inputs and report their branches. Then close the older build when you no longer need its working set.
+**After adding a build,** have a contributor's machine run the `unmeasured` inputs and report their branches. Then close the older build when you no longer need its working set. Each new build starts every grace period again, so nothing retires unless the period is shorter than the time between builds.
 
-**Reports are trusted.** If a false one has pushed good inputs out of the working set, add a new build before their grace period ends. They're then unmeasured, so they stay.
+**Reports are trusted.** If a false one has pushed good inputs out of the working set, add a new build before their grace period ends. They're then unmeasured, so they stay. Making the grace period longer won't save them.
 
 **Limits.** An input may be 1 MiB, and a build may have a million branches. Each contributor may store 1 GiB of inputs and reports. A build may have 20,000 inputs that are each the shortest for some branch, with 50 million branches between them. Uploads take turns, and each takes longer as there are more of those: about 30 ms with a working set of 2,000 inputs that reach 1,400 branches each. At the limits it's about 0.4 s, or 2 s for one that replaces the whole working set.
 
@@ -78,11 +78,12 @@ The proofs take the store's word for how its tables work. They cover changes tha
 - `report` refuses one only if its build isn't open, its input isn't kept, or the build has no such branch. The quotas are applied after that.
 - The working set is then chosen afresh, with that input as a candidate. Each member has a branch that no other member reaches, and nor does any candidate that's shorter, or as short and older. A build's candidates are meant to be its measured inputs that shorter ones haven't outdone. That none is dropped before then is only tested.
 
-**Proved of the changes that a test machine is sent** (src/changes.stet):
-- A page has just the inputs whose last change is after `since` and no later than `next`, each in the right list, and no more than `limit`. It moves the cursor on unless the machine is up to date. A cursor of 0 or more is refused only if it's ahead of the server.
-- A machine that starts empty and applies each page holds exactly the kept ids as of any page whose `has_more` is false, whatever changed between pages.
+**Proved of what a test machine is sent** (src/builds.stet and src/changes.stet):
+- An open build's working set is listed whole, and the listed inputs reach exactly that build's branches.
+- A page of changes has just the inputs whose last change is after `since` and no later than `next`, each in the right list, and no more than `limit`. It moves the cursor on unless the machine is up to date. A cursor of 0 or more is refused only if it's ahead of the server.
+- A machine that starts empty and applies each page holds exactly the kept ids as of any page whose `has_more` is false, whatever changed between pages, unless the server was restored from a backup.
 
-These stop at `changes_since`. Reading the query, writing the JSON and downloading the contents are only tested.
+These stop at `working_set_of` and `changes_since`. Reading the query, writing the JSON and downloading the contents are only tested.
 
 **Checked at every change, and not proved.** A change that would break one of these isn't saved:
 - A countdown lasts a whole grace period, starts only once its input is measured on the current build, and stops when its input is pinned or joins a working set.
