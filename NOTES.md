@@ -1,6 +1,13 @@
 # Notes
 
 ## Open questions
+- **Should a grace period carry over to a new build?** It starts again. So with a build each day and the default of 7 days, nothing ever retires. The alternative is to keep the earlier end for an input that's redundant on the new build too, which could then go as soon as it's measured.
+- **Should the server notice that it has been restored from a backup?** It only refuses a cursor that's ahead of it. Once new uploads pass that cursor, the machine is told that it's up to date, though it lacks some inputs and holds others that are gone. So rule 6 depends on someone resetting each machine. The alternative is a cursor that names its history, which would make `next` text and not a number.
+- **Is every contributor trusted?** They are. One empty file that's said to reach every branch retires all that's measured and that no pin or older build keeps, unless a maintainer adds a build within the grace period. Nobody can withdraw a report or delete an upload. A contributor can also use up a build's 20,000 candidates, or keep the disk busy, since even an empty report writes its input's whole measurement again. The alternatives are to let a maintainer strike out a key's reports, and to limit each key's rate.
+- **Should an outdone input get another turn?** It doesn't, even if it's pinned and the shorter input that outdid it has retired. So a long input can stay in the working set while two short ones that are kept would do, though no branch is lost. The alternative is to choose among all kept inputs, which slows each upload.
+- **Are uploads fast enough?** Each one chooses the whole working set again, even if it brings nothing new. So 10,000 take about 5 minutes at a working set of 2,000 inputs, and an hour at the limits. The alternative is a route that takes many reports, and chooses once.
+- **Should reports count toward the quota?** They do. So a contributor who's at 1 GiB can't measure their inputs on a new build, and those can't retire until another key has. The alternative is a quota of its own for reports.
+- **Should a key outlast the maintainer who issued it?** It does, and the list of keys doesn't say who that was. The alternative is to revoke a maintainer's keys when their token is removed.
 - **How long does an older build's working set last?** The spec promises a working set for each build, and doesn't say when one may go. It lasts, and keeps its inputs from retiring, until a maintainer closes that build.
 - **What if two reports of one input on one build disagree?** The input counts as reaching the branches of both, so that no report can take coverage away.
 - **Do test machines get redundant inputs that are still in their grace period?** They do: they mirror every input that's kept. One that wants less can read the working set's list.
