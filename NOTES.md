@@ -3,14 +3,6 @@
 ## Open questions
 - **Should a grace period carry over to a new build?** It starts again. So with a build each day and the default of 7 days, nothing ever retires. The alternative is to keep the earlier end for an input that's redundant on the new build too, which could then go as soon as it's measured.
 - **Should the server notice that it has been restored from a backup?** It only refuses a cursor that's ahead of it. Once new uploads pass that cursor, the machine is told that it's up to date, though it lacks some inputs and holds others that are gone. So rule 6 depends on someone resetting each machine. The alternative is a cursor that names its history, which would make `next` text and not a number.
-- **Is every contributor trusted?** They are. One empty file that's said to reach every branch retires all that's measured and that no pin or older build keeps, unless a maintainer adds a build within the grace period. Nobody can withdraw a report or delete an upload. A contributor can also use up a build's 20,000 candidates, or keep the disk busy, since even an empty report writes its input's whole measurement again. The alternatives are to let a maintainer strike out a key's reports, and to limit each key's rate.
-- **Should an outdone input get another turn?** It doesn't, even if it's pinned and the shorter input that outdid it has retired. So a long input can stay in the working set while two short ones that are kept would do, though no branch is lost. The alternative is to choose among all kept inputs, which slows each upload.
-- **Are uploads fast enough?** Each one chooses the whole working set again, even if it brings nothing new. So 10,000 take about 5 minutes at a working set of 2,000 inputs, and an hour at the limits. The alternative is a route that takes many reports, and chooses once.
-- **Should reports count toward the quota?** They do. So a contributor who's at 1 GiB can't measure their inputs on a new build, and those can't retire until another key has. The alternative is a quota of its own for reports.
-- **Should a key outlast the maintainer who issued it?** It does, and the list of keys doesn't say who that was. The alternative is to revoke a maintainer's keys when their token is removed.
-- **How long does an older build's working set last?** The spec promises a working set for each build, and doesn't say when one may go. It lasts, and keeps its inputs from retiring, until a maintainer closes that build.
-- **What if two reports of one input on one build disagree?** The input counts as reaching the branches of both, so that no report can take coverage away.
-- **Do test machines get redundant inputs that are still in their grace period?** They do: they mirror every input that's kept. One that wants less can read the working set's list.
 
 ## What must always hold
 1. A build's working set reaches exactly the branches that all of its accepted inputs reach together.
@@ -28,14 +20,20 @@ Rules 1, 2 and 8 are about builds that are still open.
 - The newest build is always the current one. To go back to older code, add it under a new name.
 - A build's name is never used again, and the current build can't be closed. A closed build's routes answer 410.
 - A build's or a key's name has 1 to 100 letters, digits, dots, dashes or underscores, and doesn't start with a dot.
+- An older build's working set lasts, and keeps its inputs from retiring, until a maintainer closes that build.
+- Contributors are trusted. Nobody can withdraw a report or delete an upload, and no key's rate is limited. One empty file that's said to reach every branch makes all that's measured redundant, unless a pin or an older build keeps it.
 - An upload for an older build that's still open is accepted, and is unmeasured on the current one.
 - Branches may be sent in any order, and repeated. A report of none counts as a measurement. One with a number that the build doesn't have is refused whole.
+- Reports of one input on one build add up, even if they disagree, so no report takes coverage away.
+- Each upload or report chooses the whole working set again, even if it brings nothing new. That's fast enough, at the times that README.md gives.
 - Of two inputs of one size, the one that arrived first is preferred.
-- Once shorter inputs reach all of an input's branches, it isn't considered for that build's working set again unless it's reported again.
+- Once shorter inputs reach all of an input's branches, it isn't considered for that build's working set again unless it's reported again. That's so even if it's pinned, or those shorter inputs have retired.
 - Pins have no say in the working set. Pinning a pinned input replaces the reason, and unpinning one that isn't pinned does nothing.
 - Uploading a redundant input again doesn't put its retirement off. Its grace period starts afresh if it stops being redundant for a time, as when a build is added.
 - A new grace period, from a second to ten years, applies only to countdowns that begin afterward.
 - An input that's past its time can still be pinned until it has gone, which usually takes a second or two.
+- The list of changes covers every kept input, including redundant ones. A machine that wants less can read the working set's list.
 - A retired input can be uploaded again, and is then new. Its id stays in the list of changes for good, so a cursor never expires. A cursor that's ahead of the server gets 409.
-- An input counts toward its first uploader's quota, and a measurement toward its last reporter's, at 4 bytes a branch. Each also counts for 1,000 bytes. Going over a quota gets 409.
+- An input counts toward its first uploader's quota, and a measurement toward its last reporter's, at 4 bytes a branch. Each also counts for 1,000 bytes. Going over a quota gets 409, so a contributor who's at theirs can't measure their inputs on a new build.
+- A key outlasts the maintainer who issued it, and the list of keys doesn't say who that was.
 - A key's token is shown once. Revoking a key leaves its holder's uploads, and a new key with the same name takes over their quota.
