@@ -32,6 +32,15 @@ pub fn upload(client: TestClient, build: Str, content: [u8], branches: List<Int>
   client.post("/builds/{build}/inputs", body)
 }
 
+pub fn report(client: TestClient, build: Str, content: Str, branches: List<Int>) -> Reply {
+  body = json.object().put("branches", branches).finish()
+  client.post("/builds/{build}/inputs/{id(content)}/branches", body)
+}
+
+pub fn set_grace(period: Duration) -> Reply {
+  maintainer().put("/grace-period", json.object().put("seconds", period.seconds()).finish())
+}
+
 pub fn reached(build: Str) -> List<Int> {
   json.decode<List<Int>>(maintainer().get("/builds/{build}/branches").json_at("branches"))
 }

@@ -1,7 +1,7 @@
-import server/scenarios { day, kill, move_clock, start }
+import server/scenarios { day, kill, move_clock, start, wait }
 import ./helpers {
-  add_build, id, key_holder, maintainer, pass, pin, reached, show, standing_of, unpin, upload,
-  with_server,
+  add_build, id, key_holder, maintainer, pass, pin, reached, report, set_grace, show, standing_of,
+  unpin, upload, with_server,
 }
 
 with scenarios
@@ -92,5 +92,106 @@ test "a new grace period applies to the countdowns that begin after it" {
 
     pass(1m)
     expect show("before").status() == 200 and show("after").status() == 404
+  })
+}
+
+// Plays a scene in which the grace period is a minute, and "aa" is redundant on v1 from second 0.
+// The scene is given the time of that second.
+fn with_countdown(scene: fn(Moment)) {
+  with_server(() => {
+    _ = (add_build("v1"), set_grace(1m), upload(maintainer(), "v1", "a", [1]))
+    zero = Clock.now()
+    _ = upload(maintainer(), "v1", "aa", [1])
+    expect due_second(zero) == 60
+    scene(zero)
+  })
+}
+
+fn wait_until(time: Moment) { wait(time - Clock.now()) }
+
+// When "aa" retires, to the nearest second.
+fn due_second(zero: Moment) -> Int {
+  (json.decode<Moment>(show("aa").json_at("retires_at")) - zero + 500ms).seconds()
+}
+
+fn measure_both(build: Str) {
+  for content in ["a", "aa"] {
+    expect report(maintainer(), build, content, [1]).status() == 200
+  }
+}
+
+test "frequent builds don't put retirement off" {
+  with_countdown(zero => {
+    for (build, time) in [("v2", 25s), ("v3", 50s)] {
+      wait_until(zero + time)
+      _ = add_build(build)
+      measure_both(build)
+      expect due_second(zero) == 60
+    }
+
+    wait_until(zero + 59s)
+    expect standing_of("aa") == "redundant"
+    wait_until(zero + 63s)
+    expect show("aa").status() == 404
+    expect maintainer().get("/changes").json_at("retired") == json.encode([id("aa")])
+  })
+}
+
+test "a countdown is paused while its input is unmeasured, even across a restart" {
+  with_countdown(zero => {
+    wait_until(zero + 40s)
+    _ = add_build("v2")
+    start([])
+    wait_until(zero + 200s)
+    expect standing_of("aa") == "unmeasured" and show("aa").json_at("retires_at") == "null"
+    measure_both("v2")
+    expect due_second(zero) == 220
+    wait_until(zero + 223s)
+    expect show("aa").status() == 404
+  })
+}
+
+test "a paused countdown outlasts more builds, their closing and a new grace period" {
+  with_countdown(zero => {
+    wait_until(zero + 20s)
+    _ = add_build("v2")
+    wait_until(zero + 30s)
+    _ = add_build("v3")
+    for build in ["v1", "v2"] {
+      expect maintainer().delete("/builds/{build}").status() == 204
+    }
+
+    _ = set_grace(1h)
+    wait_until(zero + 100s)
+    measure_both("v3")
+    expect due_second(zero) == 140
+  })
+}
+
+test "a pin, or a place in any working set, cancels a paused countdown" {
+  with_countdown(zero => {
+    mia = maintainer()
+    wait_until(zero + 40s)
+    _ = add_build("v2")
+    wait_until(zero + 42s)
+    match each("current build", "older build", "pin") {
+      "current build" => {
+        wait_until(zero + 45s)
+        expect report(mia, "v2", "aa", [1]).text_at("standing") == "working"
+      }
+      "older build" => {
+        expect report(mia, "v1", "aa", [2]).text_at("standing") == "unmeasured"
+        _ = report(mia, "v1", "a", [2])
+      }
+      else => {
+        _ = pin("aa")
+        wait_until(zero + 44s)
+        _ = unpin("aa")
+      }
+    }
+
+    wait_until(zero + 50s)
+    measure_both("v2")
+    expect due_second(zero) == 110
   })
 }
