@@ -31,8 +31,10 @@ type Step =
 // An input retires on the last of these days, with half a day to spare on either side.
 fn grace_period(days: GraceDays) -> Duration { day * days - 12h }
 
-// A countdown begins at some time during a step, so the model knows its end just that closely.
-data Countdown { days_left: Int, earliest_end: Moment, latest_end: Moment }
+// A countdown begins, pauses or resumes at some time during a step, so the model knows its times
+// just that closely.
+data Between { earliest: Moment, latest: Moment }
+data Countdown { days_left: Int, ends: Between, paused: Between? = none }
 
 data File {
   content: Text,
@@ -72,10 +74,12 @@ fn reached_by(members: [File], build: Int) -> Set<Int> {
   all
 }
 
+fn Model.is_needed(self, file: File) -> Bool {
+  file.is_pinned or @ever_reached.any((build, _) => @working_set(build).has(file.content))
+}
+
 fn Model.is_redundant(self, file: File) -> Bool {
-  not file.is_pinned
-    and file.branches.has(@current)
-    and not @ever_reached.any((build, _) => @working_set(build).has(file.content))
+  file.branches.has(@current) and not @is_needed(file)
 }
 
 fn Model.standing(self, file: File) -> Text {
@@ -151,22 +155,41 @@ fn Model.set_grace(edit self, days: GraceDays) {
 
 // Call this after each step, with the time that it began.
 fn Model.update_countdowns(edit self, began: Moment) {
-  fresh = Countdown {
-    days_left: @grace_days,
-    earliest_end: Moment.from_ms(began.ms()) + grace_period(@grace_days),
-    latest_end: Clock.now() + grace_period(@grace_days),
+  step = Between { earliest: Moment.from_ms(began.ms()), latest: Clock.now() }
+  countdowns = @kept.map(file => @countdown_after(step, file))
+  for i, countdown in countdowns { @kept[i].countdown = countdown }
+}
+
+fn Model.countdown_after(self, step: Between, file: File) -> Countdown? {
+  if @is_needed(file) { return none }
+  if not file.branches.has(@current) {
+    countdown = try file.countdown
+    return Countdown { ..countdown, paused: countdown.paused else step }
   }
 
-  redundant = @kept.map(file => @is_redundant(file))
-  for i, is_redundant in redundant {
-    @kept[i].countdown = if is_redundant { @kept[i].countdown else fresh } else { none }
+  period = grace_period(@grace_days)
+  countdown = file.countdown else return Countdown {
+    days_left: @grace_days,
+    ends: Between { earliest: step.earliest + period, latest: step.latest + period },
+  }
+
+  // The end is put off by as long as the pause lasted.
+  paused = countdown.paused else return countdown
+  Countdown {
+    days_left: countdown.days_left,
+    ends: Between {
+      earliest: countdown.ends.earliest + (step.earliest - paused.latest),
+      latest: countdown.ends.latest + (step.latest - paused.earliest),
+    },
   }
 }
 
 fn Model.pass_days(edit self, days: Int) {
   pass(day * days)
   for edit file in @kept {
-    if edit file.countdown is some(countdown) { countdown.days_left -= days }
+    if edit file.countdown is some(countdown) and countdown.paused is none {
+      countdown.days_left -= days
+    }
   }
 
   @kept.retain(file => not (file.countdown is some(countdown) and countdown.days_left <= 0))
@@ -198,9 +221,9 @@ fn Model.compare_input(self, file: File) {
   shown = show(file.content)
   expect shown.status() == 200 and shown.int_at("size") == file.content.size
   expect shown.text_at("standing") == @standing(file)
-  if file.countdown is some(countdown) {
+  if file.countdown is some(countdown) and countdown.paused is none {
     retires_at = json.decode<Moment>(shown.json_at("retires_at"))
-    expect countdown.earliest_end <= retires_at <= countdown.latest_end
+    expect countdown.ends.earliest <= retires_at <= countdown.ends.latest
   } else {
     expect shown.json_at("retires_at") == "null"
   }
@@ -308,6 +331,26 @@ test "the server agrees with the model on long runs" with scenarios {
       17..=18 => :fetch_a_page
       19..=20 => :measure(file, bits)
       21 => :set_grace(1 + rng.below(3))
+      else => :crash
+    }
+  }))
+}
+
+// Here every file reaches little, and builds come often, so most countdowns span several of them.
+test "the server agrees with the model when builds are frequent" with scenarios {
+  set_time_limit(5m)
+  var rng = random.new(each(0..6))
+  play(List.filled_by(120, _ => {
+    (file, back, bits) = (rng.below(5), rng.below(2), rng.below(2))
+    match rng.below(24) {
+      0..=8 => Step.report(file, bits)
+      9..=10 => :report_on_older(file, back, rng.below(4))
+      11 => :pin(file)
+      12..=13 => :unpin(file)
+      14..=16 => :add_build
+      17..=18 => :close_build(back)
+      19..=21 => :pass_a_day
+      22 => :set_grace(1 + rng.below(3))
       else => :crash
     }
   }))
