@@ -1,7 +1,6 @@
 # Notes
 
 ## Open questions
-- **Should a grace period carry over to a new build?** It starts again. So with a build each day and the default of 7 days, nothing ever retires. The alternative is to keep the earlier end for an input that's redundant on the new build too, which could then go as soon as it's measured.
 - **Should the server notice that it has been restored from a backup?** It only refuses a cursor that's ahead of it. Once new uploads pass that cursor, the machine is told that it's up to date, though it lacks some inputs and holds others that are gone. So rule 6 depends on someone resetting each machine. The alternative is a cursor that names its history, which would make `next` text and not a number.
 
 ## What must always hold
@@ -9,7 +8,7 @@
 2. What was reached on one build never counts for another.
 3. A pinned input is never retired.
 4. An input that hasn't been measured on the current build is never retired.
-5. No input is retired until it has been redundant for a whole grace period.
+5. No input is retired until it has been redundant for a whole grace period in all, since it was last pinned or in a working set. Time spent unmeasured never counts.
 6. A test machine that applies the changes since its last visit has exactly the inputs that are kept.
 7. Only a maintainer can pin or unpin an input, manage builds or let someone in.
 8. What a kept input has been reported to reach on a build is never forgotten.
@@ -29,8 +28,11 @@ Rules 1, 2 and 8 are about builds that are still open.
 - Of two inputs of one size, the one that arrived first is preferred.
 - Once shorter inputs reach all of an input's branches, it isn't considered for that build's working set again unless it's reported again. That's so even if it's pinned, or those shorter inputs have retired.
 - Pins have no say in the working set. Pinning a pinned input replaces the reason, and unpinning one that isn't pinned does nothing.
-- Uploading a redundant input again doesn't put its retirement off. Its grace period starts afresh if it stops being redundant for a time, as when a build is added.
-- A new grace period, from a second to ten years, applies only to countdowns that begin afterward.
+- Uploading a redundant input again doesn't put its retirement off.
+- Adding a build pauses every countdown until its input is measured on the current build. It then has just the time that it had left, which is none if it was already past its time.
+- Being pinned or joining any open build's working set, however briefly, cancels a countdown, paused or not. The next one is a whole grace period.
+- A countdown starts afresh if it was interrupted under a release that didn't pause them.
+- A new grace period, from a second to ten years, applies only to countdowns that begin afterward, and not to one that resumes.
 - An input that's past its time can still be pinned until it has gone, which usually takes a second or two.
 - The list of changes covers every kept input, including redundant ones. A machine that wants less can read the working set's list.
 - A retired input can be uploaded again, and is then new. Its id stays in the list of changes for good, so a cursor never expires. A cursor that's ahead of the server gets 409.

@@ -2,7 +2,7 @@
 
 An HTTP service that collects a library's generated test inputs, and keeps a small working set that still reaches every code branch that has been reached so far.
 
-Contributors upload each input with the numbered branches that it reached on a build. For each build, the service goes from the longest input to the shortest, and leaves out of the working set each one that the rest can do without. An input is *redundant* if it isn't pinned, has been measured on the current build, and is in no open build's working set. Once it has been redundant for a whole grace period, it's *retired*, which deletes it. Test machines mirror the inputs that are kept, by asking what has changed.
+Contributors upload each input with the numbered branches that it reached on a build. For each build, the service goes from the longest input to the shortest, and leaves out of the working set each one that the rest can do without. An input is *redundant* if it isn't pinned, has been measured on the current build, and is in no open build's working set. Once it has been redundant for a whole grace period in all, it's *retired*, which deletes it. Test machines mirror the inputs that are kept, by asking what has changed.
 
 ## Running it
 
@@ -53,9 +53,9 @@ A standing is `pinned`, `working`, `unmeasured`, `needed_by_older_build` or `red
 
 **A test machine** starts with `since=0`. It downloads what was added, deletes what was retired, saves `next` as its new `since`, and repeats while `has_more` is true. It can ignore a retired id that it never had, and a download that gets 404, since that input has just retired. If it gets 409, it has to empty its copy and start from 0. After a restore from a backup, have every machine do that, since the server can't always tell which ones are out of step.
 
-**After adding a build,** have a contributor's machine run the `unmeasured` inputs and report their branches. Then close the older build when you no longer need its working set. Each new build starts every grace period again, so nothing retires unless the period is shorter than the time between builds.
+**After adding a build,** have a contributor's machine run the `unmeasured` inputs and report their branches. Measure the previous build's working set first. A new build only pauses each countdown until its input is measured, but a redundant input that's measured early may join the new working set for a moment, and that cancels its countdown. Then close the older build when you no longer need its working set.
 
-**Reports are trusted.** If a false one has pushed good inputs out of the working set, add a new build before their grace period ends. They're then unmeasured, so they stay. Making the grace period longer won't save them.
+**Reports are trusted.** If a false one has pushed good inputs out of the working set, add a new build before their grace period ends. They're then unmeasured, so they stay, but one that's still redundant when it's measured has only the time that it had left. Making the grace period longer won't save them.
 
 **Limits.** An input may be 1 MiB, and a build may have a million branches. Each contributor may store 1 GiB of inputs and reports. A build may have 20,000 inputs that are each the shortest for some branch, with 50 million branches between them. Uploads take turns, and each takes longer as there are more of those: about 30 ms with a working set of 2,000 inputs that reach 1,400 branches each. At the limits it's about 0.4 s, or 2 s for one that replaces the whole working set.
 
@@ -86,7 +86,7 @@ The proofs take the store's word for how its tables work. They cover changes tha
 These stop at `working_set_of` and `changes_since`. Reading the query, writing the JSON and downloading the contents are only tested.
 
 **Checked at every change, and not proved.** A change that would break one of these isn't saved:
-- A countdown lasts a whole grace period, starts only once its input is measured on the current build, and stops when its input is pinned or joins a working set.
+- A countdown runs for just one grace period in all. It pauses when a build is added, and starts or resumes only once its input is measured on the current build. It's canceled when its input is pinned or joins a working set, and at no other time.
 - The newest build is the current one, a closed build stays closed, and an input's content never changes.
 - A new input ranks after the earlier ones of its size.
 - Only a maintainer changes pins, builds, keys or the grace period, and neither a reader nor a job records a report.

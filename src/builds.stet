@@ -50,14 +50,15 @@ fn view(state: State, name: Name) -> BuildView {
 
 data NewBuild is Json { name: Name, branch_count: BranchCount }
 
-// The newest build is always the current one.
+// The newest build is always the current one. Adding it pauses every countdown.
 fn add(caller: Maintainer, request: Request, new: NewBuild) -> Response {
-  database.write(request, caller, (state, _) => {
+  database.write(request, caller, (state, tx) => {
     if state.builds.has(new.name) {
       fail error.conflict("that name has been used", code: "taken")
     }
 
     state.builds.insert(new.name, Build { branch_count: new.branch_count })
+    if state.current_build is some(previous) { state.replaced_at.insert(previous, tx.now) }
     state.current_build = new.name
     Created(view(state, new.name)).respond()
   })

@@ -15,6 +15,7 @@ pub State is saved_state.Stored {
       keys: _,
       builds: _,
       current_build,
+      replaced_at: _,
       inputs,
       contents: _,
       measurements: _,
@@ -33,6 +34,7 @@ pub State is saved_state.Stored {
     check_reports(before, after, edit tx)
     check_ranks(before, after, edit tx)
     check_countdowns(before, after, edit tx)
+    check_pauses(before, after, edit tx)
     check_quotas(before, after, edit tx)
 
     pinned_stay =
@@ -265,14 +267,15 @@ fn has_true_candidate(state: State, key: (Name, InputId)) -> Bool {
 }
 
 fn check_countdowns(before: State, after: State, edit tx: Tx) {
-  State { current_build, inputs, working, grace_seconds, .. } = after
+  State { current_build, inputs, working, .. } = after
   full_grace = inputs.all_changes(before.inputs, (_, was, now) => {
     countdown = now?.countdown else return true
-    countdown == was?.countdown
-      or (countdown.build == current_build and countdown.ends >= tx.now + 1s * grace_seconds)
+    earlier = was?.countdown
+    if countdown.build == earlier?.build { return countdown.ends == earlier?.ends }
+    countdown.build == current_build and countdown.ends == fair_end(after, earlier, tx.now)
   })
 
-  tx.guard_rule("a countdown lasts a whole grace period", full_grace)
+  tx.guard_rule("a countdown runs for just one grace period in all", full_grace)
 
   only_unneeded = inputs.all_changes(before.inputs, (id, _, _) => has_fair_countdown(after, id))
     and working.all_changes(before.working, ((_, id), _, _) => has_fair_countdown(after, id))
@@ -281,10 +284,45 @@ fn check_countdowns(before: State, after: State, edit tx: Tx) {
   // Otherwise an input could retire as soon as it was measured.
   only_measured = inputs.all_changes(before.inputs, (id, was, now) => {
     countdown = now?.countdown else return true
-    countdown == was?.countdown or after.measurements.has((countdown.build, id))
+    countdown.build == was?.countdown?.build or after.measurements.has((countdown.build, id))
   })
 
   tx.guard_rule("a countdown doesn't start until its input is measured", only_measured)
+}
+
+// A countdown that resumes now is put off by as long as it was paused. Any other starts afresh.
+fn fair_end(state: State, earlier: Countdown?, now: Moment) -> Moment {
+  if earlier is some(paused) and state.replaced_at.get(paused.build) is some(paused_at) {
+    max(paused.ends + (now - paused_at), now)
+  } else {
+    now + 1s * state.grace_seconds
+  }
+}
+
+// Together, these keep the time that an input has spent redundant from being lost or overstated.
+fn check_pauses(before: State, after: State, edit tx: Tx) {
+  State { current_build, replaced_at, inputs, working, .. } = after
+  none_dropped = inputs.all_changes(before.inputs, (id, was, now) => {
+    input = now else return true
+    was?.countdown is none
+      or input.countdown is not none
+      or input.pin is not none
+      or working.count_by(it => it.input, id) > 0
+  })
+
+  tx.guard_rule("only a pin or a working set cancels a countdown", none_dropped)
+
+  only_paused = inputs.all_changes(before.inputs, (_, _, now) => {
+    countdown = now?.countdown else return true
+    not countdown.is_parked or countdown.build != current_build
+  })
+
+  tx.guard_rule("a running countdown isn't parked", only_paused)
+
+  replaced = if current_build == before.current_build { none } else { before.current_build }
+  is_timed = replaced is not some(name) or replaced_at.get(name) == tx.now
+  others_stay = replaced_at.all_changes(before.replaced_at, (name, _, _) => name == replaced)
+  tx.guard_rule("countdowns pause when their build is replaced", is_timed and others_stay)
 }
 
 fn has_fair_countdown(state: State, id: InputId) -> Bool {

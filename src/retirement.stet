@@ -41,22 +41,34 @@ pub fn standing(state: State, id: InputId) -> Standing {
   if state.working.count_by(it => it.input, id) > 0 { :needed_by_older_build } else { :redundant }
 }
 
-// Starts or stops an input's countdown, or leaves it running. Call this after anything that may
-// have changed the input's standing.
+// Starts, parks, resumes or cancels an input's countdown, or leaves it as it is. Call this after
+// anything that may have changed the input's standing, or put it in a working set.
 pub fn update_countdown(edit state: State, id: InputId, now: Moment) {
   claim state.has_inputs_of(old state)
   claim if (old state).has_true_ranks() { state.has_true_ranks() }
 
   var input = state.inputs.get(id) else panic("only an input that's kept has a standing")
-  if standing(state, id) is :redundant and state.current_build is some(build) {
-    if input.countdown?.build == build { return }
-    input.countdown = Countdown { build, ends: now + 1s * state.grace_seconds }
-  } else {
+  if input.pin is not none or state.working.count_by(it => it.input, id) > 0 {
     if input.countdown is none { return }
     input.countdown = none
+  } else if standing(state, id) is :redundant and state.current_build is some(build) {
+    if input.countdown?.build == build { return }
+    left = time_left(state, input.countdown) else (1s * state.grace_seconds)
+    input.countdown = Countdown { build, ends: now + left }
+  } else {
+    paused = input.countdown else return
+    input.countdown = Countdown { ..paused, is_parked: true }
   }
 
   state.inputs.put(id, input)
+}
+
+// Returns what a paused countdown has left. That's unknown if its build was replaced under a
+// release that didn't save `replaced_at`.
+fn time_left(state: State, paused: Countdown?) -> Duration? {
+  Countdown { build, ends, .. } = try paused
+  paused_at = try state.replaced_at.get(build)
+  max(ends - paused_at, 0s)
 }
 
 pub fn end_countdown(edit state: State, edit tx: Tx, id: InputId) {

@@ -43,7 +43,7 @@ test "another report doesn't put retirement off, but being needed starts the cou
 
     move_clock(day)
     _ = (add_build("v2"), upload(ann, "v2", "long", []))
-    expect retires_on("long") == "2027-03-11"
+    expect retires_on("long") == "2027-03-10"
   })
 }
 

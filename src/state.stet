@@ -67,8 +67,10 @@ pub data Pin { reason: PinReason, maintainer: Text, at: Moment }
 pub type GraceSeconds = Int where 1 <= it <= 3650 * 86_400
 
 // The grace period of an input that's redundant on `build`. Adding a build doesn't visit every
-// input, so one of these may be left from an earlier build, and then it means nothing.
-pub data Countdown { build: Name, ends: Moment }
+// input, so a countdown is paused just by being on an earlier build. What it has left is then the
+// time from that build's `replaced_at` to `ends`. The job that retires inputs skips a parked one,
+// having found it paused.
+pub data Countdown { build: Name, ends: Moment, is_parked: Bool = false }
 
 pub data Input { rank: Rank, contributor: Text, pin: Pin? = none, countdown: Countdown? = none }
 
@@ -85,7 +87,10 @@ pub data InputIndexes {
 pub InputIndexes is store.Indexes<InputId, Input> {
   fn add_keys(edit self, _id: InputId, input: Input) {
     if input.pin is some(pin) { @pinned_at.add(pin.at) }
-    @countdown_ends.add(input.countdown?.ends)
+    if input.countdown is some(countdown) and not countdown.is_parked {
+      @countdown_ends.add(countdown.ends)
+    }
+
     @bytes.add_amount(input.contributor, row_bytes + input.rank.size)
   }
 }
@@ -144,6 +149,9 @@ pub type State {
   pub keys: store.Table<Name, Key, store.InMemory, KeyIndexes> = store.Table(),
   pub builds: store.Table<Name, Build, store.InMemory, BuildIndexes> = store.Table(),
   pub current_build: Name? = none,
+
+  // When each build stopped being current. It isn't in the build's row, which may take megabytes.
+  pub replaced_at: store.Table<Name, Moment> = store.Table(),
   pub inputs: store.Table<InputId, Input, store.InMemory, InputIndexes> = store.Table(),
   pub contents: store.Table<InputId, Frozen<List<u8>>> = store.Table(),
   pub measurements: store.Table<(Name, InputId), Measurement, store.InMemory, MeasurementIndexes> =

@@ -44,6 +44,7 @@ fn broken_from(before: State, role: Int, make_edit: fn(edit State)) -> Text? {
 
 fn add_build(edit state: State, name: Name, reached: List<u32> = []) {
   state.builds.put(name, build_with(reached))
+  if state.current_build is some(previous) { state.replaced_at.put(previous, Moment.epoch()) }
   state.current_build = name
 }
 
@@ -126,10 +127,91 @@ fn count_down(edit state: State, id: InputId, build: Name, left: Duration) {
 }
 
 test "a countdown lasts a whole grace period" {
-  rule = "a countdown lasts a whole grace period"
+  rule = "a countdown runs for just one grace period in all"
   expect broken_rule(state => count_down(edit state, "b", "v1", week)) is none
   expect broken_rule(state => count_down(edit state, "b", "v1", week - 1ms)) == rule
+  expect broken_rule(state => count_down(edit state, "b", "v1", week + 1ms)) == rule
   expect broken_rule(state => count_down(edit state, "b", "v2", week)) == rule
+
+  var running = sample()
+  count_down(edit running, "b", "v1", 1h)
+  ends_in = each(1h - 1ms, week)
+  expect broken_from(running, maintainer_role, state => count_down(edit state, "b", "v1", ends_in))
+    == rule
+}
+
+// The countdown of "b" was paused three hours ago, with this much left, and it's now measured
+// again.
+fn sample_with_pause(left: Duration) -> State {
+  var state = sample_with_two_builds()
+  state.replaced_at.put("v1", Moment.epoch() - 3h)
+  count_down(edit state, "b", "v1", left - 3h)
+  measure(edit state, "v2", "b", [])
+  state
+}
+
+test "a countdown resumes with just the time that it had left" {
+  rule = "a countdown runs for just one grace period in all"
+  (left, fair) = each((1h, 1h), (5h, 5h), (-1s, 0s))
+  paused = sample_with_pause(left)
+  expect broken_from(paused, maintainer_role, state => count_down(edit state, "b", "v2", fair))
+    is none
+
+  wrong = each(fair - 1ms, fair + 1ms, left - 3h, week)
+  expect broken_from(paused, maintainer_role, state => count_down(edit state, "b", "v2", wrong))
+    == rule
+}
+
+fn cancel_countdown(edit state: State) {
+  expect state.inputs.update("b", input => { input.countdown = none })
+}
+
+test "only a pin or a working set cancels a countdown" {
+  var paused = sample_with_pause(1h)
+  expect broken_from(paused, maintainer_role, state => cancel_countdown(edit state))
+    == "only a pin or a working set cancels a countdown"
+
+  if each(true, false) { pin(edit paused, "b") } else { paused.working.put(("v1", "b"), Chosen {}) }
+  expect broken_from(paused, maintainer_role, state => cancel_countdown(edit state)) is none
+}
+
+fn park_countdown(edit state: State) {
+  expect state.inputs.update("b", input => {
+    if edit input.countdown is some(countdown) { countdown.is_parked = true }
+  })
+}
+
+test "a running countdown isn't parked" {
+  expect broken_from(sample_with_pause(1h), maintainer_role, state => park_countdown(edit state))
+    is none
+  broken = broken_rule(state => {
+    count_down(edit state, "b", "v1", week)
+    park_countdown(edit state)
+  })
+
+  expect broken == "a running countdown isn't parked"
+}
+
+test "countdowns pause when their build is replaced" {
+  rule = "countdowns pause when their build is replaced"
+  expect broken_rule(state => state.replaced_at.put("v1", Moment.epoch())) == rule
+  expect broken_from(
+    sample_with_two_builds(),
+    maintainer_role,
+    state => state.replaced_at.remove("v1"),
+  ) == rule
+
+  is_left_out = each(true, false)
+  broken = broken_rule(state => {
+    add_build(edit state, "v2")
+    if is_left_out {
+      state.replaced_at.remove("v1")
+    } else {
+      state.replaced_at.put("v1", Moment.epoch() + 1ms)
+    }
+  })
+
+  expect broken == rule
 }
 
 test "an input that's pinned or in a working set has no countdown" {
