@@ -1,5 +1,7 @@
-import server/scenarios { Reply, day }
-import ./helpers { add_build, id, key_holder, pass, pin, upload, with_server }
+import server/scenarios { Reply, day, kill, start }
+import ./helpers {
+  Backup, add_build, back_up, id, key_holder, maintainer, pass, pin, restore, upload, with_server,
+}
 
 with scenarios
 
@@ -55,5 +57,89 @@ test "a machine that's ahead of the server is told to empty its copy" {
   with_server(() => {
     refusal = key_holder("ci", "reader").get("/changes?since=1")
     expect refusal.text_at("message").contains("empty your copy")
+  })
+}
+
+// Returns what a machine that has had this page sends with its next request.
+fn cursor_of(page: Reply) -> Text {
+  "since={page.int_at("next")}&history={json.parse(page.body).at("history").opt_text() else ""}"
+}
+
+fn ask(query: Str = "") -> Reply { maintainer().get("/changes?{query}") }
+
+fn says_to_start_over(reply: Reply) -> Bool {
+  reply.status() == 409 and reply.text_at("message").contains("empty your copy and start from 0")
+}
+
+// Uploads each with a branch for its first letter.
+fn add(contents: [Str]) {
+  for content in contents {
+    expect upload(maintainer(), "v1", content, [Int(content[0] - 'a')]).status() == 201
+  }
+}
+
+test "after a restore, a machine that has seen a lost change is told to start over" {
+  with_server(() => {
+    _ = add_build("v1")
+    add(["a"])
+    (earlier, backup) = (cursor_of(ask()), back_up())
+    add(["b"])
+    lost = cursor_of(ask())
+
+    restore(backup)
+    expect says_to_start_over(ask(lost))
+    for content in ["c", "d"] {
+      add([content])
+      expect says_to_start_over(ask(lost))
+    }
+
+    expect tells(ask(earlier), added: ["c", "d"], retired: [])
+    everything = ask(lost.replace("since=2", "since=0"))
+    expect tells(everything, added: ["a", "c", "d"], retired: [])
+
+    latest = cursor_of(everything)
+    kill()
+    start([])
+    expect tells(ask(latest), added: [], retired: [])
+
+    restore(backup)
+    add(["e", "f"])
+    expect says_to_start_over(ask(latest))
+    expect tells(ask(earlier), added: ["e", "f"], retired: [])
+  })
+}
+
+// The page has no lost change in it, but it passed over "aa" because of one.
+test "a machine that skipped an input whose retirement was lost is told to start over" {
+  with_server(() => {
+    _ = add_build("v1")
+    add(["aa", "a", "b"])
+    backup = back_up()
+    pass(day * 7)
+    first = ask("limit=1")
+    expect tells(first, added: ["a"], retired: [])
+
+    scenarios.move_clock(-day * 7)
+    restore(backup)
+    expect says_to_start_over(ask(cursor_of(first)))
+  })
+}
+
+test "a history that this corpus doesn't know is refused, unless the machine starts from 0" {
+  with_server(() => {
+    empty = back_up()
+    _ = add_build("v1")
+    add(["a"])
+    foreign = cursor_of(ask()).trim_prefix("since=1&history=")
+
+    restore(empty)
+    _ = add_build("v1")
+    add(["a", "b"])
+    for history in ["nonsense", foreign, "", "x".repeat(10_000)] {
+      expect says_to_start_over(ask("since=1&history={history}"))
+      expect tells(ask("since=0&history={history}"), added: ["a", "b"], retired: [])
+    }
+
+    expect tells(ask("since=1"), added: ["b"], retired: [])
   })
 }

@@ -1,7 +1,7 @@
 // What the scenario tests share. They run the real server on a simulated network, disk and clock.
 import codec
 import json
-import server/scenarios { Reply, TestClient, as_user, move_clock, wait }
+import server/scenarios { Reply, TestClient, as_user, main_host, move_clock, send_sigterm, start, wait }
 import ./main
 import ./state
 
@@ -64,4 +64,22 @@ pub fn standing_of(content: Str) -> Text { show(content).text_at("standing") }
 pub fn pass(time: Duration) {
   move_clock(time)
   wait(3s)
+}
+
+// The files in the data folder, by their paths.
+pub type Backup = Map<Text, List<u8>>
+
+// Copies the data folder, while the server goes on running.
+pub fn back_up() -> Backup {
+  var files = main_host().edit_disk(disk => copy disk.files)
+  files.retain((path, _) => path.starts_with("data/"))
+  files
+}
+
+// Stops the server, puts the folder back and starts it.
+pub fn restore(backup: Backup) {
+  send_sigterm()
+  for path, _ in back_up() { scenarios.remove_file(path) }
+  for path, contents in backup { scenarios.write_file(path, contents) }
+  start([])
 }
