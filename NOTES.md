@@ -1,7 +1,7 @@
 # Notes
 
 ## Open questions
-- **Should the server notice that it has been restored from a backup?** It only refuses a cursor that's ahead of it. Once new uploads pass that cursor, the machine is told that it's up to date, though it lacks some inputs and holds others that are gone. So rule 6 depends on someone resetting each machine. The alternative is a cursor that names its history, which would make `next` text and not a number.
+None.
 
 ## What must always hold
 1. A build's working set reaches exactly the branches that all of its accepted inputs reach together.
@@ -9,7 +9,7 @@
 3. A pinned input is never retired.
 4. An input that hasn't been measured on the current build is never retired.
 5. No input is retired until it has been redundant for a whole grace period in all, since it was last pinned or in a working set. Time spent unmeasured never counts.
-6. A test machine that applies the changes since its last visit has exactly the inputs that are kept.
+6. A test machine that applies the changes since its last visit has exactly the inputs that are kept. If it sends its `history` and is told that there's no more, that's so even after a restore from a backup.
 7. Only a maintainer can pin or unpin an input, manage builds or let someone in.
 8. What a kept input has been reported to reach on a build is never forgotten.
 
@@ -35,7 +35,10 @@ Rules 1, 2 and 8 are about builds that are still open.
 - A new grace period, from a second to ten years, applies only to countdowns that begin afterward, and not to one that resumes.
 - An input that's past its time can still be pinned until it has gone, which usually takes a second or two.
 - The list of changes covers every kept input, including redundant ones. A machine that wants less can read the working set's list.
-- A retired input can be uploaded again, and is then new. Its id stays in the list of changes for good, so a cursor never expires. A cursor that's ahead of the server gets 409.
+- A retired input can be uploaded again, and is then new. Its id stays in the list of changes for good, so a cursor never expires.
+- A cursor gets 409 if it's ahead of the server, or if its `history` is unknown, empty or from before its `since`. `since=0` works with any `history`.
+- A page's `history` covers every change so far, even those still to come on later pages. So after a restore, a cursor gets 409 if any change between the backup and its page was lost. One from before the backup still works, and a restart or a crash spoils none.
+- Data from a release that had no histories gets its first when it's opened. So restoring a backup of such data sends every machine that has a `history` back to 0.
 - An input counts toward its first uploader's quota, and a measurement toward its last reporter's, at 4 bytes a branch. Each also counts for 1,000 bytes. Going over a quota gets 409, so a contributor who's at theirs can't measure their inputs on a new build.
 - A key outlasts the maintainer who issued it, and the list of keys doesn't say who that was.
 - A key's token is shown once. Revoking a key leaves its holder's uploads, and a new key with the same name takes over their quota.

@@ -32,7 +32,7 @@ Each needs a bearer token, apart from `GET /healthz`. A contributor may also do 
 
 | Who | Route | What it does |
 |-|-|-|
-| reader | `GET /changes?since=0&limit=1000` | The ids that were `added` and `retired`, with `next` and `has_more` |
+| reader | `GET /changes?since=0&history=…&limit=1000` | The ids that were `added` and `retired`, with `next`, `history` and `has_more` |
 | reader | `GET /inputs/:id` | Its `size`, `standing` and `retires_at` |
 | reader | `GET /inputs/:id/content` | Its bytes |
 | reader | `GET /current-build`, `GET /builds` | The current build, or the open ones, with their counts |
@@ -51,7 +51,9 @@ Each needs a bearer token, apart from `GET /healthz`. A contributor may also do 
 
 A standing is `pinned`, `working`, `unmeasured`, `needed_by_older_build` or `redundant`. Lists of ids, builds, pins and keys come as `{"items", "next"}`, and take `limit` (up to 10,000) and `from`, which is the last page's `next`. A working set ignores those, and its `next` is always null. An error is `{"error", "message"}`.
 
-**A test machine** starts with `since=0`. It downloads what was added, deletes what was retired, saves `next` as its new `since`, and repeats while `has_more` is true. It can ignore a retired id that it never had, and a download that gets 404, since that input has just retired. If it gets 409, it has to empty its copy and start from 0. After a restore from a backup, have every machine do that, since the server can't always tell which ones are out of step.
+**A test machine** starts with `since=0`. It downloads what was added, deletes what was retired, and saves `next` and `history` together. It sends those back as `since` and `history`, and repeats while `has_more` is true. A `history` has at most 100 characters, and needs no escaping in a URL. It can ignore a retired id that it never had, and a download that gets 404, since that input has just retired. If it gets 409, it has to empty its copy and start from 0.
+
+**To restore a backup,** stop the server, put the data folder back and start it. A machine that has seen a change that was lost then gets 409, however much is uploaded afterward. A request without `history` lacks this protection: once new uploads pass its `since`, it may be told that it's up to date when it isn't. So reset such a machine by hand.
 
 **After adding a build,** have a contributor's machine run the `unmeasured` inputs and report their branches. Measure the previous build's working set first. A new build only pauses each countdown until its input is measured, but a redundant input that's measured early may join the new working set for a moment, and that cancels its countdown. Then close the older build when you no longer need its working set.
 
@@ -71,6 +73,7 @@ The proofs take the store's word for how its tables work. They cover changes tha
 - An input is never retired while it's pinned, unmeasured on the current build, or in a working set.
 - An input is never retired before its countdown on the current build has ended.
 - Each addition and retirement is recorded under a later revision than any before that change.
+- Each change that's saved leaves the latest revision with a `history`. None is ever forgotten, or used for another revision.
 
 **Proved of a report** (src/corpus.stet, src/working_set.stet and src/inputs.stet):
 - The two routes that take reports pass on the build in their path and the branches that were sent, and do so before they show the input. An upload is stored and reported under the id of its content.
@@ -80,10 +83,13 @@ The proofs take the store's word for how its tables work. They cover changes tha
 
 **Proved of what a test machine is sent** (src/builds.stet and src/changes.stet):
 - An open build's working set is listed whole, and the listed inputs reach exactly that build's branches.
-- A page of changes has just the inputs whose last change is after `since` and no later than `next`, each in the right list, and no more than `limit`. It moves the cursor on unless the machine is up to date. A cursor of 0 or more is refused only if it's ahead of the server.
+- A page of changes has just the inputs whose last change is after `since` and no later than `next`, each in the right list, and no more than `limit`. It moves the cursor on unless the machine is up to date, and has the latest `history`.
+- A cursor of 0 is never refused. A later one is refused just if it's ahead of the server, or comes with a `history` that this corpus hasn't had at that revision or after it.
 - A machine that starts empty and applies each page holds exactly the kept ids as of any page whose `has_more` is false, whatever changed between pages, unless the server was restored from a backup.
 
-These stop at `working_set_of` and `changes_since`. Reading the query, writing the JSON and downloading the contents are only tested.
+That a machine with a `history` is also right after a restore is only tested. It rests on histories being random, so that a restored corpus never makes a lost one again.
+
+The proofs stop at `working_set_of` and `changes_since`. Reading the query, writing the JSON and downloading the contents are only tested.
 
 **Checked at every change, and not proved.** A change that would break one of these isn't saved:
 - A countdown runs for just one grace period in all. It pauses when a build is added, and starts or resumes only once its input is measured on the current build. It's canceled when its input is pinned or joins a working set, and at no other time.
@@ -92,4 +98,4 @@ These stop at `working_set_of` and `changes_since`. Reading the query, writing t
 - Only a maintainer changes pins, builds, keys or the grace period, and neither a reader nor a job records a report.
 - The quotas aren't exceeded.
 
-**Only tested:** that a valid request succeeds, that redundant inputs do retire, and what the replies show. A plain model takes generated steps beside the server, including crashes and new grace periods. After each, they're compared on every input's standing, retirement time and branches, and every open build's working set, unmeasured list and counts. Other tests cover each route's access, callers at the same time, and crashes and disk faults. Scripts run the built server with the largest upload, and with uploads at the limits of 20,000 inputs and 50 million branches, on data that the script writes for it.
+**Only tested:** that a valid request succeeds, that redundant inputs do retire, and what the replies show. A plain model takes generated steps beside the server, including crashes and new grace periods. After each, they're compared on every input's standing, retirement time and branches, and every open build's working set, unmeasured list and counts. Test machines also follow the changes through generated restores, and have to be sent back to 0 just when a change has been lost. Other tests cover each route's access, callers at the same time, and crashes and disk faults. Scripts run the built server with the largest upload, and with uploads at the limits of 20,000 inputs and 50 million branches, on data that the script writes for it.

@@ -5,32 +5,42 @@ import server/http { Request }
 import server/verbs { Verbs }
 import ./access { Reader }
 import ./paging { PageSize }
-import ./state { database, InputId, State }
+import ./state { database, History, InputId, State }
 
 pub fn add_routes(edit router: http.Router<Text>) { router.read("GET /changes", list) }
 
 type Revision = Int where it >= 0
-data Wanted is http.Query { since: Revision = 0, limit: PageSize = 1000 }
+data Wanted { since: Revision = 0, history: History? = none, limit: PageSize = 1000 }
+Wanted is http.Query { null_is_none = false }  // An empty history is unknown, and not left out.
 
 // Each input is in one list at most, by what happened to it last. `next` is the `since` of the
 // following request, whether that's for another page or on the next visit.
+//
+// `history` is that of the latest revision, even if `next` is earlier. A page passes over an input
+// that changed again after `next`, so it's wrong for a corpus that has lost that later change.
 pub data Changes is Json {
   added: List<InputId> = [],
   retired: List<InputId> = [],
   next: Int,
+  history: History,
   has_more: Bool = false,
 }
 
 fn list(_: Reader, request: Request, wanted: Wanted) -> Changes {
-  database.read(request, state => changes_since(state, wanted.since, wanted.limit))
+  database.read(request, state => changes_since(state, wanted.since, wanted.history, wanted.limit))
 }
 
-pub fn changes_since(state: State, since: Revision, limit: PageSize) -> Changes {
-  claim fails == (since > state.revision)
+pub fn changes_since(state: State, since: Revision, history: History?, limit: PageSize) -> Changes {
+  claim fails
+    == (since > state.revision
+      or (since > 0 and history is some(sent) and not has_reached(state, sent, since)))
   claim if succeeds and state.has_complete_feed() { is_page(state, since, result) }
   claim if succeeds { result.added.size + result.retired.size <= limit }
 
-  if since > state.revision {
+  is_known = since == 0
+    or history is not some(sent)
+    or (state.histories.get(sent) is some(revision) and since <= revision)
+  if since > state.revision or not is_known {
     fail error.conflict(
       "this corpus has no such revision, so empty your copy and start from 0",
       code: "ahead",
@@ -48,8 +58,14 @@ pub fn changes_since(state: State, since: Revision, limit: PageSize) -> Changes 
     added: ids.filter(id => state.inputs.has(id)),
     retired: ids.filter(id => not state.inputs.has(id)),
     next,
+    history: state.history,
     has_more: next < state.revision,
   }
+}
+
+// Whether this corpus has had that history, at this cursor or later.
+spec fn has_reached(state: State, history: History, cursor: Int) -> Bool {
+  state.histories.row(history) is some(revision) and cursor <= revision
 }
 
 // A page has just the changes from `since` to its `next`, each in the right list. If there are any
@@ -65,6 +81,7 @@ spec fn is_page(state: State, since: Int, page: Changes) -> Bool {
     and since <= page.next <= state.revision
     and (since < page.next or since == state.revision)
     and page.has_more == (page.next < state.revision)
+    and page.history == state.history
 }
 
 // Returns the first inputs whose last change came after `since`.

@@ -13,7 +13,9 @@ fn tells(reply: Reply, added: [Str], retired: [Str]) -> Bool {
 test "a machine is sent only what has changed since its last visit" {
   with_server(() => {
     (_, ann, machine) = (add_build("v1"), key_holder("ann"), key_holder("ci", "reader"))
-    expect machine.get("/changes").body == `{"added":[],"retired":[],"next":0,"has_more":false}`
+    empty = machine.get("/changes")
+    expect empty.body.replace(empty.text_at("history"), "…")
+      == `{"added":[],"retired":[],"next":0,"history":"…","has_more":false}`
     _ = (upload(ann, "v1", "long", [1]), upload(ann, "v1", "b", [2]))
     first = machine.get("/changes")
     expect tells(first, added: ["long", "b"], retired: [])
@@ -62,7 +64,7 @@ test "a machine that's ahead of the server is told to empty its copy" {
 
 // Returns what a machine that has had this page sends with its next request.
 fn cursor_of(page: Reply) -> Text {
-  "since={page.int_at("next")}&history={json.parse(page.body).at("history").opt_text() else ""}"
+  "since={page.int_at("next")}&history={page.text_at("history")}"
 }
 
 fn ask(query: Str = "") -> Reply { maintainer().get("/changes?{query}") }
@@ -141,5 +143,15 @@ test "a history that this corpus doesn't know is refused, unless the machine sta
     }
 
     expect tells(ask("since=1"), added: ["b"], retired: [])
+  })
+}
+
+test "a history doesn't vouch for a later cursor than its own" {
+  with_server(() => {
+    _ = add_build("v1")
+    add(["a"])
+    history = ask().text_at("history")
+    add(["b"])
+    expect says_to_start_over(ask("since=2&history={history}"))
   })
 }

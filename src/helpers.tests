@@ -1,7 +1,9 @@
 // What the scenario tests share. They run the real server on a simulated network, disk and clock.
 import codec
 import json
-import server/scenarios { Reply, TestClient, as_user, main_host, move_clock, send_sigterm, start, wait }
+import server/scenarios {
+  Reply, TestClient, as_user, main_host, move_clock, send_sigterm, start, wait,
+}
 import ./main
 import ./state
 

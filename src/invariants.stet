@@ -9,6 +9,13 @@ pub State is saved_state.Stored {
     if @keys.count_by(it => it.hash, hash) == 0 { fail error.new(401, code: "key_revoked") }
   }
 
+  // Whichever route or job makes a new revision, it gets a new history.
+  fn add_to_change(_before: State, edit after: State, edit tx: Tx) {
+    if after.has_history() { return }
+    after.history = tx.new_id()
+    after.histories.insert(after.history, after.revision)
+  }
+
   fn rules(before: State, after: State, edit tx: Tx) {
     // A new table won't compile until it's listed here. Give it a rule first.
     State {
@@ -22,7 +29,9 @@ pub State is saved_state.Stored {
       candidates: _,
       working,
       changes: _,
-      revision: _,
+      revision,
+      history,
+      histories,
       grace_seconds: _,
     } = after
 
@@ -69,6 +78,14 @@ pub State is saved_state.Stored {
     kept_announced =
       tx.keeps_rule("each addition and retirement is announced", is_announced(before, after))
     proved require kept_announced
+
+    only_adds =
+      histories.all_changes(before.histories, (name, was, _) => was is none and name == history)
+    kept_history = tx.keeps_rule(
+      "each revision has a history of its own, for good",
+      only_adds and histories.get(history) == revision,
+    )
+    proved require kept_history
 
     // Only the tests that break a rule on purpose skip the proof.
     if not tx.skips_proof {

@@ -5,6 +5,7 @@ import settings
 import system
 import server/config
 import server/http
+import server/rules
 import server/saved_state
 import ./access
 import ./builds
@@ -39,6 +40,11 @@ pub fn main() {
   // Check the settings first, since opening the data may upgrade it, and that can't be undone.
   http_config.validate(host)
   with saved_state.Store = database.open() {
+    // Any change gives the data a history, which it needs before a machine is sent a page.
+    if not database.state().has_history() {
+      database.change(rules.no_caller(), (_, tx) => tx.allow_when_full())
+    }
+
     cores.each(config.core_count(port), _ => {
       http.serve(
         host,

@@ -48,7 +48,7 @@ fn Machine.fetch_a_page(edit self, corpus: Corpus, limit: Limit) -> Bool {
   for each in page.at("added").items() { @ids.add(each.text()) }
   for each in page.at("retired").items() { _ = @ids.swap_remove(each.text()) }
   @since = page.at("next").int()
-  @history = page.at("history").opt_text() else ""
+  @history = page.at("history").text()
   @past = corpus.past
   expect @history.size <= 100 and @history.percent_encode() == @history
 

@@ -145,6 +145,10 @@ pub ChangeIndexes is store.Indexes<InputId, Change> {
   fn add_keys(edit self, _id: InputId, change: Change) { @revision.add_unique(change.revision) }
 }
 
+// Stands for all the changes up to one revision. It's random, so a corpus that's restored from a
+// backup uses the lost revisions again, but never their histories.
+pub type History = Text
+
 pub type State {
   pub keys: store.Table<Name, Key, store.InMemory, KeyIndexes> = store.Table(),
   pub builds: store.Table<Name, Build, store.InMemory, BuildIndexes> = store.Table(),
@@ -160,7 +164,9 @@ pub type State {
     store.Table(),
   pub working: store.Table<(Name, InputId), Chosen, store.InMemory, WorkingIndexes> = store.Table(),
   pub changes: store.Table<InputId, Change, store.InMemory, ChangeIndexes> = store.Table(),
-  pub revision: Int = 0,  // that of the latest change
+  pub revision: Int = 0,                                     // that of the latest change
+  pub history: History = "",                                 // that of `revision`
+  pub histories: store.Table<History, Int> = store.Table(),  // each with its revision
   pub grace_seconds: GraceSeconds = 7 * 86_400,
 }
 
@@ -173,5 +179,9 @@ pub fn State.record_change(edit self, id: InputId) {
   @revision += 1
   @changes.put(id, Change { revision: @revision })
 }
+
+// This is false of new data, and of data from a release that had no histories, until its first
+// change.
+pub fn State.has_history(self) -> Bool { @histories.get(@history) == @revision }
 
 pub const database = saved_state.Database<State>.new()

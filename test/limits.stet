@@ -95,12 +95,22 @@ fn upload_in_time(api: web.Client, content: Str, branches: [Int], standing: Str)
 }
 
 data Members is Json { items: List<Text> }
+data Changes is Json { added: List<Text>, history: Text }
 
 fn main() {
   save_seed()
   (server, api) = (start(), maintainer())
 
+  // The seed has no histories, like the data of a release from before there were any.
+  since = input_count - 1
+  history = api.get_json<Changes>("/changes?since={since}").history
+
   upload_in_time(api, "input 0", branches_of(0), "working")
+  if api.get_json<Changes>("/changes?since={since}&history={history}").added
+      != [state.id_of("input 0")] {
+    panic("the first cursor on older data didn't work")
+  }
+
   if api.get_json<Build>("/current-build").working_inputs != input_count {
     panic("the working set isn't at its limit")
   }
