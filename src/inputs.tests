@@ -1,5 +1,5 @@
-import server/scenarios
-import ./helpers { add_build, id, key_holder, reached, upload, with_server }
+import server/scenarios { stored_rows }
+import ./helpers { add_build, id, key_holder, reached, report, upload, with_server }
 
 with scenarios
 
@@ -52,5 +52,23 @@ test "an upload that's refused leaves nothing behind" {
     expect ann.get("/inputs/{id("a")}").status() == 404
     expect ann.get("/inputs/{id("a")}/content").status() == 404
     expect reached("v1") == []
+  })
+}
+
+// Returns whose quota the only measurement counts toward.
+fn charged_to() -> Text {
+  [row] = stored_rows("measurements") else panic("there's one measurement")
+  json.parse(row.value).at("last_reporter").text()
+}
+
+test "a report with nothing new leaves its measurement on the same quota" {
+  with_server(() => {
+    (_, ann, bob) = (add_build("v1"), key_holder("ann"), key_holder("bob"))
+    _ = upload(ann, "v1", "a", [1, 7])
+    expect report(bob, "v1", "a", []).status() == 200
+      and report(bob, "v1", "a", [7]).status() == 200
+    expect charged_to() == "holder:ann"
+    _ = report(bob, "v1", "a", [2])
+    expect charged_to() == "holder:bob"
   })
 }
