@@ -1,5 +1,5 @@
 import server/scenarios { stored_rows }
-import ./helpers { add_build, id, key_holder, reached, report, upload, with_server }
+import ./helpers { add_build, back_up, id, key_holder, reached, report, upload, with_server }
 
 with scenarios
 
@@ -70,5 +70,63 @@ test "a report with nothing new leaves its measurement on the same quota" {
     expect charged_to() == "holder:ann"
     _ = report(bob, "v1", "a", [2])
     expect charged_to() == "holder:bob"
+  })
+}
+
+// Returns how many bytes in the data folder are new or different after these steps.
+fn bytes_written_by(steps: fn()) -> Int {
+  before = back_up()
+  steps()
+  var total = 0
+  for path, contents in back_up() {
+    earlier = before.get(path) else []
+    for at, byte in contents {
+      if earlier.get(at) != byte { total += 1 }
+    }
+  }
+
+  total
+}
+
+// A block of branches takes several kilobytes on disk.
+type Block = Int where 0 <= it < 3
+const block_size = 3000
+
+data Sent { blocks: List<Block>, is_by_ann: Bool, is_upload: Bool }
+
+test "only a report with a new branch writes its measurement, or takes it over" (
+  reports: List<Sent>,
+) {
+  set_time_limit(5m)
+  with_server(() => {
+    (_, ann, bob) = (add_build("v1", 3 * block_size), key_holder("ann"), key_holder("bob"))
+    _ = upload(ann, "v1", "a", [])
+    var measured = Set<Int>(), payer = "ann"
+    for sent in reports {
+      client = if sent.is_by_ann { ann } else { bob }
+      branches =
+        sent.blocks.flat_map(block => List.filled_by(block_size, i => block * block_size + i))
+      written = bytes_written_by(() => {
+        reply = if sent.is_upload {
+          upload(client, "v1", "a", branches)
+        } else {
+          report(client, "v1", "a", branches)
+        }
+
+        expect reply.status() == 200
+      })
+
+      if sent.blocks.all(block => measured.has(block)) {
+        expect written < 1000
+      } else {
+        expect written > block_size
+        payer = client.name
+      }
+
+      measured.extend(sent.blocks.map(block => Int(block)))
+      expect charged_to() == "holder:{payer}"
+      expect ann.get("/builds/v1/inputs/{id("a")}/branches").int_at("branches.size")
+        == measured.size * block_size
+    }
   })
 }
