@@ -22,8 +22,9 @@ Rules 1, 2 and 8 are about builds that are still open.
 - An older build's working set lasts, and keeps its inputs from retiring, until a maintainer closes that build.
 - Contributors are trusted. Nobody can withdraw a report or delete an upload, and no key's rate is limited. One empty file that's said to reach every branch makes all that's measured redundant, unless a pin or an older build keeps it.
 - An upload for an older build that's still open is accepted, and is unmeasured on the current one.
-- Branches may be sent in any order, and repeated. A report of none counts as a measurement. One with a number that the build doesn't have is refused whole.
+- Branches may be sent in any order, and repeated. A first report of none counts as a measurement. One with a number that the build doesn't have is refused whole.
 - Reports of one input on one build add up, even if they disagree, so no report takes coverage away.
+- A report or repeated upload that adds no branch to a measurement doesn't write it again, and leaves it on the same quota. It still gives an outdone input another turn.
 - Each upload or report chooses the whole working set again, even if it brings nothing new. That's fast enough, at the times that README.md gives.
 - Of two inputs of one size, the one that arrived first is preferred.
 - Once shorter inputs reach all of an input's branches, it isn't considered for that build's working set again unless it's reported again. That's so even if it's pinned, or those shorter inputs have retired.
@@ -39,6 +40,6 @@ Rules 1, 2 and 8 are about builds that are still open.
 - A cursor gets 409 if it's ahead of the server, or if its `history` is unknown, empty or from before its `since`. `since=0` works with any `history`.
 - A page's `history` covers every change so far, even those still to come on later pages. So after a restore, a cursor gets 409 if any change between the backup and its page was lost. One from before the backup still works, and a restart or a crash spoils none.
 - Data from a release that had no histories gets its first when it's opened. So restoring a backup of such data sends every machine that has a `history` back to 0.
-- An input counts toward its first uploader's quota, and a measurement toward its last reporter's, at 4 bytes a branch. Each also counts for 1,000 bytes. Going over a quota gets 409, so a contributor who's at theirs can't measure their inputs on a new build.
+- An input counts toward its first uploader's quota, and a measurement toward that of whoever made it or last added a branch, at 4 bytes a branch. Each also counts for 1,000 bytes. Going over a quota gets 409, so a contributor who's at theirs can't measure their inputs on a new build.
 - A key outlasts the maintainer who issued it, and the list of keys doesn't say who that was.
 - A key's token is shown once. Revoking a key leaves its holder's uploads, and a new key with the same name takes over their quota.

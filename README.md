@@ -98,4 +98,4 @@ The proofs stop at `working_set_of` and `changes_since`. Reading the query, writ
 - Only a maintainer changes pins, builds, keys or the grace period, and neither a reader nor a job records a report.
 - The quotas aren't exceeded.
 
-**Only tested:** that a valid request succeeds, that redundant inputs do retire, and what the replies show. A plain model takes generated steps beside the server, including crashes and new grace periods. After each, they're compared on every input's standing, retirement time and branches, and every open build's working set, unmeasured list and counts. Test machines also follow the changes through generated restores, and have to be sent back to 0 just when a change has been lost. Other tests cover each route's access, callers at the same time, and crashes and disk faults. Scripts run the built server with the largest upload, and with uploads at the limits of 20,000 inputs and 50 million branches, on data that the script writes for it.
+**Only tested:** that a valid request succeeds, that redundant inputs do retire, and what the replies show. A plain model takes generated steps beside the server, including crashes and new grace periods. After each, they're compared on every input's standing, retirement time and branches, and every open build's working set, unmeasured list and counts. Test machines also follow the changes through generated restores, and have to be sent back to 0 just when a change has been lost. Other tests cover each route's access, callers at the same time, crashes and disk faults, and that a report with nothing new writes little and moves no quota. Scripts run the built server with the largest upload, with such reports on it, and with uploads at the limits of 20,000 inputs and 50 million branches, on data that the script writes for it.

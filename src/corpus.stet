@@ -102,10 +102,15 @@ fn add_measurement(edit state: State, tx: Tx, name: Name, id: InputId, branches:
     code: "unknown_branch",
   )
 
-  earlier = state.measurements.get((name, id))?.branches else cover.no_branches()
-  all = cover.union(earlier, branches)
-  state.measurements.put((name, id), Measurement { branches: all, last_reporter: tx.user_id })
-  state.candidates.put((name, id), Candidate { rank, branches_reached: all.size })
+  // A row is written whole, even if it's unchanged, and this one may take megabytes.
+  earlier = state.measurements.get((name, id))?.branches
+  all = cover.union(earlier else cover.no_branches(), branches)
+  if earlier != all {
+    state.measurements.put((name, id), Measurement { branches: all, last_reporter: tx.user_id })
+  }
+
+  candidate = Candidate { rank, branches_reached: all.size }
+  if state.candidates.get((name, id)) != candidate { state.candidates.put((name, id), candidate) }
 
   reached = cover.union(build.reached, branches)
   if reached != build.reached {

@@ -1,5 +1,7 @@
-import server/scenarios { stored_rows }
-import ./helpers { add_build, back_up, id, key_holder, reached, report, upload, with_server }
+import server/scenarios { day, stored_rows }
+import ./helpers {
+  add_build, back_up, id, key_holder, lists, pass, pin, reached, report, upload, with_server,
+}
 
 with scenarios
 
@@ -128,5 +130,24 @@ test "only a report with a new branch writes its measurement, or takes it over" 
       expect ann.get("/builds/v1/inputs/{id("a")}/branches").int_at("branches.size")
         == measured.size * block_size
     }
+  })
+}
+
+test "a report with nothing new still gives an outdone input another turn" {
+  with_server(() => {
+    (_, ann) = (add_build("v1"), key_holder("ann"))
+    _ = (upload(ann, "v1", "a", [1]), upload(ann, "v1", "outdone", [1]), pin("outdone"))
+    _ = upload(ann, "v1", "the longest", [1, 2])
+    pass(day * 7)  // "a" retires.
+    _ = upload(ann, "v1", "b", [2])
+    expect lists("/builds/v1/working-set", ["the longest"])
+
+    _ = if each(true, false) {
+      report(ann, "v1", "outdone", [])
+    } else {
+      upload(ann, "v1", "outdone", [1])
+    }
+
+    expect lists("/builds/v1/working-set", ["b", "outdone"])
   })
 }

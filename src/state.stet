@@ -95,7 +95,8 @@ pub InputIndexes is store.Indexes<InputId, Input> {
   }
 }
 
-// What one input reached on one build, in order, once each.
+// What one input reached on one build, in order, once each. `last_reporter` is the last to have
+// added to it.
 pub data Measurement { branches: Branches, last_reporter: Text }
 
 pub data MeasurementIndexes { input: store.Index<InputId>, bytes: store.Index<Text> }

@@ -1,7 +1,11 @@
 // Checks that the built server writes little for reports that add nothing to the largest
 // measurement.
+//
+// Don't run `stet accept` on this script, for the reason that limits.stet gives.
 import io
 import json { Json }
+import server/saved_state
+import /src/state { database }
 import ./support/built_server { maintainer, start, stop, upload }
 
 data Report is Json { branches: List<Int> }
@@ -19,6 +23,12 @@ fn main() {
   all = List.filled_by(1_000_000, i => i)
   id = upload(api, "a", all).id
   stop(server)
+
+  // After so large an upload the store soon compacts its journal, which isn't the reports' doing.
+  with saved_state.Store = database.open() {
+    database.erase_removed_data()
+    database.close()
+  }
 
   before = read_data()
   restarted = start()
