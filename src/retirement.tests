@@ -195,3 +195,13 @@ test "a pin, or a place in any working set, cancels a paused countdown" {
     expect due_second(zero) == 110
   })
 }
+
+// A retirement saves a new history, but it still has to count as a removal.
+test "inputs retire even when the disk is full" {
+  with_countdown(zero => {
+    scenarios.main_host().edit_disk(disk => { disk.free_bytes = 0 })
+    expect upload(key_holder("ann"), "v1", List.filled(1 << 20, u8(1)), [2]).status() == 507
+    wait_until(zero + 63s)
+    expect show("aa").status() == 404
+  })
+}
