@@ -12,6 +12,8 @@ None.
 6. A test machine that applies the changes since its last visit has exactly the inputs that are kept. If it sends its `history` and is told that there's no more, that's so even after a restore from a backup.
 7. Only a maintainer can pin or unpin an input, manage builds or let someone in.
 8. What a kept input has been reported to reach on a build is never forgotten.
+9. A test machine that follows the suite, and is told that there's no more, has exactly the suite's inputs, with their contents. That's so whatever changed between pages, and even after a restore.
+10. The suite always has every pinned input, reaches every branch that's recorded on the current build, and has no retired input.
 
 Rules 1, 2 and 8 are about builds that are still open.
 
@@ -35,11 +37,19 @@ Rules 1, 2 and 8 are about builds that are still open.
 - A countdown starts afresh if it was interrupted under a release that didn't pause them.
 - A new grace period, from a second to ten years, applies only to countdowns that begin afterward, and not to one that resumes.
 - An input that's past its time can still be pinned until it has gone, which usually takes a second or two.
-- The list of changes covers every kept input, including redundant ones. A machine that wants less can read the working set's list.
+- The list of changes covers every kept input, including redundant ones. A machine that wants less can follow the suite.
 - A retired input can be uploaded again, and is then new. Its id stays in the list of changes for good, so a cursor never expires.
 - A cursor gets 409 if it's ahead of the server, or if its `history` is unknown, empty or from before its `since`. `since=0` works with any `history`.
 - A page's `history` covers every change so far, even those still to come on later pages. So after a restore, a cursor gets 409 if any change between the backup and its page was lost. One from before the backup still works, and a restart or a crash spoils none.
 - Data from a release that had no histories gets its first when it's opened. So restoring a backup of such data sends every machine that has a `history` back to 0.
+- An input is carried if it was in a build's working set when that build was replaced, pinned or not, and hasn't been reported on a current build since. Any accepted report or upload there ends that, even with no branches. More builds, closing a build, pins and reports on older builds don't.
+- Being carried gives an input no branches, and doesn't change its standing. One that's also pinned still counts in `carried`.
+- Data from a release that had no suite gets one when it's first opened. Its carried inputs are those that are unmeasured on the current build and in an open older build's working set. Restoring a backup of such data sends every machine that follows the suite back to 0.
+- The suite's changes list an input only when it has joined or left, and not when its reason for being there changes. So adding or closing a build lists nothing. One that has left and come back since the cursor is added again, and `removed` may name inputs that the machine never had.
+- The suite has its own revisions and histories, and the rules above for cursors hold for it too. But a `since` above 0 with no `history` at all gets 400 there. Each route answers the other's `history` with 409, unless `since` is 0.
+- A restore spoils a cursor on the suite only if an input's joining or leaving was lost. A lost pin counts if it put the input in the suite, and never spoils a cursor on `/changes`.
+- A page of the suite's changes goes from the oldest change to the newest, and stops before the first entry that would take it past `limit` or 8 MiB of content. Removals and empty files still fit on a page that has 8 MiB.
+- The unmeasured list takes `suite=true` on any open build. Any value but `true` or `false`, even an empty one, gets 400.
 - An input counts toward its first uploader's quota, and a measurement toward that of whoever made it or last added a branch, at 4 bytes a branch. Each also counts for 1,000 bytes. Going over a quota gets 409, so a contributor who's at theirs can't measure their inputs on a new build.
 - A key outlasts the maintainer who issued it, and the list of keys doesn't say who that was.
 - A key's token is shown once. Revoking a key leaves its holder's uploads, and a new key with the same name takes over their quota.
