@@ -8,6 +8,7 @@ import ./state {
   Build, Candidate, Chosen, Input, InputId, Measurement, Name, Pin, Rank, State,
   closed_build_is_ignored,
 }
+import ./suite
 import ./working_set
 
 pub fn find_build(state: State, name: Name) -> Build {
@@ -65,6 +66,7 @@ pub fn report(edit state: State, tx: Tx, name: Name, id: InputId, branches: [Bra
 
   working_set.choose(edit state, name, branch_count, tx.now)
   retirement.update_countdown(edit state, id, tx.now)
+  suite.update_place(edit state, id)
 
   prove if before.is_valid() { state.has_true_ranks() }
   prove if before.is_valid() { state.has_complete_feed() }
@@ -125,6 +127,7 @@ pub fn set_pin(edit state: State, id: InputId, take pin: Pin?, now: Moment) {
   input.pin = pin
   state.inputs.put(id, input)
   retirement.update_countdown(edit state, id, now)
+  suite.update_place(edit state, id)
 }
 
 // Gives up a build's working set. `clear_build` does the work, which may be too much for one

@@ -8,6 +8,7 @@ import ./corpus
 import ./cover { Branch }
 import ./retirement { Standing }
 import ./state { database, id_of, Content, InputId, Name, State }
+import ./suite
 
 pub fn add_routes(edit router: http.Router<Text>) {
   // The largest input, in base64, fits here along with every branch of the largest build. At the
@@ -22,14 +23,14 @@ pub fn add_routes(edit router: http.Router<Text>) {
   router.read("GET /inputs/:id/content", download)
 }
 
-data InputView { id: InputId, size: Size, standing: Standing, retires_at: Moment? }
+data InputView { id: InputId, size: Size, standing: Standing, retires_at: Moment?, in_suite: Bool }
 InputView is Json { writes_null = true }
 
 fn view(state: State, id: InputId) -> InputView {
   input = corpus.find_input(state, id)
   standing = retirement.standing(state, id)
   retires_at = if standing is :redundant { input.countdown?.ends } else { none }
-  InputView { id, size: input.rank.size, standing, retires_at }
+  InputView { id, size: input.rank.size, standing, retires_at, in_suite: suite.has(state, id) }
 }
 
 data Upload is Json { content: Content, branches: List<Branch> }

@@ -33,6 +33,7 @@ pub State is saved_state.Stored {
       history,
       histories,
       grace_seconds: _,
+      suite: _,
     } = after
 
     check_roles(before, after, edit tx)

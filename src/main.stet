@@ -15,6 +15,7 @@ import ./keys
 import ./pins
 import ./retirement
 import ./state { database, maintainer_role }
+import ./suite
 
 fn add_routes(edit router: http.Router<Text>) {
   keys.add_routes(edit router)
@@ -23,6 +24,7 @@ fn add_routes(edit router: http.Router<Text>) {
   pins.add_routes(edit router)
   retirement.add_routes(edit router)
   changes.add_routes(edit router)
+  suite.add_routes(edit router)
   router.health("/healthz", () => true)
 }
 

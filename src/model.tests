@@ -39,6 +39,7 @@ data Countdown { days_left: Int, ends: Between, paused: Between? = none }
 data File {
   content: Text,
   is_pinned: Bool = false,
+  is_carried: Bool = false,
   countdown: Countdown? = none,
   branches: Map<Int, Set<Int>> = Map(),  // by build
   outdone_on: Set<Int> = Set(),
@@ -89,6 +90,12 @@ fn Model.standing(self, file: File) -> Text {
   if @working_set(@current).has(file.content) { "working" } else { "needed_by_older_build" }
 }
 
+fn Model.is_in_suite(self, file: File) -> Bool {
+  file.is_pinned or file.is_carried or @working_set(@current).has(file.content)
+}
+
+fn Model.suite(self) -> List<File> { @kept.filter(file => @is_in_suite(file)) }
+
 fn branches_in(bits: Int) -> List<Int> {
   [0, 1, 2, 3].filter(branch => ((bits >> branch) & 1) == 1)
 }
@@ -122,6 +129,7 @@ fn Model.record(edit self, content: Str, build: Int, branches: [Int]) {
     if file.content != content { continue }
     file.branches.get_or_insert(build, Set()).extend(branches)
     _ = file.outdone_on.swap_remove(build)
+    if build == @current { file.is_carried = false }
   }
 
   candidates = @candidates(build)
@@ -142,6 +150,11 @@ fn Model.set_pin(edit self, content: Str, is_pinned: Bool) {
 }
 
 fn Model.add_build(edit self) {
+  members = @working_set(@current)
+  for edit file in @kept {
+    if members.has(file.content) { file.is_carried = true }
+  }
+
   @current += 1
   @ever_reached[@current] = Set()
   expect add_build("v{@current}").status() == 201
@@ -215,12 +228,21 @@ fn Model.compare(self) {
   }
 
   @compare_counts()
+  @compare_suite()
+}
+
+fn Model.compare_suite(self) {
+  (shown, members) = (maintainer().get("/suite"), @suite())
+  expect shown.text_at("build") == "v{@current}" and shown.int_at("inputs") == members.size
+  expect shown.int_at("bytes") == members.sum(file => file.content.size)
+  expect shown.int_at("carried") == @kept.count(file => file.is_carried)
 }
 
 fn Model.compare_input(self, file: File) {
   shown = show(file.content)
   expect shown.status() == 200 and shown.int_at("size") == file.content.size
   expect shown.text_at("standing") == @standing(file)
+  expect shown.json_at("in_suite") == "{@is_in_suite(file)}"
   if file.countdown is some(countdown) and countdown.paused is none {
     retires_at = json.decode<Moment>(shown.json_at("retires_at"))
     expect countdown.ends.earliest <= retires_at <= countdown.ends.latest

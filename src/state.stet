@@ -49,7 +49,8 @@ pub BuildIndexes is store.Indexes<Name, Build> {
   fn add_keys(edit self, _name: Name, build: Build) { @clear_at.add(build.clear_at) }
 }
 
-pub type Content = List<u8> where it.size <= 1 << 20, "must be at most 1 MiB"
+const max_input_bytes = 1 << 20
+pub type Content = List<u8> where it.size <= max_input_bytes, "must be at most 1 MiB"
 
 // The SHA-256 hash of an input's content, in hex, so the same file is only stored once.
 pub type InputId = Text
@@ -146,6 +147,22 @@ pub ChangeIndexes is store.Indexes<InputId, Change> {
   fn add_keys(edit self, _id: InputId, change: Change) { @revision.add_unique(change.revision) }
 }
 
+// Where an input is with regard to the suite. A `chosen` one is in the current build's working set
+// if it has been measured there, and otherwise it's carried. So adding a build carries the whole
+// working set without visiting it.
+pub type Place = chosen | just_pinned | left
+
+// An input has a row from when it first joins the suite.
+pub data SuiteEntry { place: Place, size: Size } where size <= max_input_bytes
+
+pub data SuiteIndexes { place: store.Index<Text> }
+
+pub SuiteIndexes is store.Indexes<InputId, SuiteEntry> {
+  fn add_keys(edit self, _id: InputId, entry: SuiteEntry) {
+    @place.add_amount(entry.place.name, entry.size)
+  }
+}
+
 // Stands for all the changes up to one revision. It's random, so a corpus that's restored from a
 // backup uses the lost revisions again, but never their histories.
 pub type History = Text
@@ -169,6 +186,7 @@ pub type State {
   pub history: History = "",                                 // that of `revision`
   pub histories: store.Table<History, Int> = store.Table(),  // each with its revision
   pub grace_seconds: GraceSeconds = 7 * 86_400,
+  pub suite: store.Table<InputId, SuiteEntry, store.InMemory, SuiteIndexes> = store.Table(),
 }
 
 pub State is store.Tables

@@ -2,6 +2,7 @@
 import ./cover { Branch, BranchCount, Verdict }
 import ./retirement
 import ./state { Chosen, InputId, Name, State }
+import ./suite
 
 pub fn choose(edit state: State, name: Name, branch_count: BranchCount, now: Moment) {
   claim state.has_inputs_of(old state)
@@ -183,5 +184,6 @@ fn apply_verdicts(edit state: State, keys: [(Name, InputId)], verdicts: [Verdict
     if is_chosen == state.working.has(key) { continue }
     if is_chosen { state.working.insert(key, Chosen {}) } else { state.working.remove(key) }
     retirement.update_countdown(edit state, key.1, now)
+    suite.update_place(edit state, key.1)
   }
 }

@@ -1,0 +1,49 @@
+// Keeps the suite, which is the inputs that are pinned, in the current build's working set, or
+// carried.
+import json { Json }
+import server/http { Request }
+import server/verbs { Verbs }
+import ./access { Reader }
+import ./state { database, InputId, Name, Place, State, SuiteEntry }
+
+pub fn add_routes(edit router: http.Router<Text>) { router.read("GET /suite", show_counts) }
+
+data SuiteView { build: Name?, inputs: Int, bytes: Int, carried: Int }
+SuiteView is Json { writes_null = true }
+
+fn show_counts(_: Reader, request: Request) -> SuiteView {
+  database.read(request, state => view(state))
+}
+
+fn view(state: State) -> SuiteView {
+  (chosen, just_pinned) = (Place.chosen.name, Place.just_pinned.name)
+  chosen_count = state.suite.count_by(it => it.place, chosen)
+  working = if state.current_build is some(name) { state.working.count_under(name) } else { 0 }
+  SuiteView {
+    build: state.current_build,
+    inputs: chosen_count + state.suite.count_by(it => it.place, just_pinned),
+    bytes: state.suite.sum_by(it => it.place, chosen)
+      + state.suite.sum_by(it => it.place, just_pinned),
+    carried: chosen_count - working,
+  }
+}
+
+pub fn has(state: State, id: InputId) -> Bool {
+  state.suite.get(id) is some(entry) and entry.place is not :left
+}
+
+// Call this after an input is pinned, unpinned or reported, or joins or leaves a working set.
+pub fn update_place(edit state: State, id: InputId) {
+  input = state.inputs.get(id) else panic("only an input that's kept has a place")
+  earlier = state.suite.get(id)?.place else :left
+  is_chosen = if state.current_build is some(name) and state.measurements.has((name, id)) {
+    state.working.has((name, id))
+  } else {
+    earlier is :chosen
+  }
+
+  place: Place = if is_chosen { :chosen } else if input.pin is none { :left } else { :just_pinned }
+  if place != earlier {
+    state.suite.put(id, SuiteEntry { place, size: input.rank.size })
+  }
+}
