@@ -9,6 +9,7 @@ import ./corpus
 import ./cover { Branch, BranchCount, Branches }
 import ./paging { Page, Wanted }
 import ./state { database, Build, InputId, Name, State }
+import ./suite
 
 pub fn add_routes(edit router: http.Router<Text>) {
   router.write("POST /builds", add)
@@ -121,10 +122,21 @@ fn working_set_of(state: State, name: Name) -> Page<InputId> {
   Page { items: state.working.all().under(name).keys().map(key => key.1), next: none }
 }
 
-fn list_unmeasured(_: Reader, request: Request, build: Name, wanted: Wanted) -> Page<InputId> {
+// A query's Bool would take other spellings too, such as "1".
+type Flag = Text where it == "true" or it == "false", "must be true or false"
+data Filter is http.Query { suite: Flag = "false" }
+
+fn list_unmeasured(
+  _: Reader,
+  request: Request,
+  build: Name,
+  wanted: Wanted,
+  filter: Filter,
+) -> Page<InputId> {
   database.read(request, state => {
     _ = corpus.find_build(state, build)
     page = state.inputs.all().page<InputId>(wanted.from, wanted.limit, (id, _) => {
+      if filter.suite == "true" and not suite.has(state, id) { return none }
       if state.measurements.has((build, id)) { none } else { id }
     })
 

@@ -1,6 +1,6 @@
 import server/scenarios { anonymous, day, kill, start }
 import ./helpers {
-  add_build, id, key_holder, lists, maintainer, pass, show, standing_of, upload, with_server,
+  add_build, id, key_holder, lists, maintainer, pass, pin, show, standing_of, upload, with_server,
 }
 
 with scenarios
@@ -97,6 +97,28 @@ test "a new build becomes current, and lists what hasn't been measured on it" {
     expect ann.get("/builds").json_at("items.1")
       == `{"name":"v9","is_current":false,"branch_count":10,"branches_reached":2,`
         + `"working_inputs":1,"unmeasured_inputs":0}`
+  })
+}
+
+test "the unmeasured list can be narrowed to the suite, and is paged as before" {
+  with_server(() => {
+    (_, ann) = (add_build("v1"), key_holder("ann"))
+    _ = (upload(ann, "v1", "a", [1]), upload(ann, "v1", "bb", [2]), upload(ann, "v1", "ccc", [1]))
+    _ = add_build("v2")
+    path = "/builds/v2/unmeasured"
+    expect lists(path, ["a", "bb", "ccc"]) and lists("{path}?suite=false", ["a", "bb", "ccc"])
+    expect lists("{path}?suite=true", ["a", "bb"])
+
+    first = ann.get("{path}?suite=true&limit=1")
+    second = ann.get("{path}?suite=true&limit=1&from={first.text_at("next")}")
+    expect [first, second].map(page => page.text_at("items.0")) == [id("a"), id("bb")].sorted()
+    expect second.json_at("next") == "null"
+
+    _ = (pin("ccc"), upload(ann, "v2", "a", [1]))
+    expect lists("{path}?suite=true", ["bb", "ccc"])
+    for value in ["", "1", "0", "on", "yes", "TRUE", "true&suite=false"] {
+      expect ann.get("{path}?suite={value}").status() == 400
+    }
   })
 }
 

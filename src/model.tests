@@ -225,6 +225,9 @@ fn Model.compare(self) {
 
     unmeasured = @kept.filter(file => not file.branches.has(build))
     expect lists("/builds/v{build}/unmeasured", unmeasured.map(file => file.content[..]))
+
+    urgent = unmeasured.filter(file => @is_in_suite(file))
+    expect lists("/builds/v{build}/unmeasured?suite=true", urgent.map(file => file.content[..]))
   }
 
   @compare_counts()
