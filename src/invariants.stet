@@ -11,9 +11,15 @@ pub State is saved_state.Stored {
 
   // Whichever route or job makes a new revision, it gets a new history.
   fn add_to_change(_before: State, edit after: State, edit tx: Tx) {
-    if after.has_history() { return }
-    after.history = tx.new_id()
-    after.histories.insert(after.history, after.revision)
+    if not after.has_history() {
+      after.history = tx.new_id()
+      after.histories.insert(after.history, after.revision)
+    }
+
+    if not after.has_suite_history() {
+      after.suite_history = tx.new_id()
+      after.suite_histories.insert(after.suite_history, after.suite_revision)
+    }
   }
 
   fn rules(before: State, after: State, edit tx: Tx) {
@@ -34,6 +40,9 @@ pub State is saved_state.Stored {
       histories,
       grace_seconds: _,
       suite: _,
+      suite_revision,
+      suite_history,
+      suite_histories,
     } = after
 
     check_roles(before, after, edit tx)
@@ -45,6 +54,7 @@ pub State is saved_state.Stored {
     check_ranks(before, after, edit tx)
     check_countdowns(before, after, edit tx)
     check_pauses(before, after, edit tx)
+    check_suite_revisions(before, after, edit tx)
     check_quotas(before, after, edit tx)
 
     pinned_stay =
@@ -87,6 +97,16 @@ pub State is saved_state.Stored {
       only_adds and histories.get(history) == revision,
     )
     proved require kept_history
+
+    suite_only_adds = suite_histories.all_changes(before.suite_histories, (name, was, _) => {
+      was is none and name == suite_history
+    })
+
+    kept_suite_history = tx.keeps_rule(
+      "each of the suite's revisions has a history of its own, for good",
+      suite_only_adds and suite_histories.get(suite_history) == suite_revision,
+    )
+    proved require kept_suite_history
 
     // Only the tests that break a rule on purpose skip the proof.
     if not tx.skips_proof {
@@ -362,6 +382,23 @@ fn is_announced(before: State, after: State) -> Bool {
     })
 
   all_listed and only_forward
+}
+
+fn check_suite_revisions(before: State, after: State, edit tx: Tx) {
+  State { suite, suite_revision, .. } = after
+  is_exact = suite.all_changes(before.suite, (_, was, now) => {
+    entry = now else return false
+    if was is some(earlier) and (earlier.place is :left) == (entry.place is :left) {
+      entry.revision == earlier.revision
+    } else {
+      before.suite_revision < entry.revision <= suite_revision
+    }
+  })
+
+  tx.guard_rule(
+    "an input is announced just when it joins or leaves the suite",
+    is_exact and suite_revision >= before.suite_revision,
+  )
 }
 
 const max_contributor_bytes = 1 << 30

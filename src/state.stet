@@ -152,14 +152,16 @@ pub ChangeIndexes is store.Indexes<InputId, Change> {
 // working set without visiting it.
 pub type Place = chosen | just_pinned | left
 
-// An input has a row from when it first joins the suite.
-pub data SuiteEntry { place: Place, size: Size } where size <= max_input_bytes
+// `revision` is when the input last joined or left the suite. Like a Change, the row is there for
+// good.
+pub data SuiteEntry { place: Place, size: Size, revision: Int } where size <= max_input_bytes
 
-pub data SuiteIndexes { place: store.Index<Text> }
+pub data SuiteIndexes { place: store.Index<Text>, revision: store.Index<Int> }
 
 pub SuiteIndexes is store.Indexes<InputId, SuiteEntry> {
   fn add_keys(edit self, _id: InputId, entry: SuiteEntry) {
     @place.add_amount(entry.place.name, entry.size)
+    @revision.add_unique(entry.revision)
   }
 }
 
@@ -187,6 +189,11 @@ pub type State {
   pub histories: store.Table<History, Int> = store.Table(),  // each with its revision
   pub grace_seconds: GraceSeconds = 7 * 86_400,
   pub suite: store.Table<InputId, SuiteEntry, store.InMemory, SuiteIndexes> = store.Table(),
+
+  // The suite has its own, so that losing a pin in a restore spoils no cursor on `changes`.
+  pub suite_revision: Int = 0,
+  pub suite_history: History = "",
+  pub suite_histories: store.Table<History, Int> = store.Table(),
 }
 
 pub State is store.Tables
@@ -202,5 +209,9 @@ pub fn State.record_change(edit self, id: InputId) {
 // This is false of new data, and of data from a release that had no histories, until its first
 // change.
 pub fn State.has_history(self) -> Bool { @histories.get(@history) == @revision }
+
+pub fn State.has_suite_history(self) -> Bool {
+  @suite_histories.get(@suite_history) == @suite_revision
+}
 
 pub const database = saved_state.Database<State>.new()

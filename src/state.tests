@@ -305,6 +305,50 @@ test "each revision has a history of its own, for good" {
   expect reused == rule
 }
 
+// "a" has joined the suite, and "b" has left it.
+fn sample_with_suite() -> State {
+  var state = State { ..sample(), suite_revision: 2, suite_history: "second" }
+  state.suite.put("a", SuiteEntry { place: :chosen, size: 1, revision: 1 })
+  state.suite.put("b", SuiteEntry { place: :left, size: 1, revision: 2 })
+  for i, history in ["first", "second"] { state.suite_histories.put(history, i + 1) }
+  state
+}
+
+fn broken_in_suite(make_edit: fn(edit State)) -> Text? {
+  broken_from(sample_with_suite(), maintainer_role, make_edit)
+}
+
+fn broken_by_moving(id: InputId, place: Place, revision: Int) -> Text? {
+  broken_in_suite(state => {
+    state.suite.put(id, SuiteEntry { place, size: 1, revision })
+    state.suite_revision = 3
+  })
+}
+
+test "an input is announced just when it joins or leaves the suite" {
+  rule = "an input is announced just when it joins or leaves the suite"
+  expect broken_by_moving("a", :just_pinned, 1) is none
+  expect broken_by_moving("a", :just_pinned, 3) == rule
+  expect broken_in_suite(state => state.suite.remove("b")) == rule
+  expect broken_in_suite(state => { state.suite_revision -= 1 }) == rule
+
+  (id, place) = each(("a", Place.left), ("b", Place.chosen), ("c", Place.just_pinned))
+  expect broken_by_moving(id, place, 3) is none
+  expect broken_by_moving(id, place, each(1, 2, 4)) == rule
+}
+
+test "each of the suite's revisions has a history of its own, for good" {
+  rule = "each of the suite's revisions has a history of its own, for good"
+  expect broken_in_suite(state => state.suite_histories.remove("first")) == rule
+  expect broken_in_suite(state => state.suite_histories.put("third", 0)) == rule
+  reused = broken_in_suite(state => {
+    state.suite_revision = 3
+    state.suite_histories.put("second", 3)
+  })
+
+  expect reused == rule
+}
+
 test "a candidate has been measured on its build" {
   rule = "a candidate has been measured on its build"
   expect broken_rule(state => state.candidates.put(("v2", "b"), candidate)) == rule

@@ -43,7 +43,15 @@ pub fn update_place(edit state: State, id: InputId) {
   }
 
   place: Place = if is_chosen { :chosen } else if input.pin is none { :left } else { :just_pinned }
-  if place != earlier {
-    state.suite.put(id, SuiteEntry { place, size: input.rank.size })
+  if place == earlier { return }
+
+  // A test machine hears only that an input has joined or left, and not why it's there.
+  revision = if state.suite.get(id) is some(entry) and earlier is not :left and place is not :left {
+    entry.revision
+  } else {
+    state.suite_revision += 1
+    state.suite_revision
   }
+
+  state.suite.put(id, SuiteEntry { place, size: input.rank.size, revision })
 }
