@@ -2,6 +2,7 @@
 import error
 import json { Json }
 import server/http { Request }
+import server/store
 import server/verbs { Verbs }
 import ./access { Reader }
 import ./paging { PageSize }
@@ -9,8 +10,8 @@ import ./state { database, History, InputId, State }
 
 pub fn add_routes(edit router: http.Router<Text>) { router.read("GET /changes", list) }
 
-type Revision = Int where it >= 0
-data Wanted { since: Revision = 0, history: History? = none, limit: PageSize = 1000 }
+pub type Revision = Int where it >= 0
+pub data Wanted { since: Revision = 0, history: History? = none, limit: PageSize = 1000 }
 Wanted is http.Query { null_is_none = false }  // An empty history is unknown, and not left out.
 
 // Each input is in one list at most, by what happened to it last. `next` is the `since` of the
@@ -37,16 +38,7 @@ pub fn changes_since(state: State, since: Revision, history: History?, limit: Pa
   claim if succeeds and state.has_complete_feed() { is_page(state, since, result) }
   claim if succeeds { result.added.size + result.retired.size <= limit }
 
-  is_known = since == 0
-    or history is not some(sent)
-    or (state.histories.get(sent) is some(revision) and since <= revision)
-  if since > state.revision or not is_known {
-    fail error.conflict(
-      "this corpus has no such revision, so empty your copy and start from 0",
-      code: "ahead",
-    )
-  }
-
+  check_cursor(state.revision, state.histories, since, history)
   ids = changed_ids(state, since, limit)
   next = if ids.last() is some(id) {
     state.changes.get(id)?.revision else panic("a walk's rows are there")
@@ -60,6 +52,25 @@ pub fn changes_since(state: State, since: Revision, history: History?, limit: Pa
     next,
     history: state.history,
     has_more: next < state.revision,
+  }
+}
+
+// Fails if a list of changes, with this latest revision and these histories, can't have given out
+// this cursor.
+pub fn check_cursor(
+  latest: Int,
+  histories: store.Table<History, Int>,
+  since: Revision,
+  history: History?,
+) {
+  is_known = since == 0
+    or history is not some(sent)
+    or (histories.get(sent) is some(revision) and since <= revision)
+  if since > latest or not is_known {
+    fail error.conflict(
+      "this corpus has no such revision, so empty your copy and start from 0",
+      code: "ahead",
+    )
   }
 }
 

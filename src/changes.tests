@@ -1,6 +1,7 @@
 import server/scenarios { Reply, day, kill, start }
 import ./helpers {
-  Backup, add_build, back_up, id, key_holder, maintainer, pass, pin, restore, upload, with_server,
+  Backup, add_build, back_up, cursor_of, id, key_holder, maintainer, pass, pin, restore,
+  says_to_start_over, upload, with_server,
 }
 
 with scenarios
@@ -62,16 +63,7 @@ test "a machine that's ahead of the server is told to empty its copy" {
   })
 }
 
-// Returns what a machine that has had this page sends with its next request.
-fn cursor_of(page: Reply) -> Text {
-  "since={page.int_at("next")}&history={page.text_at("history")}"
-}
-
 fn ask(query: Str = "") -> Reply { maintainer().get("/changes?{query}") }
-
-fn says_to_start_over(reply: Reply) -> Bool {
-  reply.status() == 409 and reply.text_at("message").contains("empty your copy and start from 0")
-}
 
 // Uploads each with a branch for its first letter.
 fn add(contents: [Str]) {

@@ -62,6 +62,15 @@ pub fn unpin(content: Str) -> Reply { maintainer().delete("/pins/{id(content)}")
 pub fn show(content: Str) -> Reply { maintainer().get("/inputs/{id(content)}") }
 pub fn standing_of(content: Str) -> Text { show(content).text_at("standing") }
 
+// Returns what a machine that has had this page sends with its next request.
+pub fn cursor_of(page: Reply) -> Text {
+  "since={page.int_at("next")}&history={page.text_at("history")}"
+}
+
+pub fn says_to_start_over(reply: Reply) -> Bool {
+  reply.status() == 409 and reply.text_at("message").contains("empty your copy and start from 0")
+}
+
 // Moves the date on, and gives the work that has come due a few seconds to be done.
 pub fn pass(time: Duration) {
   move_clock(time)

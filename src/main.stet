@@ -16,6 +16,7 @@ import ./pins
 import ./retirement
 import ./state { database, maintainer_role }
 import ./suite
+import ./suite_changes
 
 fn add_routes(edit router: http.Router<Text>) {
   keys.add_routes(edit router)
@@ -25,6 +26,7 @@ fn add_routes(edit router: http.Router<Text>) {
   retirement.add_routes(edit router)
   changes.add_routes(edit router)
   suite.add_routes(edit router)
+  suite_changes.add_routes(edit router)
   router.health("/healthz", () => true)
 }
 
