@@ -44,9 +44,13 @@ pub fn main() {
   // Check the settings first, since opening the data may upgrade it, and that can't be undone.
   http_config.validate(host)
   with saved_state.Store = database.open() {
-    // Any change gives the data a history, which it needs before a machine is sent a page.
-    if not database.state().has_history() {
-      database.change(rules.no_caller(), (_, tx) => tx.allow_when_full())
+    // Every change leaves the data with both of its histories, which it needs before a machine is
+    // sent a page. So this is the first that's made to new data, or to data from before the suite.
+    if not database.state().has_suite_history() {
+      database.change(rules.no_caller(), (state, tx) => {
+        tx.allow_when_full()
+        suite.fill(edit state)
+      })
     }
 
     cores.each(config.core_count(port), _ => {

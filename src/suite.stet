@@ -34,15 +34,31 @@ pub fn has(state: State, id: InputId) -> Bool {
 
 // Call this after an input is pinned, unpinned or reported, or joins or leaves a working set.
 pub fn update_place(edit state: State, id: InputId) {
+  set_place(edit state, id, carries: state.suite.get(id)?.place == :chosen)
+}
+
+// Gives a suite to data from a release that had none. That doesn't say what was in a working set
+// when its build was replaced, so what's in an open build's now stands in for it.
+pub fn fill(edit state: State) {
+  if state.has_suite_history() { panic("the data has a suite already") }
+  for (name, id) in state.working.all().keys() {
+    if state.builds.get(name)?.is_open == true { set_place(edit state, id, carries: true) }
+  }
+
+  for id in state.inputs.all_by(it => it.pinned_at).keys() { update_place(edit state, id) }
+}
+
+// `carries` says whether the input is to be carried, if it's unmeasured on the current build.
+fn set_place(edit state: State, id: InputId, carries: Bool) {
   input = state.inputs.get(id) else panic("only an input that's kept has a place")
-  earlier = state.suite.get(id)?.place else :left
   is_chosen = if state.current_build is some(name) and state.measurements.has((name, id)) {
     state.working.has((name, id))
   } else {
-    earlier is :chosen
+    carries
   }
 
   place: Place = if is_chosen { :chosen } else if input.pin is none { :left } else { :just_pinned }
+  earlier = state.suite.get(id)?.place else :left
   if place == earlier { return }
 
   // A test machine hears only that an input has joined or left, and not why it's there.

@@ -1,8 +1,12 @@
+import server/saved_state
 import server/scenarios { anonymous, kill, start }
+import server/store
+import ./corpus
 import ./helpers {
   add_build, key_holder, maintainer, pass, pin, reached, report, show, standing_of, unpin, upload,
   with_server,
 }
+import ./state { Build, Pin }
 
 with scenarios
 
@@ -65,4 +69,48 @@ test "a pin neither stops an input from being carried, nor makes it so" {
     _ = (unpin("a"), unpin("bb"))
     expect is_in_suite("a") and not is_in_suite("bb")
   })
+}
+
+// The data that a release with no suite would have saved. v1 is closed, but isn't cleared yet.
+fn older_data() -> State {
+  tx = saved_state.fake_tx("ann", Moment.epoch())
+  var data = State { current_build: "v3" }
+  for name in ["v1", "v2", "v3"] { data.builds.put(name, Build { branch_count: 10 }) }
+  reports: List<(Text, Text, List<u32>)> = [
+    ("closed", "v1", [1]),
+    ("carried", "v2", [1]),
+    ("pinned and carried", "v2", [2]),
+    ("measured", "v2", [3]),
+    ("measured", "v3", []),
+    ("never chosen", "v2", [1]),
+    ("just pinned", "v2", [1]),
+    ("working", "v3", [1]),
+    ("redundant", "v3", [1]),
+  ]
+
+  for (name, build, branches) in reports {
+    _ = corpus.add_input(edit data, name, name, "ann")
+    corpus.report(edit data, tx, build, name, branches)
+  }
+
+  for name in ["pinned and carried", "just pinned"] {
+    corpus.set_pin(
+      edit data,
+      name,
+      Pin { reason: "a crash", maintainer: "mia", at: tx.now },
+      tx.now,
+    )
+  }
+
+  corpus.close_build(edit data, "v1", tx.now)
+  State { ..data, suite: store.Table(), suite_revision: 0 }
+}
+
+test "older data carries what's unmeasured and in an open build's working set" {
+  var data = older_data()
+  fill(edit data)
+  members: List<Text> = ["carried", "just pinned", "pinned and carried", "working"]
+  expect data.inputs.all().keys().filter(name => has(data, name)) == members
+  expect view(data) == SuiteView { build: "v3", inputs: 4, bytes: 43, carried: 2 }
+  expect data.suite_revision == 4
 }

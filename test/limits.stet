@@ -95,13 +95,15 @@ fn upload_in_time(api: web.Client, content: Str, branches: [Int], standing: Str)
 }
 
 data Members is Json { items: List<Text> }
+data Suite is Json { inputs: Int, carried: Int }
 data Changes is Json { added: List<Text>, history: Text }
 
 fn main() {
   save_seed()
   (server, api) = (start(), maintainer())
 
-  // The seed has no histories, like the data of a release from before there were any.
+  // The seed has no histories and no suite, like the data of a release from before there were any.
+  if api.get_json<Suite>("/suite").inputs != input_count - 1 { panic("older data has no suite") }
   since = input_count - 1
   history = api.get_json<Changes>("/changes?since={since}").history
 
