@@ -4,7 +4,8 @@ import server/access_test { Customer }
 import server/request_search
 import server/scenarios { TestClient, day, move_clock, wait }
 import ./helpers {
-  add_build, id, key_holder, lists, maintainer, pass, pin, reached, show, upload, with_server,
+  Follower, add_build, id, key_holder, lists, maintainer, pass, pin, reached, show, unpin, upload,
+  with_server,
 }
 
 with scenarios
@@ -29,6 +30,35 @@ test "uploads that arrive together make the same working set in any order" {
   })
 }
 
+test "a machine that follows the suite while others change it ends up with just the suite" {
+  with_server(() => {
+    (_, ann) = (add_build("v1"), key_holder("ann"))
+    _ = (
+      send(ann, 3),
+      upload(ann, "v1", "pinned", []),
+      upload(ann, "v1", "unpinned", []),
+      pin("unpinned"),
+    )
+    followers = simulate(only: [], () => tasks.map_index(8, i => {
+      var follower = Follower {}
+      match i {
+        0..=2 => _ = send(ann, i)
+        3 => _ = pin("pinned")
+        4 => _ = unpin("unpinned")
+        else => follower.catch_up()
+      }
+
+      follower
+    }))
+
+    for earlier in followers {
+      var follower = copy earlier
+      follower.catch_up()
+      expect follower.holds_just(["a", "bb", "ccc", "pinned"])
+    }
+  })
+}
+
 test "a pin that races with retirement either keeps the input or says that it's gone" {
   with_server(() => {
     _ = (add_build("v1"), upload(maintainer(), "v1", "a", []))
@@ -49,6 +79,8 @@ test "whatever fails, an acknowledged upload is kept, and a retry finishes the j
   with_server(() => {
     (_, ann) = (add_build("v1"), key_holder("ann"))
     replies = simulate(() => tasks.map_index(4, i => send(ann, i)))
+    var follower = Follower {}
+    follower.catch_up()
     for i, reply in replies {
       if reply.end is :status(201) {
         expect ann.get("/inputs/{id(files[i])}/content").body == files[i]
@@ -59,6 +91,8 @@ test "whatever fails, an acknowledged upload is kept, and a retry finishes the j
     for i in 0..4 { expect send(ann, i).status() is 200 | 201 }
     expect lists("/builds/v1/working-set", ["a", "bb", "ccc"])
     expect ann.get("/changes").int_at("added.size") == 4
+    follower.catch_up()
+    expect follower.holds_just(["a", "bb", "ccc"])
   })
 }
 

@@ -1,10 +1,11 @@
 // Takes generated steps on the real server and in a slow, plain model, and compares the two after
-// each. A test machine follows the changes meanwhile, and has to end up with just what's kept.
+// each. A test machine follows the changes meanwhile, and has to end up with just what's kept. Two
+// more follow the suite, one after every step and one a page at a time.
 import json { Json }
 import random
 import server/scenarios { day, kill, start }
 import ./helpers {
-  add_build, id, lists, maintainer, pass, pin, reached, show, unpin, upload, with_server,
+  Follower, add_build, id, lists, maintainer, pass, pin, reached, show, unpin, upload, with_server,
 }
 
 // Few files, builds and branches, so that steps often meet.
@@ -292,9 +293,23 @@ fn Machine.fetch_a_page(edit self) -> Bool {
   page.at("has_more").bool()
 }
 
+// The follower was up to date before this step, so it's sent just what the step has changed.
+fn Model.compare_visit(self, edit follower: Follower) {
+  (earlier, reply) = (Set.of(follower.files.keys()), follower.ask())
+  expect not follower.apply(reply) and @is_held_by(follower)
+  now = Set.of(follower.files.keys())
+  expect reply.int_at("added.size") == now.difference(earlier).size
+  expect reply.int_at("removed.size") == earlier.difference(now).size
+}
+
+fn Model.is_held_by(self, follower: Follower) -> Bool {
+  follower.holds_just(@suite().map(file => file.content))
+}
+
 fn play(steps: [Step]) {
   with_server(() => {
     var model = Model { current: -1 }, machine = Machine {}
+    var eager = Follower {}, slow = Follower {}
     model.add_build()
     model.set_grace(2)
     for step in steps {
@@ -315,7 +330,10 @@ fn play(steps: [Step]) {
         }
         :set_grace(days) => model.set_grace(days)
         :pass_a_day => model.pass_days(1)
-        :fetch_a_page => _ = machine.fetch_a_page()
+        :fetch_a_page => {
+          _ = machine.fetch_a_page()
+          expect slow.apply(slow.ask(limit: 2)) or model.is_held_by(slow)
+        }
         :crash => {
           kill()
           start([])
@@ -324,6 +342,7 @@ fn play(steps: [Step]) {
 
       model.update_countdowns(began)
       model.compare()
+      model.compare_visit(edit eager)
     }
 
     // Whatever is redundant by now has to retire.
@@ -331,6 +350,8 @@ fn play(steps: [Step]) {
     model.compare()
     while machine.fetch_a_page() {}
     expect machine.ids == Set.of(model.kept.map(file => id(file.content)))
+    slow.catch_up()
+    expect model.is_held_by(slow)
   })
 }
 
