@@ -1,12 +1,16 @@
 // Checks that the built server accepts uploads in time at README.md's limits: 20,000 inputs in the
-// working set, with 50 million branches between them, on a build of a million branches.
+// working set, with 50 million branches between them, on a build of a million branches. It also
+// has to send a suite of that size, and carry it to a new build.
+import io
 import json { Json }
 import web
 import server/rules
 import server/saved_state { Tx }
 import server/store
 import /src/state { Candidate, Change, Chosen, InputId, Measurement, Name, Rank }
-import ./support/built_server { Build, is_refused, maintainer, start, stop, upload }
+import ./support/built_server {
+  Build, Suite, is_refused, maintainer, start, stop, suite_page, upload,
+}
 
 const branch_count = 1_000_000
 const input_count = 20_000
@@ -95,10 +99,9 @@ fn upload_in_time(api: web.Client, content: Str, branches: [Int], standing: Str)
 }
 
 data Members is Json { items: List<Text> }
-data Suite is Json { inputs: Int, carried: Int }
 data Changes is Json { added: List<Text>, history: Text }
 
-fn main() {
+fn check_uploads() {
   save_seed()
   (server, api) = (start(), maintainer())
 
@@ -138,5 +141,37 @@ fn main() {
     panic("the working set is wrong")
   }
 
+  if api.get_json<Suite>("/suite").inputs != 1 { panic("the suite is wrong") }
+
   stop(server)
+}
+
+fn check_new_build() {
+  save_seed()
+  (server, api) = (start(), maintainer())
+  _ = upload(api, "input 0", branches_of(0))
+  first = suite_page(api)
+  last = suite_page(api, after: first)
+  sent = Set.of((first.added + last.added).map(added => state.id_of(added.content)))
+  if last.has_more or sent != Set.of(api.get_json<Members>("/builds/v1/working-set").items) {
+    panic("the suite wasn't sent in two pages")
+  }
+
+  _ = api.post("/builds", :json(`{"name":"v2","branch_count":1000000}`))
+  if api.get_json<Suite>("/suite") != (Suite { inputs: input_count, carried: input_count }) {
+    panic("the working set wasn't carried")
+  }
+
+  if suite_page(api, after: last).next != last.next { panic("adding a build changed the suite") }
+  if api.get_json<Members>("/builds/v2/unmeasured?suite=true&limit=10000").items.size != 10_000 {
+    panic("the carried inputs aren't listed as unmeasured")
+  }
+
+  stop(server)
+}
+
+fn main() {
+  check_uploads()
+  io.remove_tree("data")
+  check_new_build()
 }

@@ -8,6 +8,16 @@ import web
 pub data Upload is Json { content: List<u8>, branches: List<Int> }
 pub data Input is Json { id: Text, standing: Text }
 pub data Build is Json { branches_reached: Int, working_inputs: Int }
+pub data Suite is Json { inputs: Int, carried: Int }
+pub data Added is Json { id: Text, content: List<u8> }
+
+pub data SuitePage is Json {
+  added: List<Added>,
+  removed: List<Text>,
+  next: Int,
+  history: Text,
+  has_more: Bool,
+}
 
 const token = "a-long-token-for-the-maintainer"
 
@@ -36,6 +46,12 @@ pub fn maintainer() -> web.Client {
 
 pub fn upload(api: web.Client, content: [u8], branches: [Int]) -> Input {
   api.post_json<Input>("/builds/v1/inputs", json.encode(Upload { content, branches }))
+}
+
+// Returns the largest page of the suite's changes that follows this one, or else the first.
+pub fn suite_page(api: web.Client, after: SuitePage? = none) -> SuitePage {
+  (since, history) = (after?.next else 0, after?.history else "")
+  api.get_json<SuitePage>("/suite/changes?since={since}&history={history}&limit=10000")
 }
 
 pub fn is_refused(api: web.Client, content: [u8], branches: [Int], status: Int) -> Bool {
