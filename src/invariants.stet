@@ -40,6 +40,7 @@ pub State is saved_state.Stored {
       histories,
       grace_seconds: _,
       suite: _,
+      suite_totals: _,
       suite_revision,
       suite_history,
       suite_histories,
@@ -55,6 +56,7 @@ pub State is saved_state.Stored {
     check_countdowns(before, after, edit tx)
     check_pauses(before, after, edit tx)
     check_suite_revisions(before, after, edit tx)
+    check_suite_totals(before, after, edit tx)
     check_quotas(before, after, edit tx)
 
     pinned_stay =
@@ -398,6 +400,21 @@ fn check_suite_revisions(before: State, after: State, edit tx: Tx) {
   tx.guard_rule(
     "an input is announced just when it joins or leaves the suite",
     is_exact and suite_revision >= before.suite_revision,
+  )
+}
+
+fn check_suite_totals(before: State, after: State, edit tx: Tx) {
+  State { suite, suite_totals: now, .. } = after
+  was = before.suite_totals
+  inputs = suite.total_change(before.suite, entry => if entry.place is :left { 0 } else { 1 })
+  bytes =
+    suite.total_change(before.suite, entry => if entry.place is :left { 0 } else { entry.size })
+  chosen = suite.total_change(before.suite, entry => if entry.place is :chosen { 1 } else { 0 })
+  tx.guard_rule(
+    "the suite's totals add up",
+    inputs == now.inputs - was.inputs
+      and bytes == now.bytes - was.bytes
+      and chosen == now.chosen - was.chosen,
   )
 }
 

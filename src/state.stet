@@ -156,13 +156,13 @@ pub type Place = chosen | just_pinned | left
 // good.
 pub data SuiteEntry { place: Place, size: Size, revision: Int } where size <= max_input_bytes
 
-pub data SuiteIndexes { place: store.Index<Text>, revision: store.Index<Int> }
+// An index could keep these, but it made an upload that replaces a large working set much slower.
+pub data SuiteTotals { inputs: Int = 0, bytes: Int = 0, chosen: Int = 0 }
+
+pub data SuiteIndexes { revision: store.Index<Int> }
 
 pub SuiteIndexes is store.Indexes<InputId, SuiteEntry> {
-  fn add_keys(edit self, _id: InputId, entry: SuiteEntry) {
-    @place.add_amount(entry.place.name, entry.size)
-    @revision.add_unique(entry.revision)
-  }
+  fn add_keys(edit self, _id: InputId, entry: SuiteEntry) { @revision.add_unique(entry.revision) }
 }
 
 // Stands for all the changes up to one revision. It's random, so a corpus that's restored from a
@@ -189,6 +189,7 @@ pub type State {
   pub histories: store.Table<History, Int> = store.Table(),  // each with its revision
   pub grace_seconds: GraceSeconds = 7 * 86_400,
   pub suite: store.Table<InputId, SuiteEntry, store.InMemory, SuiteIndexes> = store.Table(),
+  pub suite_totals: SuiteTotals = SuiteTotals {},
 
   // The suite has its own, so that losing a pin in a restore spoils no cursor on `changes`.
   pub suite_revision: Int = 0,

@@ -310,6 +310,7 @@ fn sample_with_suite() -> State {
   var state = State { ..sample(), suite_revision: 2, suite_history: "second" }
   state.suite.put("a", SuiteEntry { place: :chosen, size: 1, revision: 1 })
   state.suite.put("b", SuiteEntry { place: :left, size: 1, revision: 2 })
+  state.suite_totals = SuiteTotals { inputs: 1, bytes: 1, chosen: 1 }
   for i, history in ["first", "second"] { state.suite_histories.put(history, i + 1) }
   state
 }
@@ -322,7 +323,19 @@ fn broken_by_moving(id: InputId, place: Place, revision: Int) -> Text? {
   broken_in_suite(state => {
     state.suite.put(id, SuiteEntry { place, size: 1, revision })
     state.suite_revision = 3
+    members = state.suite.all().values().filter(entry => entry.place is not :left)
+    chosen = members.count(entry => entry.place is :chosen)
+    state.suite_totals = SuiteTotals { inputs: members.size, bytes: members.size, chosen }
   })
+}
+
+test "the suite's totals add up" {
+  rule = "the suite's totals add up"
+  expect broken_in_suite(state => state.suite_totals.inputs += 1) == rule
+  expect broken_in_suite(state => state.suite_totals.bytes -= 1) == rule
+  expect broken_in_suite(state => state.suite_totals.chosen += 1) == rule
+  entry = SuiteEntry { place: :just_pinned, size: 1, revision: 1 }
+  expect broken_in_suite(state => state.suite.put("a", entry)) == rule
 }
 
 test "an input is announced just when it joins or leaves the suite" {

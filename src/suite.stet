@@ -4,7 +4,7 @@ import json { Json }
 import server/http { Request }
 import server/verbs { Verbs }
 import ./access { Reader }
-import ./state { database, InputId, Name, Place, State, SuiteEntry }
+import ./state { database, InputId, Name, Place, State, SuiteEntry, SuiteTotals }
 
 pub fn add_routes(edit router: http.Router<Text>) { router.read("GET /suite", show_counts) }
 
@@ -16,16 +16,9 @@ fn show_counts(_: Reader, request: Request) -> SuiteView {
 }
 
 fn view(state: State) -> SuiteView {
-  (chosen, just_pinned) = (Place.chosen.name, Place.just_pinned.name)
-  chosen_count = state.suite.count_by(it => it.place, chosen)
+  SuiteTotals { inputs, bytes, chosen } = state.suite_totals
   working = if state.current_build is some(name) { state.working.count_under(name) } else { 0 }
-  SuiteView {
-    build: state.current_build,
-    inputs: chosen_count + state.suite.count_by(it => it.place, just_pinned),
-    bytes: state.suite.sum_by(it => it.place, chosen)
-      + state.suite.sum_by(it => it.place, just_pinned),
-    carried: chosen_count - working,
-  }
+  SuiteView { build: state.current_build, inputs, bytes, carried: chosen - working }
 }
 
 pub fn has(state: State, id: InputId) -> Bool {
@@ -58,16 +51,24 @@ fn set_place(edit state: State, id: InputId, carries: Bool) {
   }
 
   place: Place = if is_chosen { :chosen } else if input.pin is none { :left } else { :just_pinned }
-  earlier = state.suite.get(id)?.place else :left
-  if place == earlier { return }
+  earlier = state.suite.get(id) else SuiteEntry { place: :left, size: 0, revision: 0 }
+  if place == earlier.place { return }
 
   // A test machine hears only that an input has joined or left, and not why it's there.
-  revision = if state.suite.get(id) is some(entry) and earlier is not :left and place is not :left {
-    entry.revision
-  } else {
+  var entry = SuiteEntry { place, size: input.rank.size, revision: earlier.revision }
+  if earlier.place is :left or place is :left {
     state.suite_revision += 1
-    state.suite_revision
+    entry.revision = state.suite_revision
   }
 
-  state.suite.put(id, SuiteEntry { place, size: input.rank.size, revision })
+  add_to_totals(edit state.suite_totals, earlier, times: -1)
+  add_to_totals(edit state.suite_totals, entry, times: 1)
+  state.suite.put(id, entry)
+}
+
+fn add_to_totals(edit totals: SuiteTotals, entry: SuiteEntry, times: Int) {
+  if entry.place is :left { return }
+  totals.inputs += times
+  totals.bytes += times * entry.size
+  if entry.place is :chosen { totals.chosen += times }
 }

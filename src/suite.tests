@@ -103,7 +103,7 @@ fn older_data() -> State {
   }
 
   corpus.close_build(edit data, "v1", tx.now)
-  State { ..data, suite: store.Table(), suite_revision: 0 }
+  State { ..data, suite: store.Table(), suite_totals: SuiteTotals {}, suite_revision: 0 }
 }
 
 test "older data carries what's unmeasured and in an open build's working set" {
