@@ -26,6 +26,9 @@ pub fn find_input(state: State, id: InputId) -> Input {
 
 // Returns false if the corpus already has this input.
 pub fn add_input(edit state: State, id: InputId, content: [u8], contributor: Str) -> Bool {
+  claim if (old state).is_valid() { state.is_valid() }
+  claim if (old state).has_true_suite() { state.has_true_suite() }
+
   if state.inputs.has(id) { return false }
   state.record_change(id)
   rank = Rank { size: content.size, arrival: state.revision }
@@ -40,6 +43,11 @@ pub fn report(edit state: State, tx: Tx, name: Name, id: InputId, branches: [Bra
   claim if succeeds and (old state).is_valid() { state.is_valid() }
   claim if succeeds {
     state.keeps_coverage_of(old state) and state.keeps_builds_apart(old state)
+  }
+
+  claim state.announces_suite_from(old state)
+  claim if succeeds and (old state).has_true_suite() {
+    state.has_true_suite() and state.carries_from(old state)
   }
 
   // It's refused only for a build that isn't open, an input that isn't kept or an unknown branch.
@@ -148,12 +156,14 @@ pub fn clear_build(edit state: State, name: Name, now: Moment) {
   claim state.has_inputs_of(old state)
   claim if (old state).is_valid() { state.is_valid() }
   claim state.keeps_coverage_of(old state) and state.keeps_builds_apart(old state)
+  claim if (old state).has_true_suite() { state.has_true_suite() and state.carries_from(old state) }
 
   var build = state.builds.get(name) else panic("a row that's due is there")
   if build.is_open { panic("only a closed build is due to be cleared") }
   for key in state.measurements.all().under(name).limit(clearing_batch).keys() {
     invariant if (old state).has_linked_rows() { state.has_linked_rows() }
     invariant if (old state).has_true_ranks() { state.has_true_ranks() }
+    invariant state.has_pins_of(old state)
     invariant every other: Name { other == name or state.has_same_build(old state, other) }
 
     state.measurements.remove(key)

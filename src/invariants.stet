@@ -117,6 +117,13 @@ pub State is saved_state.Stored {
       proved require after.keeps_coverage_of(before)
       proved require after.keeps_builds_apart(before)
       proved require after.announces_changes_from(before)
+      proved require after.announces_suite_from(before)
+      proved require if before.is_valid() and before.has_true_suite() { after.has_true_suite() }
+
+      // `suite.fill` has a claim of its own on what it carries.
+      proved require if before.is_valid() and before.has_true_suite() and before.has_begun_suite() {
+        after.carries_from(before)
+      }
     }
   }
 }

@@ -45,6 +45,7 @@ pub fn standing(state: State, id: InputId) -> Standing {
 // anything that may have changed the input's standing, or put it in a working set.
 pub fn update_countdown(edit state: State, id: InputId, now: Moment) {
   claim state.has_inputs_of(old state)
+  claim state.has_pins_of(old state)
   claim if (old state).has_true_ranks() { state.has_true_ranks() }
 
   var input = state.inputs.get(id) else panic("only an input that's kept has a standing")
@@ -74,6 +75,7 @@ fn time_left(state: State, paused: Countdown?) -> Duration? {
 pub fn end_countdown(edit state: State, edit tx: Tx, id: InputId) {
   claim if (old state).is_valid() { state.is_valid() }
   claim state.keeps_coverage_of(old state) and state.keeps_builds_apart(old state)
+  claim if (old state).has_true_suite() { state.has_true_suite() and state.carries_from(old state) }
 
   input = state.inputs.get(id) else panic("a row that's due is there")
   is_over = input.countdown is some(countdown)

@@ -1,5 +1,5 @@
 // The stored data. invariants.stet has the rules that every change to it has to follow.
-part invariants, validity
+part invariants, suite_validity, validity
 
 import codec
 import error

@@ -27,22 +27,101 @@ pub fn has(state: State, id: InputId) -> Bool {
 
 // Call this after an input is pinned, unpinned or reported, or joins or leaves a working set.
 pub fn update_place(edit state: State, id: InputId) {
+  claim state.has_true_place(id) and state.keeps_suite_of(old state)
+  claim state.suite.differs_only_at(old state.suite, id)
+
   set_place(edit state, id, carries: state.suite.get(id)?.place == :chosen)
 }
 
 // Gives a suite to data from a release that had none. That doesn't say what was in a working set
 // when its build was replaced, so what's in an open build's now stands in for it.
 pub fn fill(edit state: State) {
-  if state.has_suite_history() { panic("the data has a suite already") }
-  for (name, id) in state.working.all().keys() {
-    if state.builds.get(name)?.is_open == true { set_place(edit state, id, carries: true) }
+  claim not (old state).has_begun_suite() and state.announces_suite_from(old state)
+  claim if (old state).has_true_suite() { state.has_true_suite() }
+  claim if is_older_data(old state) { state.has_true_suite() }
+  claim if is_older_data(old state) {
+    every id: InputId {
+      state.is_carried(id)
+        == (not state.is_measured(id) and any key: (Name, InputId) {
+          key.1 == id and state.is_open(key.0) and state.working.row(key) is not none
+        })
+    }
   }
 
-  for id in state.inputs.all_by(it => it.pinned_at).keys() { update_place(edit state, id) }
+  if state.has_suite_history() { panic("the data has a suite already") }
+  place_working_sets(edit state)
+  place_pins(edit state)
+}
+
+fn place_working_sets(edit state: State) {
+  claim state.announces_suite_from(old state)
+  claim if (old state).has_complete_suite_feed() { state.has_complete_suite_feed() }
+  claim every key: (Name, InputId) {
+    if state.is_open(key.0) and state.working.row(key) is not none {
+      state.has_true_place(key.1) and state.is_carried(key.1) == not state.is_measured(key.1)
+    }
+  }
+
+  claim every id: InputId {
+    identical(state.suite.row(id), (old state).suite.row(id)) or any key: (Name, InputId) {
+      key.1 == id and state.is_open(key.0) and state.working.row(key) is not none
+    }
+  }
+
+  keys = state.working.all().keys()
+  for done, key in keys {
+    invariant state.announces_suite_from(old state)
+    invariant if (old state).has_complete_suite_feed() { state.has_complete_suite_feed() }
+    invariant every i in 0..done {
+      if state.is_open(keys[i].0) {
+        state.has_true_place(keys[i].1)
+          and state.is_carried(keys[i].1) == not state.is_measured(keys[i].1)
+      }
+    }
+
+    invariant every id: InputId {
+      identical(state.suite.row(id), (old state).suite.row(id)) or any each: (Name, InputId) {
+        each.1 == id and state.is_open(each.0) and state.working.row(each) is not none
+      }
+    }
+
+    if state.builds.get(key.0)?.is_open == true { set_place(edit state, key.1, carries: true) }
+  }
+}
+
+fn place_pins(edit state: State) {
+  claim state.keeps_suite_of(old state)
+  claim every id: InputId {
+    if state.is_pinned(id) { state.has_true_place(id) }
+  }
+
+  ids = state.inputs.all_by(it => it.pinned_at).keys()
+  prove every id: InputId {
+    if state.is_pinned(id) { ids.has(id) }
+  }
+
+  for done, id in ids {
+    invariant state.keeps_suite_of(old state)
+    invariant every i in 0..done { state.has_true_place(ids[i]) }
+
+    update_place(edit state, id)
+  }
+}
+
+spec fn is_older_data(state: State) -> Bool {
+  state.is_valid()
+    and state.has_open_current_build()
+    and state.suite_revision == 0
+    and every id: InputId { state.suite.row(id) is none }
 }
 
 // `carries` says whether the input is to be carried, if it's unmeasured on the current build.
 fn set_place(edit state: State, id: InputId, carries: Bool) {
+  claim state.has_true_place(id)
+  claim state.is_carried(id) == (carries and not state.is_measured(id))
+  claim state.suite.differs_only_at(old state.suite, id) and state.announces_suite_from(old state)
+  claim if (old state).has_complete_suite_feed() { state.has_complete_suite_feed() }
+
   input = state.inputs.get(id) else panic("only an input that's kept has a place")
   is_chosen = if state.current_build is some(name) and state.measurements.has((name, id)) {
     state.working.has((name, id))

@@ -9,6 +9,7 @@ pub fn choose(edit state: State, name: Name, branch_count: BranchCount, now: Mom
   claim if (old state).has_linked_rows() { state.has_linked_rows() }
   claim if (old state).has_true_ranks() { state.has_true_ranks() }
   claim every other: Name { other == name or state.has_same_build(old state, other) }
+  claim state.keeps_suite_of(old state)
 
   // No branch is lost.
   claim every branch: Branch {
@@ -167,6 +168,7 @@ fn apply_verdicts(edit state: State, keys: [(Name, InputId)], verdicts: [Verdict
   claim state.has_inputs_of(old state)
   claim if (old state).has_linked_rows() { state.has_linked_rows() }
   claim if (old state).has_true_ranks() { state.has_true_ranks() }
+  claim state.keeps_suite_of(old state)
   claim every i in 0..keys.size {
     (state.working.row(keys[i]) is not none) == (verdicts[i] is :chosen)
   }
@@ -177,6 +179,7 @@ fn apply_verdicts(edit state: State, keys: [(Name, InputId)], verdicts: [Verdict
 
   for done, key in keys {
     invariant every i in done..keys.size { state.candidates.row(keys[i]) is not none }
+    invariant state.keeps_suite_of(old state)
 
     if verdicts[done] is :outdone { state.candidates.remove(key) }
 
