@@ -22,6 +22,8 @@ fn view(state: State) -> SuiteView {
 }
 
 pub fn has(state: State, id: InputId) -> Bool {
+  claim result == state.is_in_suite(id)
+
   state.suite.get(id) is some(entry) and entry.place is not :left
 }
 
