@@ -2,7 +2,7 @@
 
 An HTTP service that collects a library's generated test inputs, and keeps a small working set that still reaches every code branch that has been reached so far.
 
-Contributors upload each input with the numbered branches that it reached on a build. For each build, the service goes from the longest input to the shortest, and leaves out of the working set each one that the rest can do without. An input is *redundant* if it isn't pinned, has been measured on the current build, and is in no open build's working set. Once it has been redundant for a whole grace period in all, it's *retired*, which deletes it. Test machines mirror the inputs that are kept, by asking what has changed.
+Contributors upload each input with the numbered branches that it reached on a build. For each build, the service goes from the longest input to the shortest, and leaves out of the working set each one that the rest can do without. An input is *redundant* if it isn't pinned, has been measured on the current build, and is in no open build's working set. Once it has been redundant for a whole grace period in all, it's *retired*, which deletes it. Test machines ask what has changed, and so mirror either all the inputs that are kept, or just the *suite*. That has the pinned inputs, the current build's working set, and the *carried* inputs, which were in a build's working set when it was replaced and haven't been reported on a current build since.
 
 ## Running it
 
@@ -26,6 +26,45 @@ Contributors upload each input with the numbered branches that it reached on a b
     api /inputs/$ID/content
     api /keys --json '{"name": "ann", "role": "contributor"}'   # the reply has Ann's token
 
+## Following the suite
+
+This Bash function is a test machine. It needs curl and jq, and a reader's token will do. Each call brings the folder suite/ up to date, with a file for each input. It empties that folder whenever it starts from 0, so keep nothing else there. Paste it after the lines above.
+
+```bash
+follow_suite() (
+  set -euo pipefail
+  while true; do
+    if [ ! -f suite.cursor ] || [ ! -d suite ]; then
+      rm -rf suite
+      mkdir suite
+      echo since=0 > suite.cursor
+    fi
+
+    status=$(curl -sS -o suite.page -w '%{http_code}' -H "Authorization: Bearer $TOKEN" \
+      "127.0.0.1:${PORT:-8080}/suite/changes?$(cat suite.cursor)")
+    case $status in
+      200) ;;
+      409) rm suite.cursor; continue ;;  # The server was restored, so start over.
+      *) cat suite.page >&2; exit 1 ;;
+    esac
+
+    rm suite.cursor  # If this is stopped part way through a page, the next call starts over.
+    jq -r '.added[] | "\(.id) \(.content)"' suite.page | while read -r id content; do
+      base64 -d <<< "$content" > "suite/$id"
+    done
+    jq -r '.removed[]' suite.page | while read -r id; do rm -f "suite/$id"; done
+    jq -r '"since=\(.next)&history=\(.history)"' suite.page > suite.next
+    mv suite.next suite.cursor
+    [ "$(jq .has_more suite.page)" = true ] || break
+  done
+)
+
+follow_suite
+ls suite   # the ids of [] and of the pinned [1,2]
+```
+
+`added` has `{"id", "content"}`, in base64, for each input that has joined since the cursor and is in the suite now. `removed` has the id of each that has left and isn't in it now, and may name some that the machine never had. An input that stays in the suite isn't listed again, so adding or closing a build lists nothing. A page has at most `limit` entries, and 8 MiB of content before encoding. A `since` above 0 needs its `history`, or it gets 400. A cursor from `/changes` gets 409 here, and one from here gets 409 there.
+
 ## Routes
 
 Each needs a bearer token, apart from `GET /healthz`. A contributor may also do what a reader may, and a maintainer may do everything. An input's id is the SHA-256 hash of its content, in hex.
@@ -33,11 +72,13 @@ Each needs a bearer token, apart from `GET /healthz`. A contributor may also do 
 | Who | Route | What it does |
 |-|-|-|
 | reader | `GET /changes?since=0&history=…&limit=1000` | The ids that were `added` and `retired`, with `next`, `history` and `has_more` |
-| reader | `GET /inputs/:id` | Its `size`, `standing` and `retires_at` |
+| reader | `GET /suite/changes?since=0&history=…&limit=1000` | The inputs that were `added` to the suite, with their contents, and the ids that were `removed`, with `next`, `history` and `has_more` |
+| reader | `GET /suite` | The current `build` or null, the suite's count of `inputs`, their `bytes`, and how many are `carried` |
+| reader | `GET /inputs/:id` | Its `size`, `standing`, `retires_at` and `in_suite` |
 | reader | `GET /inputs/:id/content` | Its bytes |
 | reader | `GET /current-build`, `GET /builds` | The current build, or the open ones, with their counts |
 | reader | `GET /builds/:build/working-set` | The ids in the working set, all in one reply |
-| reader | `GET /builds/:build/unmeasured` | The ids that have no report on this build |
+| reader | `GET /builds/:build/unmeasured` | The ids that have no report on this build. With `suite=true`, just those in the suite |
 | reader | `GET /builds/:build/branches` | Every branch that has been reached |
 | reader | `GET /builds/:build/inputs/:id/branches` | The branches that one input reached |
 | reader | `GET /pins`, `GET /grace-period` | The pins with their reasons, and the grace period |
@@ -51,15 +92,17 @@ Each needs a bearer token, apart from `GET /healthz`. A contributor may also do 
 
 A standing is `pinned`, `working`, `unmeasured`, `needed_by_older_build` or `redundant`. Lists of ids, builds, pins and keys come as `{"items", "next"}`, and take `limit` (up to 10,000) and `from`, which is the last page's `next`. A working set ignores those, and its `next` is always null. An error is `{"error", "message"}`.
 
-**A test machine** starts with `since=0`. It downloads what was added, deletes what was retired, and saves `next` and `history` together. It sends those back as `since` and `history`, and repeats while `has_more` is true. A `history` has at most 100 characters, and needs no escaping in a URL. It can ignore a retired id that it never had, and a download that gets 404, since that input has just retired. If it gets 409, it has to empty its copy and start from 0.
+**A test machine that mirrors every input** starts with `since=0`. It downloads what was added, deletes what was retired, and saves `next` and `history` together. It sends those back as `since` and `history`, and repeats while `has_more` is true. A `history` has at most 100 characters, and needs no escaping in a URL. It can ignore a retired id that it never had, and a download that gets 404, since that input has just retired. If it gets 409, it has to empty its copy and start from 0.
 
-**To restore a backup,** stop the server, put the data folder back and start it. A machine that has seen a change that was lost then gets 409, however much is uploaded afterward. A request without `history` lacks this protection: once new uploads pass its `since`, it may be told that it's up to date when it isn't. So reset such a machine by hand.
+**To restore a backup,** stop the server, put the data folder back and start it. A machine that has seen a change that was lost then gets 409, however much is uploaded afterward. A request to `/changes` without `history` lacks this protection: once new uploads pass its `since`, it may be told that it's up to date when it isn't. So reset such a machine by hand.
 
-**After adding a build,** have a contributor's machine run the `unmeasured` inputs and report their branches. Measure the previous build's working set first. A new build only pauses each countdown until its input is measured, but a redundant input that's measured early may join the new working set for a moment, and that cancels its countdown. Then close the older build when you no longer need its working set.
+**After adding a build,** have a contributor's machine run the `unmeasured` inputs and report their branches. Measure those in `unmeasured?suite=true` first. A new build only pauses each countdown until its input is measured, but a redundant input that's measured early may join the new working set for a moment, and that cancels its countdown. Then close the older build when you no longer need its working set.
+
+**Data from before there was a suite** gets one when it's first opened, and the earlier release then refuses it. Its carried inputs are those that are unmeasured on the current build and in an open older build's working set.
 
 **Reports are trusted.** If a false one has pushed good inputs out of the working set, add a new build before their grace period ends. They're then unmeasured, so they stay, but one that's still redundant when it's measured has only the time that it had left. Making the grace period longer won't save them.
 
-**Limits.** An input may be 1 MiB, and a build may have a million branches. Each contributor may store 1 GiB of inputs and reports. A build may have 20,000 inputs that are each the shortest for some branch, with 50 million branches between them. Uploads take turns, and each takes longer as there are more of those: about 30 ms with a working set of 2,000 inputs that reach 1,400 branches each. At the limits it's about 0.4 s, or 2 s for one that replaces the whole working set.
+**Limits.** An input may be 1 MiB, and a build may have a million branches. Each contributor may store 1 GiB of inputs and reports. A build may have 20,000 inputs that are each the shortest for some branch, with 50 million branches between them. Uploads take turns, and each takes longer as there are more of those: about 30 ms with a working set of 2,000 inputs that reach 1,400 branches each. At the limits it's about 0.4 s, or 2 to 3 s for one that replaces the whole working set.
 
 ## What's proved, and what's tested
 
@@ -75,27 +118,36 @@ The proofs take the store's word for how its tables work. They cover changes tha
 - Each addition and retirement is recorded under a later revision than any before that change.
 - Each change that's saved leaves the latest revision with a `history`. None is ever forgotten, or used for another revision.
 
+**Proved of the suite, for every route and job** (src/suite_validity.stet and src/suite.stet):
+- It has just the inputs that are pinned, in the current build's working set, or carried. So it has every pinned input, reaches every branch that the current build has recorded, and has no retired input.
+- An input becomes carried just when it's in the working set of a build that's replaced, and stays so just until it's measured on the current build.
+- Each joining and leaving is recorded under a later revision than any before that change. The latest has a `history`, and none is ever forgotten, or used for another revision.
+- `suite.fill` gives older data a suite of its pinned, working and carried inputs. It carries just those that are unmeasured on the current build and in an open build's working set. That it runs at the first start is only tested.
+
 **Proved of a report** (src/corpus.stet, src/working_set.stet and src/inputs.stet):
 - The two routes that take reports pass on the build in their path and the branches that were sent, and do so before they show the input. An upload is stored and reported under the id of its content.
 - The input and the build gain just those branches, and no other build's measurements or working set change.
 - `report` refuses one only if its build isn't open, its input isn't kept, or the build has no such branch. The quotas are applied after that.
 - The working set is then chosen afresh, with that input as a candidate. Each member has a branch that no other member reaches, and nor does any candidate that's shorter, or as short and older. A build's candidates are meant to be its measured inputs that shorter ones haven't outdone. That none is dropped before then is only tested.
 
-**Proved of what a test machine is sent** (src/builds.stet and src/changes.stet):
+**Proved of what a test machine is sent** (src/builds.stet, src/changes.stet and src/suite_changes.stet):
 - An open build's working set is listed whole, and the listed inputs reach exactly that build's branches.
 - A page of changes has just the inputs whose last change is after `since` and no later than `next`, each in the right list, and no more than `limit`. It moves the cursor on unless the machine is up to date, and has the latest `history`.
 - A cursor of 0 is never refused. A later one is refused just if it's ahead of the server, or comes with a `history` that this corpus hasn't had at that revision or after it.
 - A machine that starts empty and applies each page holds exactly the kept ids as of any page whose `has_more` is false, whatever changed between pages, unless the server was restored from a backup.
+- Those last two hold of the suite's changes and its ids too, but there a cursor above 0 is also refused if it has no `history`.
+- A page of the suite's changes has just the inputs that last joined or left after `since` and no later than `next`, each in the right list, with the contents that are stored for those that it adds. It has at most `limit` entries and 8 MiB. If there's more, it has `limit` entries, or the next one would take it over 8 MiB. It has the suite's latest `history`.
 
 That a machine with a `history` is also right after a restore is only tested. It rests on histories being random, so that a restored corpus never makes a lost one again.
 
-The proofs stop at `working_set_of` and `changes_since`. Reading the query, writing the JSON and downloading the contents are only tested.
+The proofs stop at `working_set_of`, `changes_since` and `page_since`. Reading the query, writing the JSON and downloading the contents are only tested.
 
 **Checked at every change, and not proved.** A change that would break one of these isn't saved:
 - A countdown runs for just one grace period in all. It pauses when a build is added, and starts or resumes only once its input is measured on the current build. It's canceled when its input is pinned or joins a working set, and at no other time.
 - The newest build is the current one, a closed build stays closed, and an input's content never changes.
+- An input gets a new revision in the suite only if it joins or leaves, and the suite's count and size move with its inputs.
 - A new input ranks after the earlier ones of its size.
 - Only a maintainer changes pins, builds, keys or the grace period, and neither a reader nor a job records a report.
 - The quotas aren't exceeded.
 
-**Only tested:** that a valid request succeeds, that redundant inputs do retire, and what the replies show. A plain model takes generated steps beside the server, including crashes and new grace periods. After each, they're compared on every input's standing, retirement time and branches, and every open build's working set, unmeasured list and counts. Test machines also follow the changes through generated restores, and have to be sent back to 0 just when a change has been lost. Other tests cover each route's access, callers at the same time, crashes and disk faults, and that a report with nothing new writes little and moves no quota. Scripts run the built server with the largest upload, with such reports on it, and with uploads at the limits of 20,000 inputs and 50 million branches, on data that the script writes for it.
+**Only tested:** that a valid request succeeds, that redundant inputs do retire, and what the replies show. A plain model takes generated steps beside the server, including crashes and new grace periods. After each, they're compared on every input's standing, retirement time and branches, every open build's working set, unmeasured lists and counts, and the suite's inputs, counts and changes. Test machines also follow both lists of changes through generated restores, and have to be sent back to 0 just when a change has been lost. Other tests cover each route's access, callers at the same time, crashes and disk faults, and that a report with nothing new writes little and moves no quota. Scripts run the built server with the largest upload, with such reports on it, and with uploads at the limits of 20,000 inputs and 50 million branches, on data that the script writes for it. They also follow a suite of that size and carry it to a new build, fetch its fullest page, and run the examples above.

@@ -12,7 +12,7 @@ import ./suite
 
 pub fn add_routes(edit router: http.Router<Text>) {
   // The largest input, in base64, fits here along with every branch of the largest build. At the
-  // quotas' limits, one that replaces a whole working set takes about 2 s.
+  // quotas' limits, one that replaces a whole working set takes 2 to 3 s.
   router.with(http.Options { max_body: 10 << 20, cpu: 5s }, group => {
     group.write("POST /builds/:build/inputs", accept)
     group.write("POST /builds/:build/inputs/:id/branches", measure)

@@ -1,0 +1,70 @@
+#!/bin/bash
+# Runs README.md's examples against the built server, and checks the folder that its test machine
+# keeps as the suite changes, over two pages and after a restore.
+set -euo pipefail
+readme=$(dirname "$0")/../README.md
+if ! command -v curl > /dev/null || ! command -v jq > /dev/null; then
+  echo "README.md's examples need curl and jq" > "$SKIP_FILE"
+  exit 0
+fi
+
+export TOKEN=a-long-token-for-the-maintainer
+
+start() {
+  MAINTAINER_TOKENS=mia:$TOKEN "$PROGRAM" > /dev/null &
+  server=$!
+  trap 'kill $server' EXIT
+  curl -fs --retry 30 --retry-delay 1 --retry-connrefused "$URL/healthz" > /dev/null
+}
+
+stop() {
+  trap - EXIT
+  kill $server
+  wait $server
+}
+
+id_of() { sha256sum | cut -c1-64; }
+
+# Fails unless the folder has just the files in expected/, each under its id.
+check_folder() {
+  local wanted found
+  wanted=$(for file in expected/*; do id=$(id_of < "$file"); echo "$id  $id"; done | sort)
+  found=$(cd suite && sha256sum -- * | sort)
+  diff <(echo "$wanted") <(echo "$found")
+}
+
+# Uploads a file with one branch, and expects it in the suite.
+add() {
+  cat > "expected/$1"
+  printf '{"content": "%s", "branches": [%s]}' "$(base64 -w0 "expected/$1")" "$1" > upload.json
+  api /builds/v1/inputs --json @upload.json | jq -e .in_suite > /dev/null
+}
+
+start
+sed -n '/^    api() /,/^## /s/^    //p' "$readme" | sed "s/:8080/:$PORT/" > examples.sh
+sed -n '/^```bash$/,/^```$/{/^```/!p}' "$readme" >> examples.sh
+source examples.sh > /dev/null
+
+mkdir expected
+printf '[]' > expected/working
+printf '[1,2]' > expected/pinned
+check_folder
+
+stop
+cp -a data backup
+start
+api "/pins/$ID" -X DELETE > /dev/null
+mv expected/pinned pinned
+add 10 < /dev/null
+for branch in {11..19}; do { printf '%s' "$branch"; head -c 1000000 /dev/zero; } | add "$branch"; done
+follow_suite
+check_folder
+
+stop
+rm -r data expected/1?
+mv backup data
+mv pinned expected/
+start
+follow_suite
+check_folder
+stop
