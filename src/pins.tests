@@ -22,3 +22,15 @@ test "a pin says why and by whom, and only a maintainer removes it" {
     expect ann.get("/pins").int_at("items.size") == 0
   })
 }
+
+// It saves a new history for the suite, but it's one of the ways to make room.
+test "an input can be unpinned even when the disk is full" {
+  with_server(() => {
+    (_, ann) = (add_build("v1"), key_holder("ann"))
+    _ = (upload(ann, "v1", "a", []), pin("a"))
+    scenarios.main_host().edit_disk(disk => { disk.free_bytes = 0 })
+    expect upload(ann, "v1", List.filled(1 << 20, u8(1)), [2]).status() == 507
+    expect unpin("a").status() == 204
+    expect ann.get("/suite").int_at("inputs") == 0
+  })
+}
