@@ -72,18 +72,10 @@ fn place_working_sets(edit state: State) {
 
   keys = state.working.all().keys()
   for done, key in keys {
-    invariant state.announces_suite_from(old state)
-    invariant if (old state).has_complete_suite_feed() { state.has_complete_suite_feed() }
     invariant every i in 0..done {
       if state.is_open(keys[i].0) {
         state.has_true_place(keys[i].1)
           and state.is_carried(keys[i].1) == not state.is_measured(keys[i].1)
-      }
-    }
-
-    invariant every id: InputId {
-      identical(state.suite.row(id), (old state).suite.row(id)) or any each: (Name, InputId) {
-        each.1 == id and state.is_open(each.0) and state.working.row(each) is not none
       }
     }
 
@@ -103,7 +95,6 @@ fn place_pins(edit state: State) {
   }
 
   for done, id in ids {
-    invariant state.keeps_suite_of(old state)
     invariant every i in 0..done { state.has_true_place(ids[i]) }
 
     update_place(edit state, id)

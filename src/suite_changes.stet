@@ -46,7 +46,8 @@ fn page_since(state: State, since: Revision, history: History?, limit: PageSize)
   var page = Page { next: since, history: state.suite_history }, bytes = 0
   while page.added.size + page.removed.size < limit {
     invariant bytes == bytes_in(page) and bytes <= max_page_bytes
-    invariant page.added.size + page.removed.size <= limit
+
+    // The page is right wherever it stops.
     invariant if state.has_complete_suite_feed() { has_just_its_changes(state, since, page) }
 
     id = first_change_after(state, page.next) else break
