@@ -10,15 +10,16 @@ None.
 4. An input that hasn't been measured on the current build is never retired.
 5. No input is retired until it has been redundant for a whole grace period in all, since it was last pinned or in a working set. Time spent unmeasured never counts.
 6. A test machine that applies the changes since its last visit has exactly the inputs that are kept. If it sends its `history` and is told that there's no more, that's so even after a restore from a backup.
-7. Only a maintainer can pin or unpin an input, manage builds or let someone in.
+7. Only a maintainer can pin or unpin an input, manage builds, change which build is current or let someone in.
 8. What a kept input has been reported to reach on a build is never forgotten.
 9. A test machine that follows the suite, and is told that there's no more, has exactly the suite's inputs, with their contents. That's so whatever changed between pages, and even after a restore.
 10. The suite always has every pinned input, reaches every branch that's recorded on the current build, and has no retired input.
+11. Going back to an older build changes no build's measurements, branches or working set.
 
 Rules 1, 2 and 8 are about builds that are still open.
 
 ## Other rules
-- The newest build is always the current one. To go back to older code, add it under a new name.
+- The current build is the one that a maintainer last added or named. Every other open build counts as older, even if it was added later. Naming the current build changes nothing.
 - A build's name is never used again, and the current build can't be closed. A closed build's routes answer 410.
 - A build's or a key's name has 1 to 100 letters, digits, dots, dashes or underscores, and doesn't start with a dot.
 - An older build's working set lasts, and keeps its inputs from retiring, until a maintainer closes that build.
@@ -33,6 +34,8 @@ Rules 1, 2 and 8 are about builds that are still open.
 - Pins have no say in the working set. Pinning a pinned input replaces the reason, and unpinning one that isn't pinned does nothing.
 - Uploading a redundant input again doesn't put its retirement off.
 - Adding a build pauses every countdown until its input is measured on the current build. It then has just the time that it had left, which is none if it was already past its time.
+- Going back to a build resumes the countdown of each input that's redundant on it, at once and with just the time that it had left. So one that was running keeps its end, and an input that had none gets a whole grace period. The countdown of an input that's unmeasured on that build is paused.
+- Going back brings back no input that has retired.
 - Being pinned or joining any open build's working set, however briefly, cancels a countdown, paused or not. The next one is a whole grace period.
 - A countdown starts afresh if it was interrupted under a release that didn't pause them.
 - A new grace period, from a second to ten years, applies only to countdowns that begin afterward, and not to one that resumes.
@@ -42,10 +45,10 @@ Rules 1, 2 and 8 are about builds that are still open.
 - A cursor gets 409 if it's ahead of the server, or if its `history` is unknown, empty or from before its `since`. `since=0` works with any `history`.
 - A page's `history` covers every change so far, even those still to come on later pages. So after a restore, a cursor gets 409 if any change between the backup and its page was lost. One from before the backup still works, and a restart or a crash spoils none.
 - Data from a release that had no histories gets its first when it's opened. So restoring a backup of such data sends every machine that has a `history` back to 0.
-- An input is carried if it was in a build's working set when that build was replaced, pinned or not, and hasn't been reported on a current build since. Any accepted report or upload there ends that, even with no branches. More builds, closing a build, pins and reports on older builds don't.
+- An input is carried if it was in a build's working set when that build was replaced, pinned or not, and hasn't had a measurement on the current build at any time since. Any accepted report or upload there ends that, even with no branches, and so does going back to a build that it's measured on. Leaving that build again doesn't undo this. More builds, closing a build, pins and reports on older builds don't end it.
 - Being carried gives an input no branches, and doesn't change its standing. One that's also pinned still counts in `carried`.
 - Data from a release that had no suite gets one when it's first opened. Its carried inputs are those that are unmeasured on the current build and in an open older build's working set. Restoring a backup of such data sends every machine that follows the suite back to 0.
-- The suite's changes list an input only when it has joined or left, and not when its reason for being there changes. So adding or closing a build lists nothing. One that has left and come back since the cursor is added again, and `removed` may name inputs that the machine never had.
+- The suite's changes list an input only when it has joined or left, and not when its reason for being there changes. So adding or closing a build lists nothing, and going back lists just the difference between the two suites. One that has left and come back since the cursor is added again, and `removed` may name inputs that the machine never had.
 - The suite has its own revisions and histories, and the rules above for cursors hold for it too. But a `since` above 0 with no `history` at all gets 400 there. Each route answers the other's `history` with 409, unless `since` is 0.
 - A restore spoils a cursor on the suite only if an input's joining or leaving was lost. A lost pin counts if it put the input in the suite, and never spoils a cursor on `/changes`.
 - A page of the suite's changes goes from the oldest change to the newest, and stops before the first entry that would take it past `limit` or 8 MiB of content. Removals and empty files still fit on a page that has 8 MiB.
