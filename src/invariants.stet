@@ -55,6 +55,7 @@ pub State is saved_state.Stored {
     check_ranks(before, after, edit tx)
     check_countdowns(before, after, edit tx)
     check_pauses(before, after, edit tx)
+    check_resumption(before, after, edit tx)
     check_suite_revisions(before, after, edit tx)
     check_suite_totals(before, after, edit tx)
     check_quotas(before, after, edit tx)
@@ -161,14 +162,21 @@ fn check_builds(before: State, after: State, edit tx: Tx) {
     tx.guard_rule("the current build is open", builds.get(name)?.is_open == true)
   }
 
-  // Going back to an older build would revive the countdowns that are left from it.
-  never_back = current_build == before.current_build
-    or (current_build is some(name) and not before.builds.has(name))
+  never_none = current_build is not none or before.current_build is none
   new_is_current = builds.all_changes(before.builds, (name, was, _) => {
     was is not none or current_build == name
   })
 
-  tx.guard_rule("the newest build is the current one", never_back and new_is_current)
+  tx.guard_rule(
+    "a build is current from when it's added until another is",
+    never_none and new_is_current,
+  )
+}
+
+// Returns the older build that a change has made current, if any.
+fn gone_back_to(before: State, after: State) -> Name? {
+  name = try after.current_build
+  if before.current_build != name and before.builds.has(name) { name } else { none }
 }
 
 fn check_contents(before: State, after: State, edit tx: Tx) {
@@ -315,11 +323,15 @@ fn has_true_candidate(state: State, key: (Name, InputId)) -> Bool {
 
 fn check_countdowns(before: State, after: State, edit tx: Tx) {
   State { current_build, inputs, working, .. } = after
+  resumed = gone_back_to(before, after)
   full_grace = inputs.all_changes(before.inputs, (_, was, now) => {
     countdown = now?.countdown else return true
     earlier = was?.countdown
-    if countdown.build == earlier?.build { return countdown.ends == earlier?.ends }
-    countdown.build == current_build and countdown.ends == fair_end(after, earlier, tx.now)
+    if countdown.build == earlier?.build and countdown.build != resumed {
+      return countdown.ends == earlier?.ends
+    }
+
+    countdown.build == current_build and countdown.ends == fair_end(before, earlier, tx.now)
   })
 
   tx.guard_rule("a countdown runs for just one grace period in all", full_grace)
@@ -337,12 +349,15 @@ fn check_countdowns(before: State, after: State, edit tx: Tx) {
   tx.guard_rule("a countdown doesn't start until its input is measured", only_measured)
 }
 
-// A countdown that resumes now is put off by as long as it was paused. Any other starts afresh.
-fn fair_end(state: State, earlier: Countdown?, now: Moment) -> Moment {
-  if earlier is some(paused) and state.replaced_at.get(paused.build) is some(paused_at) {
+// A countdown that was running keeps its end, and one that resumes now is put off by as long as it
+// was paused. Any other starts afresh.
+fn fair_end(before: State, earlier: Countdown?, now: Moment) -> Moment {
+  if earlier is some(running) and running.build == before.current_build {
+    max(running.ends, now)
+  } else if earlier is some(paused) and before.replaced_at.get(paused.build) is some(paused_at) {
     max(paused.ends + (now - paused_at), now)
   } else {
-    now + 1s * state.grace_seconds
+    now + 1s * before.grace_seconds
   }
 }
 
@@ -368,8 +383,34 @@ fn check_pauses(before: State, after: State, edit tx: Tx) {
 
   replaced = if current_build == before.current_build { none } else { before.current_build }
   is_timed = replaced is not some(name) or replaced_at.get(name) == tx.now
-  others_stay = replaced_at.all_changes(before.replaced_at, (name, _, _) => name == replaced)
+  resumed = gone_back_to(before, after)
+  others_stay = replaced_at.all_changes(before.replaced_at, (name, _, now) => {
+    name == replaced or (name == resumed and now is none)
+  })
+
   tx.guard_rule("countdowns pause when their build is replaced", is_timed and others_stay)
+}
+
+// A countdown runs just by being on the current build, so going back can make one wrong without
+// touching its row. That's why this looks at every input.
+fn check_resumption(before: State, after: State, edit tx: Tx) {
+  name = gone_back_to(before, after) else return
+  all_resumed = after.inputs.all().keys().all(id => is_resumed(before, after, (name, id), tx.now))
+  tx.guard_rule(
+    "going back runs just the redundant inputs' countdowns, from where they were",
+    all_resumed,
+  )
+}
+
+fn is_resumed(before: State, after: State, key: (Name, InputId), now: Moment) -> Bool {
+  (build, id) = key
+  input = after.inputs.get(id) else return true
+  is_redundant = input.pin is none
+    and after.measurements.has(key)
+    and after.working.count_by(it => it.input, id) == 0
+  if not is_redundant { return input.countdown?.build != build }
+  input.countdown
+    == Countdown { build, ends: fair_end(before, before.inputs.get(id)?.countdown, now) }
 }
 
 fn has_fair_countdown(state: State, id: InputId) -> Bool {

@@ -398,12 +398,69 @@ fn sample_with_two_builds() -> State {
   state
 }
 
-test "the newest build is the current one" {
-  rule = "the newest build is the current one"
+test "a build is current from when it's added until another is" {
+  rule = "a build is current from when it's added until another is"
   expect broken_rule(state => state.builds.put("v2", build_with([]))) == rule
   expect broken_rule(state => { state.current_build = none }) == rule
-  before = sample_with_two_builds()
-  expect broken_from(before, maintainer_role, state => { state.current_build = "v1" }) == rule
+}
+
+// Makes v1 current in place of v2, and leaves the countdowns as they are.
+fn go_back(edit state: State) {
+  state.replaced_at.put("v2", Moment.epoch())
+  state.replaced_at.remove("v1")
+  state.current_build = "v1"
+}
+
+test "only a maintainer goes back, and only to an open build" {
+  var before = sample_with_two_builds()
+  pin(edit before, "b")
+  expect broken_from(before, maintainer_role, state => go_back(edit state)) is none
+  expect broken_from(before, each(0, contributor_role), state => go_back(edit state))
+    == "only a maintainer manages keys, builds and the grace period"
+
+  before.builds.put("v1", Build { branch_count: 10, is_open: false })
+  expect broken_from(before, maintainer_role, state => go_back(edit state))
+    == "the current build is open"
+}
+
+test "going back runs just the redundant inputs' countdowns, from where they were" {
+  rule = "going back runs just the redundant inputs' countdowns, from where they were"
+  var before = sample_with_pause(1h)
+  fair = match each("paused", "running", "none") {
+    "paused" => 1h
+    "running" => {
+      count_down(edit before, "b", "v2", 2h)
+      2h
+    }
+    else => {
+      cancel_countdown(edit before)
+      week
+    }
+  }
+
+  expect broken_from(before, maintainer_role, state => go_back(edit state)) == rule
+
+  error = each(0s, -1ms, 1ms)
+  broken = broken_from(before, maintainer_role, state => {
+    go_back(edit state)
+    count_down(edit state, "b", "v1", fair + error)
+  })
+
+  expect if error == 0s {
+    broken is none
+  } else {
+    broken == "a countdown runs for just one grace period in all"
+  }
+}
+
+test "going back doesn't run the countdown of an input that's unmeasured there" {
+  var before = sample_with_pause(1h)
+  before.measurements.remove(("v1", "b"))
+  expect broken_from(before, maintainer_role, state => go_back(edit state))
+    == "going back runs just the redundant inputs' countdowns, from where they were"
+
+  count_down(edit before, "b", "v2", 2h)
+  expect broken_from(before, maintainer_role, state => go_back(edit state)) is none
 }
 
 test "a countdown doesn't start until its input is measured" {
