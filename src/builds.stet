@@ -15,6 +15,7 @@ pub fn add_routes(edit router: http.Router<Text>) {
   router.write("POST /builds", add)
   router.read("GET /builds", list)
   router.read("GET /current-build", show_current)
+  router.write("PUT /current-build", set_current)
   router.read("GET /builds/:build/branches", list_branches)
   router.read("GET /builds/:build/working-set", list_working_set)
   router.read("GET /builds/:build/unmeasured", list_unmeasured)
@@ -51,7 +52,7 @@ fn view(state: State, name: Name) -> BuildView {
 
 data NewBuild is Json { name: Name, branch_count: BranchCount }
 
-// The newest build is always the current one. Adding it pauses every countdown.
+// A new build becomes the current one, which pauses every countdown.
 fn add(caller: Maintainer, request: Request, new: NewBuild) -> Response {
   database.write(request, caller, (state, tx) => {
     if state.builds.has(new.name) {
@@ -62,6 +63,15 @@ fn add(caller: Maintainer, request: Request, new: NewBuild) -> Response {
     if state.current_build is some(previous) { state.replaced_at.insert(previous, tx.now) }
     state.current_build = new.name
     Created(view(state, new.name)).respond()
+  })
+}
+
+data NamedBuild is Json { name: Name }
+
+fn set_current(caller: Maintainer, request: Request, named: NamedBuild) -> Response {
+  database.write(request, caller, (state, tx) => {
+    corpus.make_current(edit state, named.name, tx.now)
+    http.json_of(200, view(state, named.name))
   })
 }
 

@@ -1,6 +1,7 @@
 import server/scenarios { anonymous, day, kill, start }
 import ./helpers {
-  add_build, id, key_holder, lists, maintainer, pass, pin, show, standing_of, upload, with_server,
+  add_build, current_build, id, key_holder, lists, maintainer, make_current, pass, pin, show,
+  standing_of, upload, with_server,
 }
 
 with scenarios
@@ -147,5 +148,55 @@ test "a closed build takes no reports, and its name isn't used again" {
     expect ann.get("/builds/v1/working-set").status() == 410
     expect ann.get("/builds").int_at("items.size") == 1
     expect add_build("v1").status() == 409
+  })
+}
+
+test "going back to a build needs no reports, and lasts through a restart" {
+  with_server(() => {
+    (_, ann) = (add_build("v1"), key_holder("ann"))
+    _ = (upload(ann, "v1", "a", [1]), upload(ann, "v1", "bb", [2]), add_build("v2"))
+    reply = make_current("v1")
+    expect reply.status() == 200 and reply.body == ann.get("/current-build").body
+    expect reply.body
+      == `{"name":"v1","is_current":true,"branch_count":10,"branches_reached":2,`
+        + `"working_inputs":2,"unmeasured_inputs":0}`
+    expect standing_of("a") == "working" and standing_of("bb") == "working"
+
+    kill()
+    start([])
+    builds = ann.get("/builds")
+    expect current_build() == "v1"
+    expect builds.text_at("items.1.name") == "v2"
+      and builds.json_at("items.1.is_current") == "false"
+  })
+}
+
+test "after going back, it's the later build that can be closed, and for good" {
+  with_server(() => {
+    _ = (add_build("v1"), upload(maintainer(), "v1", "a", [1]), add_build("v2"), make_current("v1"))
+    expect maintainer().delete("/builds/v1").status() == 409
+    expect maintainer().delete("/builds/v2").status() == 204
+    expect make_current("v2").status() == 410 and add_build("v2").status() == 409
+    expect current_build() == "v1"
+  })
+}
+
+test "only a maintainer names the current build, and it has to be one that was added" {
+  with_server(() => {
+    expect make_current("v1").status() == 404
+    (_, ann, machine) = (add_build("v1"), key_holder("ann"), key_holder("ci", "reader"))
+    _ = upload(ann, "v1", "a", [1])
+    expect make_current("v1").status() == 200 and ann.get("/suite").int_at("carried") == 0
+    expect make_current("v9").status() == 404
+    for body in ["\{}", `{"name":"a/b"}`, `{"name":""}`, `{"name":null}`, `{"name":1}`, ""] {
+      expect maintainer().put("/current-build", body).status() == 400
+    }
+
+    _ = add_build("v2")
+    for (client, status) in [(ann, 403), (machine, 403), (anonymous(), 401)] {
+      expect client.put("/current-build", `{"name":"v1"}`).status() == status
+    }
+
+    expect current_build() == "v2"
   })
 }

@@ -1,5 +1,6 @@
-// How the corpus takes in inputs, reports and pins, and gives up a build. These functions work on a
-// plain State. One that fails may leave it half edited, and the store then discards the change.
+// How the corpus takes in inputs, reports and pins, and goes back to a build or gives one up. These
+// functions work on a plain State. One that fails may leave it half edited, and the store then
+// discards the change.
 import error
 import server/saved_state { Tx }
 import ./cover { Branch, BranchCount }
@@ -136,6 +137,22 @@ pub fn set_pin(edit state: State, id: InputId, take pin: Pin?, now: Moment) {
   state.inputs.put(id, input)
   retirement.update_countdown(edit state, id, now)
   suite.update_place(edit state, id)
+}
+
+// Makes an open build the current one. What's unmeasured on it needs no visit, just as when a build
+// is added: its countdown is paused, and it's carried if it was chosen.
+pub fn make_current(edit state: State, name: Name, now: Moment) {
+  _ = find_build(state, name)
+  if state.current_build == name { return }
+  if state.current_build is some(previous) { state.replaced_at.insert(previous, now) }
+  state.current_build = name
+
+  for key in state.measurements.all().under(name).keys() {
+    retirement.resume_countdown(edit state, key.1, now)
+    suite.update_place(edit state, key.1)
+  }
+
+  state.replaced_at.remove(name)  // This comes last, since the countdowns resume from it.
 }
 
 // Gives up a build's working set. `clear_build` does the work, which may be too much for one

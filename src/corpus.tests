@@ -43,3 +43,9 @@ test "a countdown starts afresh if the data doesn't say when it was interrupted"
   report(edit state, saved_state.fake_tx("ann", start + 1h), "v2", "a", [])
   expect state.inputs.get("a")?.countdown?.ends == start + 1h + 60s
 }
+
+test "going back starts a countdown afresh if the data doesn't say when it was interrupted" {
+  var state = interrupted(replaced_at: none)
+  make_current(edit state, "v1", start + 1h)
+  expect state.inputs.get("a")?.countdown?.ends == start + 1h + 60s
+}

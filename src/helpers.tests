@@ -22,6 +22,12 @@ pub fn add_build(name: Str, branch_count: Int = 10) -> Reply {
   maintainer().post("/builds", body)
 }
 
+pub fn make_current(name: Str) -> Reply {
+  maintainer().put("/current-build", json.object().put("name", name).finish())
+}
+
+pub fn current_build() -> Text { maintainer().get("/current-build").text_at("name") }
+
 pub fn key_holder(name: Str, role: Str = "contributor") -> TestClient {
   body = json.object().put("name", name).put("role", role).finish()
   as_user(name).with_login(maintainer().post("/keys", body))

@@ -132,6 +132,7 @@ fn set_up_callers(name: Str) -> Customer {
     staff_only: [
       "/keys/*",
       "POST /builds",
+      "PUT /current-build",
       "DELETE /builds/:build",
       "PUT DELETE /pins/:id",
       "PUT /grace-period",

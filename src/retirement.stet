@@ -54,8 +54,7 @@ pub fn update_countdown(edit state: State, id: InputId, now: Moment) {
     input.countdown = none
   } else if standing(state, id) is :redundant and state.current_build is some(build) {
     if input.countdown?.build == build { return }
-    left = time_left(state, input.countdown) else (1s * state.grace_seconds)
-    input.countdown = Countdown { build, ends: now + left }
+    input.countdown = Countdown { build, ends: now + time_left(state, input.countdown) }
   } else {
     paused = input.countdown else return
     input.countdown = Countdown { ..paused, is_parked: true }
@@ -64,12 +63,24 @@ pub fn update_countdown(edit state: State, id: InputId, now: Moment) {
   state.inputs.put(id, input)
 }
 
-// Returns what a paused countdown has left. That's unknown if its build was replaced under a
-// release that didn't save `replaced_at`.
-fn time_left(state: State, paused: Countdown?) -> Duration? {
-  Countdown { build, ends, .. } = try paused
-  paused_at = try state.replaced_at.get(build)
-  max(ends - paused_at, 0s)
+// Call this in place of `update_countdown` just after going back to a build, when even a countdown
+// that's on that build is paused.
+pub fn resume_countdown(edit state: State, id: InputId, now: Moment) {
+  if standing(state, id) is :redundant and state.current_build is some(build) {
+    var input = state.inputs.get(id) else panic("only an input that's kept has a standing")
+    input.countdown = Countdown { build, ends: now + time_left(state, input.countdown) }
+    state.inputs.put(id, input)
+  }
+}
+
+// Returns what a paused countdown has left. That's a whole grace period if there's none, or if its
+// build was replaced under a release that didn't save `replaced_at`.
+fn time_left(state: State, paused: Countdown?) -> Duration {
+  if paused is some(countdown) and state.replaced_at.get(countdown.build) is some(paused_at) {
+    max(countdown.ends - paused_at, 0s)
+  } else {
+    1s * state.grace_seconds
+  }
 }
 
 pub fn end_countdown(edit state: State, edit tx: Tx, id: InputId) {

@@ -1,7 +1,7 @@
 import server/scenarios { day, kill, move_clock, start, wait }
 import ./helpers {
-  add_build, id, key_holder, maintainer, pass, pin, reached, report, set_grace, show, standing_of,
-  unpin, upload, with_server,
+  add_build, id, key_holder, maintainer, make_current, pass, pin, reached, report, set_grace, show,
+  standing_of, unpin, upload, with_server,
 }
 
 with scenarios
@@ -193,6 +193,53 @@ test "a pin, or a place in any working set, cancels a paused countdown" {
     wait_until(zero + 50s)
     measure_both("v2")
     expect due_second(zero) == 110
+  })
+}
+
+test "going back resumes a countdown with the time that it had left, however often" {
+  with_countdown(zero => {
+    pause = each(5s, 500s)  // The longer one outlasts the countdown, which is then parked.
+    wait_until(zero + 20s)
+    _ = add_build("v2")
+    wait_until(zero + 20s + pause)
+    _ = (set_grace(1h), make_current("v1"))
+    expect due_second(zero) == 60 + pause.seconds()
+
+    wait_until(zero + 30s + pause)
+    _ = make_current("v2")
+    expect standing_of("aa") == "unmeasured" and show("aa").json_at("retires_at") == "null"
+    wait_until(zero + 1000s)
+    _ = make_current("v1")
+    start([])
+    expect due_second(zero) == 1030
+    wait_until(zero + 1029s)
+    expect standing_of("aa") == "redundant"
+    wait_until(zero + 1033s)
+    expect show("aa").status() == 404
+  })
+}
+
+test "a countdown keeps its end if its input is redundant on both builds, or the build is the same" {
+  with_countdown(zero => {
+    _ = add_build("v2")
+    measure_both("v2")
+    wait_until(zero + 40s)
+    _ = make_current(each("v1", "v2"))
+    expect due_second(zero) == 60
+    wait_until(zero + 63s)
+    expect show("aa").status() == 404
+  })
+}
+
+test "going back starts the countdown of an input that was only reported there meanwhile" {
+  with_server(() => {
+    _ = (add_build("v1"), add_build("v2"), set_grace(1m), upload(maintainer(), "v1", "aa", []))
+    wait(100s)
+    zero = Clock.now()
+    _ = make_current("v1")
+    expect due_second(zero) == 60
+    wait_until(zero + 63s)
+    expect show("aa").status() == 404
   })
 }
 

@@ -70,7 +70,7 @@ pub type GraceSeconds = Int where 1 <= it <= 3650 * 86_400
 // The grace period of an input that's redundant on `build`. Adding a build doesn't visit every
 // input, so a countdown is paused just by being on an earlier build. What it has left is then the
 // time from that build's `replaced_at` to `ends`. The job that retires inputs skips a parked one,
-// having found it paused.
+// having found it paused. Going back to a build has to resume each of its countdowns.
 pub data Countdown { build: Name, ends: Moment, is_parked: Bool = false }
 
 pub data Input { rank: Rank, contributor: Text, pin: Pin? = none, countdown: Countdown? = none }
@@ -174,7 +174,8 @@ pub type State {
   pub builds: store.Table<Name, Build, store.InMemory, BuildIndexes> = store.Table(),
   pub current_build: Name? = none,
 
-  // When each build stopped being current. It isn't in the build's row, which may take megabytes.
+  // When each older build last stopped being current. It isn't in the build's row, which may take
+  // megabytes.
   pub replaced_at: store.Table<Name, Moment> = store.Table(),
   pub inputs: store.Table<InputId, Input, store.InMemory, InputIndexes> = store.Table(),
   pub contents: store.Table<InputId, Frozen<List<u8>>> = store.Table(),

@@ -27,7 +27,8 @@ pub fn has(state: State, id: InputId) -> Bool {
   state.suite.get(id) is some(entry) and entry.place is not :left
 }
 
-// Call this after an input is pinned, unpinned or reported, or joins or leaves a working set.
+// Call this after an input is pinned, unpinned or reported, or joins or leaves a working set, and
+// after going back to a build that it's measured on.
 pub fn update_place(edit state: State, id: InputId) {
   claim state.has_true_place(id) and state.keeps_suite_of(old state)
   claim state.suite.differs_only_at(old state.suite, id)

@@ -3,8 +3,8 @@ import server/scenarios { anonymous, kill, start }
 import server/store
 import ./corpus
 import ./helpers {
-  add_build, key_holder, maintainer, pass, pin, reached, report, show, standing_of, unpin, upload,
-  with_server,
+  add_build, cursor_of, key_holder, maintainer, make_current, pass, pin, reached, report, show,
+  standing_of, unpin, upload, with_server,
 }
 import ./state { Build, Pin }
 
@@ -68,6 +68,66 @@ test "a pin neither stops an input from being carried, nor makes it so" {
     expect has_counts("v2", inputs: 2, bytes: 3, carried: 1)
     _ = (unpin("a"), unpin("bb"))
     expect is_in_suite("a") and not is_in_suite("bb")
+  })
+}
+
+test "going back from a build that has no reports lists nothing, and leaves nothing carried" {
+  with_server(() => {
+    (_, ann) = (add_build("v1"), key_holder("ann"))
+    _ = (upload(ann, "v1", "a", [1]), upload(ann, "v1", "bb", [2]))
+    cursor = cursor_of(ann.get("/suite/changes"))
+    _ = (add_build("v2"), make_current("v1"))
+    expect has_counts("v1", inputs: 2, bytes: 3, carried: 0)
+    page = ann.get("/suite/changes?{cursor}")
+    expect page.json_at("added") == "[]" and page.json_at("removed") == "[]"
+  })
+}
+
+// "a" is v1's working set and "ccc" is v2's, and neither is measured on the other build.
+fn go_back_from_v2() {
+  _ = (add_build("v1"), upload(maintainer(), "v1", "a", [1]))
+  _ = (add_build("v2"), upload(maintainer(), "v2", "ccc", [3]))
+  expect make_current("v1").status() == 200
+}
+
+test "going back carries the replaced build's working set, until it's reported" {
+  with_server(() => {
+    go_back_from_v2()
+    expect standing_of("a") == "working" and standing_of("ccc") == "unmeasured"
+    expect reached("v1") == [1] and reached("v2") == [3]
+    expect has_counts("v1", inputs: 2, bytes: 4, carried: 1)
+
+    reply = report(maintainer(), "v1", "ccc", [])
+    expect reply.text_at("standing") == "needed_by_older_build"
+      and reply.json_at("in_suite") == "false"
+  })
+}
+
+test "the replaced build can be made current again, and a new one still becomes current" {
+  with_server(() => {
+    go_back_from_v2()
+    expect make_current("v2").status() == 200
+    expect standing_of("ccc") == "working" and standing_of("a") == "unmeasured"
+    expect has_counts("v2", inputs: 2, bytes: 4, carried: 1)
+    expect add_build("v3").json_at("is_current") == "true"
+    expect has_counts("v3", inputs: 2, bytes: 4, carried: 2)
+  })
+}
+
+test "an input that's measured on the named build stops being carried, for good" {
+  with_server(() => {
+    mia = maintainer()
+    _ = (
+      add_build("v1"),
+      upload(mia, "v1", "aa", [1]),
+      add_build("v2"),
+      upload(mia, "v1", "a", [1]),
+    )
+    expect is_in_suite("aa") and not is_in_suite("a")
+    _ = make_current("v1")
+    expect is_in_suite("a") and not is_in_suite("aa")
+    _ = make_current("v2")
+    expect is_in_suite("a") and not is_in_suite("aa")
   })
 }
 

@@ -4,8 +4,8 @@
 import random
 import server/scenarios { day, kill, power_loss, start }
 import ./helpers {
-  Backup, Follower, add_build, back_up, maintainer, pass, pin, restore, says_to_start_over, show,
-  unpin, upload, with_server,
+  Backup, Follower, add_build, back_up, current_build, maintainer, pass, pin, restore,
+  says_to_start_over, show, unpin, upload, with_server,
 }
 
 type FileNumber = Int where 0 <= it < 5
@@ -72,7 +72,7 @@ fn play(steps: [Step]) {
     for number, step in steps {
       match step {
         :upload(file, branch) => {
-          build = maintainer().get("/current-build").text_at("name")
+          build = current_build()
           branches: List<Int> = if branch is some(only) { [only] } else { [] }
           expect upload(maintainer(), build, files[file], branches).status() is 200 | 201
         }
