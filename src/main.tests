@@ -4,8 +4,8 @@ import server/access_test { Customer }
 import server/request_search
 import server/scenarios { TestClient, day, move_clock, wait }
 import ./helpers {
-  Follower, add_build, id, key_holder, lists, maintainer, pass, pin, reached, show, unpin, upload,
-  with_server,
+  Follower, add_build, current_build, id, key_holder, lists, maintainer, make_current, pass, pin,
+  reached, show, unpin, upload, with_server,
 }
 
 with scenarios
@@ -56,6 +56,40 @@ test "a machine that follows the suite while others change it ends up with just 
       follower.catch_up()
       expect follower.holds_just(["a", "bb", "ccc", "pinned"])
     }
+  })
+}
+
+test "going back to a build while it's being closed never leaves a closed one current" {
+  with_server(() => {
+    (_, ann) = (add_build("v1"), key_holder("ann"))
+    _ = (send(ann, 3), add_build("v2"))
+    statuses = simulate(only: [], () => tasks.map_index(4, i => match i {
+      0 => make_current("v1").status()
+      1 => maintainer().delete("/builds/v1").status()
+      2 => upload(ann, "v2", "dddd", []).status()
+      else => upload(ann, "v2", "a", [1]).status()
+    }))
+
+    expect (statuses[0], statuses[1], current_build()) is (200, 409, "v1") | (410, 204, "v2")
+    expect statuses[2] == 200 and statuses[3] == 201
+    expect show("dddd").json_at("in_suite") == "{current_build() == "v1"}"
+  })
+}
+
+test "whatever fails, going back happens whole or not at all, and a retry finishes the job" {
+  set_time_limit(5m)
+  with_server(() => {
+    (_, ann) = (add_build("v1"), key_holder("ann"))
+    _ = (send(ann, 0), upload(ann, "v1", "bb", []), add_build("v2"), upload(ann, "v2", "a", []))
+    reply = simulate(() => make_current("v1"))
+    is_back = current_build() == "v1"
+    expect is_back or reply.end is not :status(200)
+    expect show("a").json_at("in_suite") == "{is_back}"
+    expect (show("bb").json_at("retires_at") != "null") == is_back
+
+    expect make_current("v1").status() == 200
+    pass(day * 7)
+    expect show("bb").status() == 404
   })
 }
 

@@ -5,12 +5,14 @@ import json { Json }
 import random
 import server/scenarios { day, kill, start }
 import ./helpers {
-  Follower, add_build, id, lists, maintainer, pass, pin, reached, show, unpin, upload, with_server,
+  Follower, add_build, id, lists, maintainer, make_current, pass, pin, reached, show, unpin, upload,
+  with_server,
 }
 
 // Few files, builds and branches, so that steps often meet.
 type FileNumber = Int where 0 <= it < 5
 type BuildsBack = Int where 0 <= it < 2
+type Recency = Int where 0 <= it < 3
 type BranchBits = Int where 0 <= it < 16
 type GraceDays = Int where 1 <= it <= 3
 
@@ -23,6 +25,7 @@ type Step =
   | pin(FileNumber)
   | unpin(FileNumber)
   | add_build
+  | make_current(Recency)
   | close_build(BuildsBack)
   | set_grace(GraceDays)
   | pass_a_day
@@ -50,6 +53,7 @@ data Model {
   kept: List<File> = [],                     // in the order that they arrived
   ever_reached: Map<Int, Set<Int>> = Map(),  // by build, for those that are open
   current: Int = 0,
+  newest: Int = 0,
   grace_days: GraceDays = 2,
 }
 
@@ -150,15 +154,37 @@ fn Model.set_pin(edit self, content: Str, is_pinned: Bool) {
   }
 }
 
-fn Model.add_build(edit self) {
+fn Model.replace_current(edit self, build: Int) {
   members = @working_set(@current)
   for edit file in @kept {
     if members.has(file.content) { file.is_carried = true }
+    if file.branches.has(build) { file.is_carried = false }
   }
 
-  @current += 1
+  @current = build
+}
+
+fn Model.add_build(edit self) {
+  @newest += 1
+  @replace_current(@newest)
   @ever_reached[@current] = Set()
   expect add_build("v{@current}").status() == 201
+}
+
+fn Model.make_current(edit self, build: Int) {
+  reply = make_current("v{build}")
+  if not @ever_reached.has(build) {
+    expect reply.status() == if build < 0 { 404 } else { 410 }
+    return
+  }
+
+  expect reply.status() == 200 and reply.body == maintainer().get("/current-build").body
+  if build != @current { @replace_current(build) }
+}
+
+// Counts back from the newest build, and skips the current one.
+fn Model.older_build(self, back: BuildsBack) -> Int {
+  if @newest - back > @current { @newest - back } else { @newest - back - 1 }
 }
 
 fn Model.set_grace(edit self, days: GraceDays) {
@@ -308,7 +334,7 @@ fn Model.is_held_by(self, follower: Follower) -> Bool {
 
 fn play(steps: [Step]) {
   with_server(() => {
-    var model = Model { current: -1 }, machine = Machine {}
+    var model = Model { current: -1, newest: -1 }, machine = Machine {}
     var eager = Follower {}, slow = Follower {}
     model.add_build()
     model.set_grace(2)
@@ -317,13 +343,14 @@ fn play(steps: [Step]) {
       match step {
         :report(file, bits) => model.report(files[file], model.current, bits)
         :report_on_older(file, back, bits) =>
-          model.report(files[file], model.current - 1 - back, bits)
+          model.report(files[file], model.older_build(back), bits)
         :measure(file, bits) => model.measure(files[file], bits)
         :pin(file) => model.set_pin(files[file], true)
         :unpin(file) => model.set_pin(files[file], false)
         :add_build => model.add_build()
+        :make_current(back) => model.make_current(model.newest - back)
         :close_build(back) => {
-          build = model.current - 1 - back
+          build = model.older_build(back)
           was_open = model.ever_reached.swap_remove(build) is not none
           expect (maintainer().delete("/builds/v{build}").status() == 204) == was_open
           pass(0s)
@@ -397,6 +424,28 @@ test "the server agrees with the model when builds are frequent" with scenarios 
       17..=18 => :close_build(back)
       19..=21 => :pass_a_day
       22 => :set_grace(1 + rng.below(3))
+      else => :crash
+    }
+  }))
+}
+
+// Here a few builds take turns at being current, so a countdown often resumes on its own build.
+test "the server agrees with the model when maintainers often go back" with scenarios {
+  set_time_limit(5m)
+  var rng = random.new(each(0..6))
+  play(List.filled_by(120, _ => {
+    (file, back, bits) = (rng.below(5), rng.below(2), rng.below(4) & rng.below(4))
+    match rng.below(30) {
+      0..=6 => Step.report(file, bits)
+      7..=9 => :report_on_older(file, back, bits)
+      10 => :pin(file)
+      11..=12 => :unpin(file)
+      13..=14 => :add_build
+      15..=21 => :make_current(rng.below(3))
+      22 => :close_build(back)
+      23..=26 => :pass_a_day
+      27 => :fetch_a_page
+      28 => :set_grace(1 + rng.below(3))
       else => :crash
     }
   }))

@@ -4,7 +4,7 @@
 import random
 import server/scenarios { day, kill, power_loss, start }
 import ./helpers {
-  Backup, Follower, add_build, back_up, current_build, maintainer, pass, pin, restore,
+  Backup, Follower, add_build, back_up, current_build, maintainer, make_current, pass, pin, restore,
   says_to_start_over, show, unpin, upload, with_server,
 }
 
@@ -20,6 +20,7 @@ type Step =
   | pin(FileNumber)
   | unpin(FileNumber)
   | add_build
+  | go_back(Which)
   | pass_a_week
   | back_up(Which)
   | restore(Which)
@@ -79,6 +80,11 @@ fn play(steps: [Step]) {
         :pin(file) => _ = pin(files[file])
         :unpin(file) => _ = unpin(files[file])
         :add_build => expect add_build("v{number}").status() == 201
+        :go_back(which) => {
+          builds = maintainer().get("/builds")
+          name = builds.text_at("items.{which % builds.int_at("items.size")}.name")
+          expect make_current(name).status() == 200
+        }
         :pass_a_week => pass(day * 7)
         :back_up(which) => backups[which] = (back_up(), suite)
         :restore(which) => {
@@ -110,7 +116,7 @@ test "machines follow the suite through restores" (steps: List<Step>) with scena
 test "machines follow the suite through restores on long runs" with scenarios {
   set_time_limit(5m)
   var rng = random.new(each(0..6))
-  play(List.filled_by(100, _ => match rng.below(25) {
+  play(List.filled_by(100, _ => match rng.below(27) {
     0..=7 => Step.upload(rng.below(5), BranchNumber.of(rng.below(4)))
     8..=9 => :pin(rng.below(5))
     10..=11 => :unpin(rng.below(5))
@@ -119,6 +125,7 @@ test "machines follow the suite through restores on long runs" with scenarios {
     14..=15 => :back_up(rng.below(2))
     16..=17 => :restore(rng.below(2))
     18 => :crash(cuts_power: rng.below(2) == 0)
+    19..=20 => :go_back(rng.below(2))
     else => :fetch_a_page(rng.below(2), 1 + rng.below(3))
   }))
 }
