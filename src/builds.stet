@@ -15,11 +15,16 @@ pub fn add_routes(edit router: http.Router<Text>) {
   router.write("POST /builds", add)
   router.read("GET /builds", list)
   router.read("GET /current-build", show_current)
-  router.write("PUT /current-build", set_current)
   router.read("GET /builds/:build/branches", list_branches)
   router.read("GET /builds/:build/working-set", list_working_set)
   router.read("GET /builds/:build/unmeasured", list_unmeasured)
   router.write("DELETE /builds/:build", close)
+
+  // This visits every input, and takes about a second for each 100,000.
+  router.with(
+    http.Options { cpu: 60s, memory: 1 << 30 },
+    group => group.write("PUT /current-build", set_current),
+  )
   router.background(() => {
     jobs.when_due(
       database,

@@ -1,6 +1,7 @@
 // Checks that the built server accepts uploads in time at README.md's limits: 20,000 inputs in the
 // working set, with 50 million branches between them, on a build of a million branches. It also
-// has to send a suite of that size, and carry it to a new build.
+// has to send a suite of that size, carry it to a new build, and go back to it with many redundant
+// inputs.
 import io
 import json { Json }
 import web
@@ -15,6 +16,7 @@ import ./support/built_server {
 const branch_count = 1_000_000
 const input_count = 20_000
 const branches_each = 2500
+const redundant_count = 100_000
 
 // The server itself refuses an upload that takes 5 s of CPU time. This also allows for waiting.
 const time_allowed = 15s
@@ -48,15 +50,18 @@ fn branches_of(i: Int) -> List<Int> {
   [i] + List.filled_by(branches_each - 1, at => input_count + at * stride + i % stride)
 }
 
-fn Seed.add(edit self, i: Int) {
-  content = "input {i}"
+fn Seed.add_input(edit self, content: Str) -> (InputId, Rank) {
   id = state.id_of(content)
   @revision += 1
   @changes.insert(id, Change { revision: @revision })
   rank = Rank { size: content.size, arrival: @revision }
   @inputs.insert(id, state.Input { rank, contributor: "mia" })
   @contents.insert(id, Frozen.of(copy content.bytes))
+  (id, rank)
+}
 
+fn Seed.add(edit self, i: Int) {
+  (id, rank) = @add_input("input {i}")
   branches = Frozen.of(branches_of(i).map(branch => u32(branch)))
   @measurements.insert(("v1", id), Measurement { branches, last_reporter: "mia" })
   @candidates.insert(("v1", id), Candidate { rank, branches_reached: branches_each })
@@ -82,6 +87,30 @@ fn save_seed() {
     for batch in numbers.chunks(1000) {
       database.change(rules.no_caller(), (seed, _) => {
         for i in batch { seed.add(i) }
+      })
+    }
+
+    database.close()
+  }
+}
+
+// Adds v2, on which every input reaches nothing, and many more inputs that reach nothing on v1.
+fn save_second_build() {
+  nothing = Measurement { branches: Frozen.of([]), last_reporter: "mia" }
+  database = saved_state.Database<Seed>.new()
+  with saved_state.Store = database.open() {
+    database.change(rules.no_caller(), (seed, _) => {
+      seed.builds.insert("v2", state.Build { branch_count })
+      seed.current_build = "v2"
+      for id in seed.inputs.all().keys() { seed.measurements.insert(("v2", id), nothing) }
+    })
+
+    for first in 0..redundant_count by 5000 {
+      database.change(rules.no_caller(), (seed, _) => {
+        for i in first..first + 5000 {
+          (id, _) = seed.add_input("redundant {i}")
+          for build in ["v1", "v2"] { seed.measurements.insert((build, id), nothing) }
+        }
       })
     }
 
@@ -170,8 +199,40 @@ fn check_new_build() {
   stop(server)
 }
 
+data Retiring is Json { retires_at: Moment }
+
+fn make_current_in_time(api: web.Client, name: Str) {
+  began = Clock.monotonic()
+  body = json.object().put("name", name).finish()
+  _ = api.request("/current-build", web.Request { method: "PUT", body: :json(body) })
+  took = Clock.monotonic() - began
+  Console.print("making {name} current took {took}")
+  if took > time_allowed { panic("changing the current build took too long") }
+}
+
+// Each change of build here moves a whole working set in or out of the suite, and every countdown.
+fn check_going_back() {
+  save_seed()
+  save_second_build()
+  (server, api) = (start(), maintainer())
+  make_current_in_time(api, "v1")
+  if api.get_json<Suite>("/suite") != (Suite { inputs: input_count - 1, carried: 0 }) {
+    panic("the working set didn't join the suite")
+  }
+
+  path: Url = "/inputs/{state.id_of("redundant 0")}"
+  running = api.get_json<Retiring>(path)
+  make_current_in_time(api, "v2")
+  if api.get_json<Suite>("/suite").inputs != 0 { panic("the working set didn't leave the suite") }
+  if api.get_json<Retiring>(path) != running { panic("a running countdown was moved") }
+
+  stop(server)
+}
+
 fn main() {
   check_uploads()
   io.remove_tree("data")
   check_new_build()
+  io.remove_tree("data")
+  check_going_back()
 }
