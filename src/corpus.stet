@@ -142,14 +142,49 @@ pub fn set_pin(edit state: State, id: InputId, take pin: Pin?, now: Moment) {
 // Makes an open build the current one. What's unmeasured on it needs no visit, just as when a build
 // is added: its countdown is paused, and it's carried if it was chosen.
 pub fn make_current(edit state: State, name: Name, now: Moment) {
+  claim succeeds == (old state).is_open(name)
+  claim if succeeds { state.current_build == name }
+  claim if fails or (old state).current_build == name { identical(state, old state) }
+  claim state.has_builds_of(old state) and state.has_inputs_of(old state)
+  claim if (old state).is_valid() { state.is_valid() }
+  claim state.announces_suite_from(old state)
+  claim if (old state).has_linked_rows() and (old state).has_true_suite() {
+    state.has_true_suite() and state.carries_from(old state)
+  }
+
   _ = find_build(state, name)
   if state.current_build == name { return }
   if state.current_build is some(previous) { state.replaced_at.insert(previous, now) }
   state.current_build = name
 
-  for key in state.measurements.all().under(name).keys() {
+  spec switched = state
+  keys = state.measurements.all().under(name).keys()
+  prove every id: InputId {
+    if switched.is_measured(id) { keys.has((name, id)) }
+  }
+
+  prove every id: InputId {
+    if (old state).has_true_place(id) and not switched.is_measured(id) {
+      switched.has_true_place(id)
+    }
+  }
+
+  for done, key in keys {
+    invariant state.has_inputs_of(switched) and state.keeps_suite_of(switched)
+    invariant if switched.has_true_ranks() { state.has_true_ranks() }
+    invariant every i in 0..done { state.has_true_place(keys[i].1) }
+
     retirement.resume_countdown(edit state, key.1, now)
     suite.update_place(edit state, key.1)
+  }
+
+  prove every key in keys { state.has_true_place(key.1) }
+  prove every id: InputId {
+    if switched.is_measured(id) { state.has_true_place(id) }
+  }
+
+  prove every id: InputId {
+    if (old state).has_true_place(id) { state.has_true_place(id) }
   }
 
   state.replaced_at.remove(name)  // This comes last, since the countdowns resume from it.

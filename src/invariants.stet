@@ -117,6 +117,7 @@ pub State is saved_state.Stored {
       proved require after.keeps_ranks_of(before)
       proved require after.keeps_coverage_of(before)
       proved require after.keeps_builds_apart(before)
+      proved require after.current_build == before.current_build or after.has_builds_of(before)
       proved require after.announces_changes_from(before)
       proved require after.announces_suite_from(before)
       proved require if before.is_valid() and before.has_true_suite() { after.has_true_suite() }

@@ -66,6 +66,10 @@ pub fn update_countdown(edit state: State, id: InputId, now: Moment) {
 // Call this in place of `update_countdown` just after going back to a build, when even a countdown
 // that's on that build is paused.
 pub fn resume_countdown(edit state: State, id: InputId, now: Moment) {
+  claim state.has_inputs_of(old state)
+  claim state.has_pins_of(old state)
+  claim if (old state).has_true_ranks() { state.has_true_ranks() }
+
   if standing(state, id) is :redundant and state.current_build is some(build) {
     var input = state.inputs.get(id) else panic("only an input that's kept has a standing")
     input.countdown = Countdown { build, ends: now + time_left(state, input.countdown) }

@@ -94,12 +94,12 @@ pub spec fn State.is_working(self, id: InputId) -> Bool {
   @current_build is some(name) and @working.row((name, id)) is not none
 }
 
-// An input becomes carried just by being in the working set of a build that's replaced, and stays
-// so just until it's measured on the current one.
+// An input becomes carried just by being in the working set of a build that's replaced. It's never
+// carried while it's measured on the current one, and nothing else ends that.
 pub spec fn State.carries_from(self, earlier: State) -> Bool {
   every id: InputId {
     is_handed_on = @current_build != earlier.current_build and earlier.is_working(id)
-    @is_carried(id) == (is_handed_on or (earlier.is_carried(id) and not @is_measured(id)))
+    @is_carried(id) == ((is_handed_on or earlier.is_carried(id)) and not @is_measured(id))
   }
 }
 

@@ -199,6 +199,13 @@ pub spec fn State.has_same_build(self, earlier: State, name: Name) -> Bool {
   }
 }
 
+// Whether that's so of every build that `earlier` has.
+pub spec fn State.has_builds_of(self, earlier: State) -> Bool {
+  every name: Name {
+    earlier.builds.row(name) is none or @has_same_build(earlier, name)
+  }
+}
+
 pub proof fn same_build_stays_exact(before: State, after: State, name: Name) {
   require before.has_exact_working_set(name), after.has_same_build(before, name)
   claim after.has_exact_working_set(name)
