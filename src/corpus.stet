@@ -163,12 +163,6 @@ pub fn make_current(edit state: State, name: Name, now: Moment) {
     if switched.is_measured(id) { keys.has((name, id)) }
   }
 
-  prove every id: InputId {
-    if (old state).has_true_place(id) and not switched.is_measured(id) {
-      switched.has_true_place(id)
-    }
-  }
-
   for done, key in keys {
     invariant state.has_inputs_of(switched) and state.keeps_suite_of(switched)
     invariant if switched.has_true_ranks() { state.has_true_ranks() }
@@ -176,11 +170,6 @@ pub fn make_current(edit state: State, name: Name, now: Moment) {
 
     retirement.resume_countdown(edit state, key.1, now)
     suite.update_place(edit state, key.1)
-  }
-
-  prove every key in keys { state.has_true_place(key.1) }
-  prove every id: InputId {
-    if switched.is_measured(id) { state.has_true_place(id) }
   }
 
   prove every id: InputId {

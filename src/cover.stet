@@ -50,6 +50,7 @@ pub fn choose(inputs: [Branches], branch_count: BranchCount) -> List<Verdict> {
       if i <= shortest[branch] < inputs.size { covered[branch] }
     }
 
+    // Each input that has been visited is marked as outdone just if it is.
     invariant every j in i..inputs.size { (verdicts[j] is :outdone) == is_outdone(inputs, j) }
 
     if not inputs[i].any(branch => shortest[branch] == i) { continue }
