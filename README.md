@@ -2,7 +2,7 @@
 
 An HTTP service that collects a library's generated test inputs, and keeps a small working set that still reaches every code branch that has been reached so far.
 
-Contributors upload each input with the numbered branches that it reached on a build. For each build, the service goes from the longest input to the shortest, and leaves out of the working set each one that the rest can do without. An input is *redundant* if it isn't pinned, has been measured on the current build, and is in no open build's working set. Once it has been redundant for a whole grace period in all, it's *retired*, which deletes it. Test machines ask what has changed, and so mirror either all the inputs that are kept, or just the *suite*. That has the pinned inputs, the current build's working set, and the *carried* inputs, which were in a build's working set when it was replaced and haven't been reported on a current build since.
+Contributors upload each input with the numbered branches that it reached on a build. For each build, the service goes from the longest input to the shortest, and leaves out of the working set each one that the rest can do without. An input is *redundant* if it isn't pinned, has been measured on the current build, and is in no open build's working set. Once it has been redundant for a whole grace period in all, it's *retired*, which deletes it. Test machines ask what has changed, and so mirror either all the inputs that are kept, or just the *suite*. That has the pinned inputs, the current build's working set, and the *carried* inputs, which were in a build's working set when it was replaced and haven't had a measurement on the current build at any time since.
 
 ## Running it
 
@@ -63,7 +63,19 @@ follow_suite
 ls suite   # the ids of [] and of the pinned [1,2]
 ```
 
-`added` has `{"id", "content"}`, in base64, for each input that has joined since the cursor and is in the suite now. `removed` has the id of each that has left and isn't in it now, and may name some that the machine never had. An input that stays in the suite isn't listed again, so adding or closing a build lists nothing. A page has at most `limit` entries, and 8 MiB of content before encoding. A `since` above 0 needs its `history`, or it gets 400. A cursor from `/changes` gets 409 here, and one from here gets 409 there.
+`added` has `{"id", "content"}`, in base64, for each input that has joined since the cursor and is in the suite now. `removed` has the id of each that has left and isn't in it now, and may name some that the machine never had. An input that stays in the suite isn't listed again, so adding or closing a build lists nothing, and going back lists just what joins or leaves. A page has at most `limit` entries, and 8 MiB of content before encoding. A `since` above 0 needs its `history`, or it gets 400. A cursor from `/changes` gets 409 here, and one from here gets 409 there.
+
+## Going back to an older build
+
+If a build was added by mistake, or its release is reverted, a maintainer can make any open build current again. Nothing has to be reported again.
+
+    api /builds --json '{"name": "v2", "branch_count": 5000}'   # a mistake
+    api /current-build -X PUT --json '{"name": "v1"}'           # v1 is current again
+    api /builds/v2 -X DELETE                                    # once you're sure
+
+Standings then go by v1, and each input that's redundant there goes on with the time that its countdown had left. Until it's closed, v2 counts as an older build, and can be made current again. Its working set is carried, apart from the inputs that are measured on v1. A closed build can't be named, so keep the last good one open until you trust the next.
+
+Going back visits every input in one change, so uploads wait for it. That takes about 0.1 s with a full working set and 5,000 redundant inputs, and 7 s with 600,000. If it needs over 1 GiB of memory, or more than the 64 MiB that the store lets one change write, it gets 413 and changes nothing.
 
 ## Routes
 
@@ -85,6 +97,7 @@ Each needs a bearer token, apart from `GET /healthz`. A contributor may also do 
 | contributor | `POST /builds/:build/inputs` | Uploads `{"content": BASE64, "branches": […]}`. It's 201, or 200 if the input is already kept |
 | contributor | `POST /builds/:build/inputs/:id/branches` | Reports `{"branches": […]}` for an input that's kept |
 | maintainer | `POST /builds` | Adds `{"name", "branch_count"}`, which becomes the current build. Its branches are numbered from 0 |
+| maintainer | `PUT /current-build` | Makes the open build `{"name"}` the current one, and shows it. An unknown name gets 404, and a closed build 410 |
 | maintainer | `DELETE /builds/:build` | Closes an older build, and gives up its working set |
 | maintainer | `PUT /pins/:id`, `DELETE /pins/:id` | Pins an input with `{"reason"}`, or unpins it |
 | maintainer | `PUT /grace-period` | Sets `{"seconds"}`. It starts as 7 days |
@@ -111,6 +124,7 @@ The proofs take the store's word for how its tables work. They cover changes tha
 **Proved of every route and job** (src/invariants.stet and src/validity.stet):
 - Each open build's stored working set, by its measurements on that build, reaches exactly the branches that the build has recorded. Those include every branch of every kept input on it, and an open build forgets none, even when inputs retire.
 - One change adds or edits measurements on one build at most, which was already open. So a new build starts with none.
+- A change that makes another build current changes no existing build's measurements, branches or working set.
 - A kept input's measurement on an open build is never removed, and never loses a branch.
 - An input's rank has its content's size, and doesn't change while the input is kept.
 - An input is never retired while it's pinned, unmeasured on the current build, or in a working set.
@@ -120,7 +134,7 @@ The proofs take the store's word for how its tables work. They cover changes tha
 
 **Proved of the suite, for every route and job** (src/suite_validity.stet and src/suite.stet):
 - It has just the inputs that are pinned, in the current build's working set, or carried. So it has every pinned input, reaches every branch that the current build has recorded, and has no retired input.
-- An input becomes carried just when it's in the working set of a build that's replaced, and stays so just until it's measured on the current build.
+- An input becomes carried just when it's in the working set of a build that's replaced, and is unmeasured on the one that replaces it. It stays so just until it has a measurement on the current build, whether by a report or by going back.
 - Each joining and leaving is recorded under a later revision than any before that change. The latest has a `history`, and none is ever forgotten, or used for another revision.
 - `suite.fill` gives older data a suite of its pinned, working and carried inputs. It carries just those that are unmeasured on the current build and in an open build's working set. That it runs at the first start is only tested.
 
@@ -129,6 +143,8 @@ The proofs take the store's word for how its tables work. They cover changes tha
 - The input and the build gain just those branches, and no other build's measurements or working set change.
 - `report` refuses one only if its build isn't open, its input isn't kept, or the build has no such branch. The quotas are applied after that.
 - The working set is then chosen afresh, with that input as a candidate. Each member has a branch that no other member reaches, and nor does any candidate that's shorter, or as short and older. A build's candidates are meant to be its measured inputs that shorter ones haven't outdone. That none is dropped before then is only tested.
+
+**Proved of going back** (src/corpus.stet): `make_current` succeeds just if the build is open, and that build is then current. It changes nothing if it's refused, or if the build is current already. That the route passes on the name that was sent is only tested.
 
 **Proved of what a test machine is sent** (src/builds.stet, src/changes.stet and src/suite_changes.stet):
 - An open build's working set is listed whole, and the listed inputs reach exactly that build's branches.
@@ -143,11 +159,11 @@ That a machine with a `history` is also right after a restore is only tested. It
 The proofs stop at `working_set_of`, `changes_since` and `page_since`. Reading the query, writing the JSON and downloading the contents are only tested.
 
 **Checked at every change, and not proved.** A change that would break one of these isn't saved:
-- A countdown runs for just one grace period in all. It pauses when a build is added, and starts or resumes only once its input is measured on the current build. It's canceled when its input is pinned or joins a working set, and at no other time.
-- The newest build is the current one, a closed build stays closed, and an input's content never changes.
+- A countdown runs for just one grace period in all. It pauses when a build that its input is unmeasured on becomes current, and starts or resumes only once its input is measured on the current build. Going back to a build leaves a countdown running for just the inputs that are redundant there. A countdown is canceled when its input is pinned or joins a working set, and at no other time.
+- A new build becomes the current one, the current one is open, a closed build stays closed, and an input's content never changes.
 - An input gets a new revision in the suite only if it joins or leaves, and the suite's count and size move with its inputs.
 - A new input ranks after the earlier ones of its size.
-- Only a maintainer changes pins, builds, keys or the grace period, and neither a reader nor a job records a report.
+- Only a maintainer changes pins, builds, which build is current, keys or the grace period, and neither a reader nor a job records a report.
 - The quotas aren't exceeded.
 
-**Only tested:** that a valid request succeeds, that redundant inputs do retire, and what the replies show. A plain model takes generated steps beside the server, including crashes and new grace periods. After each, they're compared on every input's standing, retirement time and branches, every open build's working set, unmeasured lists and counts, and the suite's inputs, counts and changes. Test machines also follow both lists of changes through generated restores, and have to be sent back to 0 just when a change has been lost. Other tests cover each route's access, callers at the same time, crashes and disk faults, and that a report with nothing new writes little and moves no quota. Scripts run the built server with the largest upload, with such reports on it, and with uploads at the limits of 20,000 inputs and 50 million branches, on data that the script writes for it. They also follow a suite of that size and carry it to a new build, fetch its fullest page, and run the examples above.
+**Only tested:** that a valid request succeeds, that redundant inputs do retire, and what the replies show. A plain model takes generated steps beside the server, including crashes, new grace periods and going back. After each, they're compared on every input's standing, retirement time and branches, every open build's working set, unmeasured lists and counts, and the suite's inputs, counts and changes. Test machines also follow both lists of changes through generated restores, and have to be sent back to 0 just when a change has been lost. Other tests cover each route's access, callers at the same time, crashes and disk faults, and that a report with nothing new writes little and moves no quota. Scripts run the built server with the largest upload, with such reports on it, and with uploads at the limits of 20,000 inputs and 50 million branches, on data that the script writes for it. They also follow a suite of that size and carry it to a new build, go back to it with 100,000 redundant inputs, fetch its fullest page, and run the examples above.

@@ -1,6 +1,7 @@
 #!/bin/bash
 # Runs README.md's examples against the built server, and checks the folder that its test machine
-# keeps as the suite changes, over two pages and after a restore.
+# keeps as the suite changes, over two pages, after a restore and after going back to an older
+# build.
 set -euo pipefail
 readme=$(dirname "$0")/../README.md
 if ! command -v curl > /dev/null || ! command -v jq > /dev/null; then
@@ -65,6 +66,13 @@ rm -r data expected/1?
 mv backup data
 mv pinned expected/
 start
+follow_suite
+check_folder
+
+sed -n '/^## Going back/,/^## /s/^    //p' "$readme" > going_back.sh
+source going_back.sh > /dev/null
+api /current-build | jq -e '.name == "v1"' > /dev/null
+api /builds/v2/working-set | jq -e '.error == "closed"' > /dev/null
 follow_suite
 check_folder
 stop
