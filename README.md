@@ -75,7 +75,7 @@ If a build was added by mistake, or its release is reverted, a maintainer can ma
 
 Standings then go by v1, and each input that's redundant there goes on with the time that its countdown had left. Until it's closed, v2 counts as an older build, and can be made current again. Its working set is carried, apart from the inputs that are measured on v1. A closed build can't be named, so keep the last good one open until you trust the next.
 
-Going back visits every input in one change, so uploads wait for it. That takes about 0.1 s with a full working set and 5,000 redundant inputs, and 7 s with 600,000. If it needs over 1 GiB of memory, or more than the 64 MiB that the store lets one change write, it gets 413 and changes nothing.
+Going back visits every input in one change, so uploads wait for it. That takes about 0.1 s with a full working set and 5,000 redundant inputs, and 1 to 3 s with 100,000. If it needs over 1 GiB of memory, or more than the 64 MiB that the store lets one change write, it gets 413 and changes nothing. That can happen with a few hundred thousand redundant inputs, and sooner if builds or contributors have long names.
 
 ## Routes
 
@@ -119,50 +119,51 @@ A standing is `pinned`, `working`, `unmeasured`, `needed_by_older_build` or `red
 
 ## What's proved, and what's tested
 
-The proofs take the store's word for how its tables work. They cover changes that finish, since one that panics or runs out of time saves nothing. They also assume that the data began empty and was written by code that keeps these rules: nothing checks it at startup.
+A *change* is what one request or background job saves. Each addition or retirement of an input gets a *revision*, which is the number that `since` and `next` count. The suite has its own, for inputs that join or leave it.
 
-**Proved of every route and job** (src/invariants.stet and src/validity.stet):
-- Each open build's stored working set, by its measurements on that build, reaches exactly the branches that the build has recorded. Those include every branch of every kept input on it, and an open build forgets none, even when inputs retire.
+The proofs have these limits:
+- They don't promise that a request succeeds. One can still be refused for a quota, or for lack of time, memory or disk, and then saves nothing.
+- They cover what's stored, and what's put in a page. Checking tokens, reading requests, writing JSON and downloading contents are only tested.
+- They take the store's word for how its tables work, and assume that the data began empty and was written by code that keeps these rules. Nothing checks that at startup.
+
+**Proved of every change** (src/invariants.stet and src/validity.stet):
+- Each open build's working set reaches exactly the branches that the build has recorded. Those include all that its kept inputs reach, and it forgets none, even when inputs retire.
 - One change adds or edits measurements on one build at most, which was already open. So a new build starts with none.
-- A change that makes another build current changes no existing build's measurements, branches or working set.
+- Making another build current changes no existing build's measurements, branches or working set.
 - A kept input's measurement on an open build is never removed, and never loses a branch.
-- An input's rank has its content's size, and doesn't change while the input is kept.
+- The size that an input is judged by is that of its stored content. Neither that nor its place in the order of arrival changes while it's kept.
 - An input is never retired while it's pinned, unmeasured on the current build, or in a working set.
-- An input is never retired before its countdown on the current build has ended.
-- Each addition and retirement is recorded under a later revision than any before that change.
-- Each change that's saved leaves the latest revision with a `history`. None is ever forgotten, or used for another revision.
+- An input is never retired before its countdown on the current build has ended. That the countdown lasts a grace period is only checked, as below.
+- Each addition and retirement gets a later revision than any before that change, and so does each joining and leaving of the suite.
+- The latest revision always has a `history`, and so does the suite's. None is ever forgotten, or used for another revision.
 
-**Proved of the suite, for every route and job** (src/suite_validity.stet and src/suite.stet):
-- It has just the inputs that are pinned, in the current build's working set, or carried. So it has every pinned input, reaches every branch that the current build has recorded, and has no retired input.
+**Proved of the suite** (src/suite_validity.stet and src/suite.stet):
+- It has just the inputs that are pinned, in the current build's working set, or carried. So it reaches every branch that the current build has recorded, and has no retired input.
 - An input becomes carried just when it's in the working set of a build that's replaced, and is unmeasured on the one that replaces it. It stays so just until it has a measurement on the current build, whether by a report or by going back.
-- Each joining and leaving is recorded under a later revision than any before that change. The latest has a `history`, and none is ever forgotten, or used for another revision.
-- `suite.fill` gives older data a suite of its pinned, working and carried inputs. It carries just those that are unmeasured on the current build and in an open build's working set. That it runs at the first start is only tested.
+- The suite that's made for older data has its pinned, working and carried inputs. The carried ones are just those that are unmeasured on the current build and in an open build's working set. That it's made at the first start is only tested.
 
-**Proved of a report** (src/corpus.stet, src/working_set.stet and src/inputs.stet):
-- The two routes that take reports pass on the build in their path and the branches that were sent, and do so before they show the input. An upload is stored and reported under the id of its content.
-- The input and the build gain just those branches, and no other build's measurements or working set change.
-- `report` refuses one only if its build isn't open, its input isn't kept, or the build has no such branch. The quotas are applied after that.
-- The working set is then chosen afresh, with that input as a candidate. Each member has a branch that no other member reaches, and nor does any candidate that's shorter, or as short and older. A build's candidates are meant to be its measured inputs that shorter ones haven't outdone. That none is dropped before then is only tested.
+**Proved of an upload or a report** (src/corpus.stet, src/working_set.stet and src/inputs.stet):
+- If it succeeds, the input and the build in its path gain just the branches that were sent. No other build's measurements or working set change. That an upload's bytes are stored as they were sent, and that its id is their SHA-256 hash, are only tested.
+- The code that records the branches refuses them only if the build isn't open, the input isn't kept, or the build has no such branch. The quotas are applied after that.
+- The working set is then chosen afresh from the build's *candidates*, which include that input. Each member is needed: it has a branch that no other member reaches, and nor does any candidate that's shorter, or as short and older. That a measured input stays a candidate until shorter ones reach all of its branches is only tested.
 
-**Proved of going back** (src/corpus.stet): `make_current` succeeds just if the build is open, and that build is then current. It changes nothing if it's refused, or if the build is current already. That the route passes on the name that was sent is only tested.
+**Proved of going back** (src/corpus.stet):
+- The code that makes a build current accepts any open build and no other, and changes nothing if it's current already. That it's given the name that was sent is only tested.
 
 **Proved of what a test machine is sent** (src/builds.stet, src/changes.stet and src/suite_changes.stet):
 - An open build's working set is listed whole, and the listed inputs reach exactly that build's branches.
-- A page of changes has just the inputs whose last change is after `since` and no later than `next`, each in the right list, and no more than `limit`. It moves the cursor on unless the machine is up to date, and has the latest `history`.
-- A cursor of 0 is never refused. A later one is refused just if it's ahead of the server, or comes with a `history` that this corpus hasn't had at that revision or after it.
-- A machine that starts empty and applies each page holds exactly the kept ids as of any page whose `has_more` is false, whatever changed between pages, unless the server was restored from a backup.
-- Those last two hold of the suite's changes and its ids too, but there a cursor above 0 is also refused if it has no `history`.
-- A page of the suite's changes has just the inputs that last joined or left after `since` and no later than `next`, each in the right list, with the contents that are stored for those that it adds. It has at most `limit` entries and 8 MiB. If there's more, it has `limit` entries, or the next one would take it over 8 MiB. It has the suite's latest `history`.
-
-That a machine with a `history` is also right after a restore is only tested. It rests on histories being random, so that a restored corpus never makes a lost one again.
-
-The proofs stop at `working_set_of`, `changes_since` and `page_since`. Reading the query, writing the JSON and downloading the contents are only tested.
+- A machine that starts empty and applies each page has exactly the kept ids, or the suite's, as of any page whose `has_more` is false. That's so whatever changed between pages. After a restore from a backup it's only tested, and rests on a `history` being random, so that a lost one is never made again.
+- A page has just the inputs that were last added or taken away after `since` and no later than `next`, each in the right list. It has at most `limit` entries, and the latest `history`.
+- A page of `/changes` moves the cursor on, unless the machine is up to date.
+- A page of `/suite/changes` has the stored contents of the inputs that it adds, up to 8 MiB. If there's more to come, it has `limit` entries, or the next one would take it over 8 MiB.
+- A cursor of 0 is never refused. A later one is refused just if it's ahead of the server, or its `history` is unknown or from before its `since`. On the suite, it's also refused if it has no `history`.
 
 **Checked at every change, and not proved.** A change that would break one of these isn't saved:
-- A countdown runs for just one grace period in all. It pauses when a build that its input is unmeasured on becomes current, and starts or resumes only once its input is measured on the current build. Going back to a build leaves a countdown running for just the inputs that are redundant there. A countdown is canceled when its input is pinned or joins a working set, and at no other time.
+- A countdown runs for just one grace period in all, by the clock, even while the server is stopped. It's paused while its input is unmeasured on the current build. It's canceled when its input is pinned or joins a working set, and at no other time.
+- Going back to a build leaves a countdown running for just the inputs that are redundant there.
 - A new build becomes the current one, the current one is open, a closed build stays closed, and an input's content never changes.
 - An input gets a new revision in the suite only if it joins or leaves, and the suite's count and size move with its inputs.
-- A new input ranks after the earlier ones of its size.
+- A new input comes after all earlier ones in the order of arrival.
 - Only a maintainer changes pins, builds, which build is current, keys or the grace period, and neither a reader nor a job records a report.
 - The quotas aren't exceeded.
 
