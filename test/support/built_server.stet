@@ -19,7 +19,7 @@ pub data SuitePage is Json {
   has_more: Bool,
 }
 
-const token = "a-long-token-for-the-maintainer"
+pub const token = "a-long-token-for-the-maintainer"
 
 // Starts the server, and waits until it says that it's ready.
 pub fn start() -> exec.Child {
