@@ -35,3 +35,15 @@ fn exchange(request: Str) -> List<u8> {
   while server.next() is some(bytes) { reply.append(bytes) }
   reply
 }
+
+// Returns the request with this `limit`, in place of any that it had.
+pub fn with_limit(request: Str, limit: Int) -> Text {
+  target = request.words().get(1) else panic("a request has a target")
+  parts = target.split('&').filter(part => not part.starts_with("limit="))
+  request.replace(target, "{parts.join("&")}&limit={limit}")
+}
+
+// Returns a reply whose body ends when the connection does.
+pub fn reply(status: Int, body: [u8]) -> List<u8> {
+  concat(["HTTP/1.1 {status} Whatever\r\nconnection: close\r\n\r\n", body])
+}
