@@ -15,6 +15,7 @@ None.
 9. A test machine that follows the suite, and is told that there's no more, has exactly the suite's inputs, with their contents. That's so whatever changed between pages, and even after a restore.
 10. The suite always has every pinned input, reaches every branch that's recorded on the current build, and has no retired input.
 11. Going back to an older build changes no build's measurements, branches or working set.
+12. A call of README.md's test machine that returns 0 leaves exactly the suite in its folder, with the right contents, whatever earlier calls did.
 
 Rules 1, 2 and 8 are about builds that are still open.
 

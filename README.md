@@ -28,34 +28,40 @@ Contributors upload each input with the numbered branches that it reached on a b
 
 ## Following the suite
 
-This Bash function is a test machine. It needs curl and jq, and a reader's token will do. Each call brings the folder suite/ up to date, with a file for each input. It empties that folder whenever it starts from 0, so keep nothing else there. Paste it after the lines above.
+This Bash function is a test machine. It needs curl and jq, and a reader's token will do. A call that returns 0 has brought the folder suite/ up to date, with a file for each input. Any failure gives another status, so you can write `follow_suite && run-tests`, and the next good call puts the folder right. If the names or sizes of the files aren't as it left them, it empties the folder and starts from 0, so keep nothing else there. Paste it after the lines above.
 
 ```bash
 follow_suite() (
-  set -euo pipefail
-  while true; do
-    if [ ! -f suite.cursor ] || [ ! -d suite ]; then
-      rm -rf suite
-      mkdir suite
-      echo since=0 > suite.cursor
-    fi
+  # Bash ignores `set -e` in `follow_suite && ...`, so each step that can fail has `|| exit`.
+  set -o pipefail
+  IFS=' '
 
+  # A cursor is saved with this hash, so a folder that was left half done starts over.
+  hash_folder() { find suite -type f -printf '%f %s\n' | sort | sha256sum; }
+  mkdir -p suite && found=$(hash_folder) || exit
+  if ! { [ -f suite.cursor ] && read -r cursor saved < suite.cursor && [ "$saved" = "$found" ]; }; then
+    cursor=since=0
+  fi
+
+  while true; do
     status=$(curl -sS -o suite.page -w '%{http_code}' -H "Authorization: Bearer $TOKEN" \
-      "127.0.0.1:${PORT:-8080}/suite/changes?$(cat suite.cursor)")
+      "127.0.0.1:${PORT:-8080}/suite/changes?$cursor") || exit
     case $status in
       200) ;;
-      409) rm suite.cursor; continue ;;  # The server was restored, so start over.
+      409) cursor=since=0; continue ;;  # The server was restored, so start over.
       *) cat suite.page >&2; exit 1 ;;
     esac
 
-    rm suite.cursor  # If this is stopped part way through a page, the next call starts over.
+    has_more=$(jq .has_more suite.page) || exit
+    [[ $has_more = true || $has_more = false ]] || { echo "that reply isn't a page" >&2; exit 1; }
+    if [ "$cursor" = since=0 ]; then rm -rf suite && mkdir suite || exit; fi
     jq -r '.added[] | "\(.id) \(.content)"' suite.page | while read -r id content; do
-      base64 -d <<< "$content" > "suite/$id"
-    done
-    jq -r '.removed[]' suite.page | while read -r id; do rm -f "suite/$id"; done
-    jq -r '"since=\(.next)&history=\(.history)"' suite.page > suite.next
-    mv suite.next suite.cursor
-    [ "$(jq .has_more suite.page)" = true ] || break
+      base64 -d <<< "$content" > "suite/$id" || exit
+    done || exit
+    jq -r '.removed[]' suite.page | while read -r id; do rm -f "suite/$id" || exit; done || exit
+    cursor=$(jq -r '"since=\(.next)&history=\(.history)"' suite.page) || exit
+    found=$(hash_folder) && echo "$cursor $found" > suite.cursor || exit
+    if [ "$has_more" = false ]; then break; fi
   done
 )
 
