@@ -49,8 +49,23 @@ fn check_failed_write() {
   })
 }
 
+fn check_overlapping_calls() {
+  files = List.filled_by(200, i => copy "file {i}".bytes)
+  with_suite(files, _ => {
+    for pause in ["0.1", "0.2", "0.4"] {
+      for then in ["follow_suite", "follow_suite", "follow_suite", "kill -KILL -- -$!"] {
+        machine.reset()
+        lines = "set -m; follow_suite & sleep {pause}; {then}; wait"
+        _ = shell(lines)
+        check_good_call(files, after: lines)
+      }
+    }
+  })
+}
+
 fn main() {
   if not machine.can_run() { return }
   check_dropped_connection()
   check_failed_write()
+  check_overlapping_calls()
 }
