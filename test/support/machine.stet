@@ -8,7 +8,7 @@ import sha256
 import ./built_server { token }
 import ./proxy { server_port }
 
-const readme: [u8] = embed "../../README.md"
+pub const readme: [u8] = embed "../../README.md"
 
 // Returns the function, without the lines after it that call it.
 fn definition() -> Text {
