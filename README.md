@@ -28,13 +28,14 @@ Contributors upload each input with the numbered branches that it reached on a b
 
 ## Following the suite
 
-This Bash function is a test machine. It needs curl and jq, and a reader's token will do. A call that returns 0 has brought the folder suite/ up to date, with a file for each input. Any failure gives another status, so you can write `follow_suite && run-tests`, and the next good call puts the folder right. If the names or sizes of the files aren't as it left them, it empties the folder and starts from 0, so keep nothing else there. Paste it after the lines above.
+This Bash function is a test machine. It needs curl, jq, flock, GNU find, base64, cat, mkdir, rm, sha256sum and sort. A reader's token will do. A call that returns 0 has brought the folder suite/ up to date, with a file for each input. Any failure gives another status, so you can write `follow_suite && run-tests`, and the next good call puts the folder right. If the names or sizes of the files aren't as it left them, it empties the folder and starts from 0, so keep nothing else there. Calls in one folder take turns, but a call doesn't wait for tests that are reading the files. Paste it after the lines above.
 
 ```bash
 follow_suite() (
   # Bash ignores `set -e` in `follow_suite && ...`, so each step that can fail has `|| exit`.
   set -o pipefail
   IFS=' '
+  exec 9>> suite.lock && flock 9 || exit  # The lock ends with the call, even if that's killed.
 
   # A cursor is saved with this hash, so a folder that was left half done starts over.
   hash_folder() { find suite -type f -printf '%f %s\n' | sort | sha256sum; }

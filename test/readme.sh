@@ -4,8 +4,8 @@
 # build.
 set -euo pipefail
 readme=$(dirname "$0")/../README.md
-if ! command -v curl > /dev/null || ! command -v jq > /dev/null; then
-  echo "README.md's examples need curl and jq" > "$SKIP_FILE"
+if ! type curl jq flock > /dev/null; then
+  echo "README.md's examples need curl, jq and flock" > "$SKIP_FILE"
   exit 0
 fi
 

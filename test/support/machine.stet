@@ -18,9 +18,9 @@ fn definition() -> Text {
 
 // Returns false, and has the script reported as skipped, if the machine's tools are missing.
 pub fn can_run() -> Bool {
-  if shell("command -v curl && command -v jq").status == 0 { return true }
+  if shell("type curl jq flock").status == 0 { return true }
   skip_file = settings.path("SKIP_FILE") else panic("SKIP_FILE isn't set")
-  io.save(skip_file, "README.md's test machine needs curl and jq")
+  io.save(skip_file, "README.md's test machine needs curl, jq and flock")
   false
 }
 
@@ -33,7 +33,7 @@ pub fn shell(lines: Str, port: net.Port? = none) -> Outcome {
       exec.Variable { name: "TOKEN", value: token },
       exec.Variable { name: "PORT", value: "{(port else server_port()).number()}" },
     ],
-    group: :tree(0s),
+    group: :tree(5s),  // What a killed call started takes a moment to end.
   }
 
   ran = exec.run(exec.any_program("bash", ["-c", "{definition()}\n{lines}"]), options, timeout: 1m)
