@@ -1,7 +1,7 @@
-import server/scenarios { day, kill, move_clock, start, wait }
+import server/scenarios { checkpoint, day, kill, move_clock, send_sigterm, start, wait }
 import ./helpers {
-  add_build, id, key_holder, maintainer, make_current, pass, pin, reached, report, set_grace, show,
-  standing_of, unpin, upload, with_server,
+  add_build, back_up, id, key_holder, maintainer, make_current, pass, pin, reached, report,
+  set_grace, show, standing_of, unpin, upload, with_server,
 }
 
 with scenarios
@@ -250,5 +250,37 @@ test "inputs retire even when the disk is full" {
     expect upload(key_holder("ann"), "v1", List.filled(1 << 20, u8(1)), [2]).status() == 507
     wait_until(zero + 63s)
     expect show("aa").status() == 404
+  })
+}
+
+test "holding retirement after a restore or a long stop leaves time to pin an input" {
+  with_server(() => {
+    _ = (add_build("v1"), set_grace(3s))
+    for content in ["a", "crash", "other"] { _ = upload(maintainer(), "v1", content, [1]) }
+    shown = ["crash", "other"].map(content => show(content).body)
+    send_sigterm()
+    wait(4s)
+    start(["HOLD_RETIREMENT=1"])
+    wait(5s)
+    expect ["crash", "other"].map(content => show(content).body) == shown
+    expect standing_of("crash") == "redundant"
+    expect maintainer().get("/changes").int_at("retired.size") == 0
+    expect pin("crash").status() == 204
+
+    start(["HOLD_RETIREMENT=0"])
+    wait(3s)
+    expect show("other").status() == 404 and standing_of("crash") == "pinned"
+  })
+}
+
+test "any other value of HOLD_RETIREMENT stops the server before it touches the data" {
+  with_countdown(_ => {
+    send_sigterm()
+    move_clock(day)
+    (files, since) = (back_up(), checkpoint())
+    start(["HOLD_RETIREMENT={each("yes", "true", "2", "01", "1 ", "")}"])
+    wait(5s)
+    expect since.exit_codes() == [2] and since.was_logged("HOLD_RETIREMENT")
+    expect back_up() == files
   })
 }

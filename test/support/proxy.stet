@@ -8,11 +8,14 @@ import tasks
 pub fn with_proxy<E>(answer: concurrent fn(Str) -> List<u8>, work: fn(net.Port) fails E) {
   port = net.Port.of(server_port().number() + 1) else panic("the next port is free")
   listener = net.listen("127.0.0.1", port)
-  tasks.cancel_when(() => work(port), () => {
-    while listener.next_client() is :ok(client) {
-      client.add(answer(read_request(client))) catch _ {}  // The machine may have been killed.
-    }
-  })
+  tasks.cancel_when(
+    () => work(port),
+    () => {
+      while listener.next_client() is :ok(client) {
+        client.add(answer(read_request(client))) catch _ {}  // The machine may have been killed.
+      }
+    },
+  )
 }
 
 fn read_request(client: net.Conn) -> Text {
