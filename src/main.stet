@@ -18,7 +18,10 @@ import ./state { database, maintainer_role }
 import ./suite
 import ./suite_changes
 
-fn add_routes(edit router: http.Router<Text>) {
+fn add_routes(edit router: http.Router<Text>, is_retirement_held: Bool) {
+  // This covers every route and job.
+  claim before retirement.retire(_, _) { not is_retirement_held }
+
   keys.add_routes(edit router)
   builds.add_routes(edit router)
   inputs.add_routes(edit router)
@@ -30,11 +33,22 @@ fn add_routes(edit router: http.Router<Text>) {
   router.health("/healthz", () => true)
 }
 
+// `settings` would take an empty value as unset, and so a slip in a script could delete inputs.
+fn read_hold() -> Bool {
+  value = Env.get("HOLD_RETIREMENT") else "0"
+  if value != "0" and value != "1" {
+    fail settings.invalid("HOLD_RETIREMENT", "it has to be 0 or 1")
+  }
+
+  value == "1"
+}
+
 pub fn main() {
   system.private_file_modes()  // so that this machine's other users can't read what it saves
   host = settings.host("HOST") else "127.0.0.1"
   port = settings.port("PORT") else 8080
   maintainers = config.tokens_from_env("MAINTAINER_TOKENS")
+  is_retirement_held = read_hold()
   http_config = http.Config {
     max_body: 65_536,
     staff_role: maintainer_role,
@@ -60,7 +74,7 @@ pub fn main() {
         http_config,
         request => access.sign_in(maintainers, request),
         http.coded_errors,
-        add_routes,
+        router => add_routes(edit router, is_retirement_held),
         store: database.upkeep(),
       )
     })

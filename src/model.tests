@@ -31,6 +31,7 @@ type Step =
   | pass_a_day
   | fetch_a_page
   | crash
+  | restart(is_held: Bool)
 
 // An input retires on the last of these days, with half a day to spare on either side.
 fn grace_period(days: GraceDays) -> Duration { day * days - 12h }
@@ -55,6 +56,7 @@ data Model {
   current: Int = 0,
   newest: Int = 0,
   grace_days: GraceDays = 2,
+  is_held: Bool = false,
 }
 
 // Returns the files that are still in the running on this build, shortest first.
@@ -213,13 +215,13 @@ fn Model.countdown_after(self, step: Between, file: File) -> Countdown? {
     ends: Between { earliest: step.earliest + period, latest: step.latest + period },
   }
 
-  // The end is put off by as long as the pause lasted.
+  // The end is put off by as long as the pause lasted. One that was past its time has none left.
   paused = countdown.paused else return countdown
   Countdown {
     days_left: countdown.days_left,
     ends: Between {
-      earliest: countdown.ends.earliest + (step.earliest - paused.latest),
-      latest: countdown.ends.latest + (step.latest - paused.earliest),
+      earliest: step.earliest + max(countdown.ends.earliest - paused.latest, 0s),
+      latest: step.latest + max(countdown.ends.latest - paused.earliest, 0s),
     },
   }
 }
@@ -232,7 +234,16 @@ fn Model.pass_days(edit self, days: Int) {
     }
   }
 
-  @kept.retain(file => not (file.countdown is some(countdown) and countdown.days_left <= 0))
+  if not @is_held { @kept.retain(file => not file.is_due()) }
+}
+
+fn File.is_due(self) -> Bool {
+  @countdown is some(countdown) and countdown.paused is none and countdown.days_left <= 0
+}
+
+fn Model.restart(edit self, is_held: Bool) {
+  @is_held = is_held
+  start(["HOLD_RETIREMENT={if is_held { 1 } else { 0 }}"])
 }
 
 fn Model.compare(self) {
@@ -365,14 +376,17 @@ fn play(steps: [Step]) {
           kill()
           start([])
         }
+        :restart(is_held) => model.restart(is_held)
       }
 
       model.update_countdowns(began)
+      if model.kept.any(file => file.is_due()) { model.pass_days(0) }
       model.compare()
       model.compare_visit(edit eager)
     }
 
     // Whatever is redundant by now has to retire.
+    if model.is_held { model.restart(is_held: false) }
     model.pass_days(3)
     model.compare()
     while machine.fetch_a_page() {}
@@ -446,6 +460,27 @@ test "the server agrees with the model when maintainers often go back" with scen
       23..=26 => :pass_a_day
       27 => :fetch_a_page
       28 => :set_grace(1 + rng.below(3))
+      else => :crash
+    }
+  }))
+}
+
+// Here retirement is mostly held, so inputs are often past their time when something else happens.
+test "the server agrees with the model when retirement is often held" with scenarios {
+  set_time_limit(5m)
+  var rng = random.new(each(0..6))
+  play(List.filled_by(120, _ => {
+    (file, back, bits) = (rng.below(5), rng.below(2), rng.below(4) & rng.below(4))
+    match rng.below(32) {
+      0..=6 => Step.report(file, bits)
+      7..=9 => :report_on_older(file, back, bits)
+      10 => :pin(file)
+      11..=12 => :unpin(file)
+      13 => :add_build
+      14..=18 => :make_current(rng.below(3))
+      19 => :close_build(back)
+      20..=26 => :pass_a_day
+      27..=30 => :restart(is_held: rng.below(4) > 0)
       else => :crash
     }
   }))
