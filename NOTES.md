@@ -16,6 +16,7 @@ None.
 10. The suite always has every pinned input, reaches every branch that's recorded on the current build, and has no retired input.
 11. Going back to an older build changes no build's measurements, branches or working set.
 12. A call of README.md's test machine that returns 0 leaves exactly the suite in its folder, with the right contents, whatever earlier calls did.
+13. While retirement is held, no input is retired.
 
 Rules 1, 2 and 8 are about builds that are still open.
 
@@ -41,6 +42,7 @@ Rules 1, 2 and 8 are about builds that are still open.
 - A countdown starts afresh if it was interrupted under a release that didn't pause them.
 - A new grace period, from a second to ten years, applies only to countdowns that begin afterward, and not to one that resumes.
 - An input that's past its time can still be pinned until it has gone, which usually takes a second or two.
+- Holding retirement pauses no countdown. An input that's past its time stays `redundant`, with a `retires_at` in the past. The hold isn't saved, so each start needs the setting.
 - The list of changes covers every kept input, including redundant ones. A machine that wants less can follow the suite.
 - A retired input can be uploaded again, and is then new. Its id stays in the list of changes for good, so a cursor never expires.
 - A cursor gets 409 if it's ahead of the server, or if its `history` is unknown, empty or from before its `since`. `since=0` works with any `history`.

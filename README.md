@@ -10,7 +10,7 @@ Contributors upload each input with the numbered branches that it reached on a b
     export TOKEN=$(openssl rand -hex 16)
     MAINTAINER_TOKENS=mia:$TOKEN tmp/main &
 
-`MAINTAINER_TOKENS` is a list of name:token pairs, separated by commas. It listens on `HOST` and `PORT` (127.0.0.1:8080), answers to the names in `HOSTS`, and saves its data in the folder `DATA` (data/). It also holds all of that in memory.
+`MAINTAINER_TOKENS` is a list of name:token pairs, separated by commas. It listens on `HOST` and `PORT` (127.0.0.1:8080), answers to the names in `HOSTS`, and saves its data in the folder `DATA` (data/). It also holds all of that in memory. While it runs with `HOLD_RETIREMENT=1`, no input retires. That setting may also be 0 or unset, and with any other value, even an empty one, the server doesn't start.
 
     api() { curl -s -H "Authorization: Bearer $TOKEN" "127.0.0.1:8080$@"; echo; }
 
@@ -114,7 +114,13 @@ A standing is `pinned`, `working`, `unmeasured`, `needed_by_older_build` or `red
 
 **A test machine that mirrors every input** starts with `since=0`. It downloads what was added, deletes what was retired, and saves `next` and `history` together. It sends those back as `since` and `history`, and repeats while `has_more` is true. A `history` has at most 100 characters, and needs no escaping in a URL. It can ignore a retired id that it never had, and a download that gets 404, since that input has just retired. If it gets 409, it has to empty its copy and start from 0.
 
-**To restore a backup,** stop the server, put the data folder back and start it. A machine that has seen a change that was lost then gets 409, however much is uploaded afterward. A request to `/changes` without `history` lacks this protection: once new uploads pass its `since`, it may be told that it's up to date when it isn't. So reset such a machine by hand.
+**To restore a backup:**
+1. Stop the server, and put the data folder back.
+2. Start it with `HOLD_RETIREMENT=1`. Countdowns have run on since the backup, so otherwise inputs may be deleted before you can pin them.
+3. Redo the pins and the key revocations that came after the backup. Until you do, a revoked key works again. An input that's past its time can still be pinned.
+4. Restart it without the setting. Any redundant input that's past its time then retires.
+
+After a restore, a machine that has seen a change that was lost gets 409, however much is uploaded afterward. A request to `/changes` without `history` lacks this protection: once new uploads pass its `since`, it may be told that it's up to date when it isn't. So reset such a machine by hand.
 
 **After adding a build,** have a contributor's machine run the `unmeasured` inputs and report their branches. Measure those in `unmeasured?suite=true` first. A new build only pauses each countdown until its input is measured, but a redundant input that's measured early may join the new working set for a moment, and that cancels its countdown. Then close the older build when you no longer need its working set.
 
@@ -157,6 +163,9 @@ The proofs have these limits:
 **Proved of going back** (src/corpus.stet):
 - The code that makes a build current accepts any open build and no other, and changes nothing if it's current already. That it's given the name that was sent is only tested.
 
+**Proved of holding retirement** (src/main.stet):
+- While it's held, no route or job calls the function that retires an input. That nothing else removes an input, and that `HOLD_RETIREMENT` is read rightly, are only tested.
+
 **Proved of what a test machine is sent** (src/builds.stet, src/changes.stet and src/suite_changes.stet):
 - An open build's working set is listed whole, and the listed inputs reach exactly that build's branches.
 - A machine that starts empty and applies each page has exactly the kept ids, or the suite's, as of any page whose `has_more` is false. That's so whatever changed between pages. After a restore from a backup it's only tested, and rests on a `history` being random, so that a lost one is never made again.
@@ -174,4 +183,4 @@ The proofs have these limits:
 - Only a maintainer changes pins, builds, which build is current, keys or the grace period, and neither a reader nor a job records a report.
 - The quotas aren't exceeded.
 
-**Only tested:** that a valid request succeeds, that redundant inputs do retire, and what the replies show. A plain model takes generated steps beside the server, including crashes, new grace periods and going back. After each, they're compared on every input's standing, retirement time and branches, every open build's working set, unmeasured lists and counts, and the suite's inputs, counts and changes. Test machines also follow both lists of changes through generated restores, and have to be sent back to 0 just when a change has been lost. Other tests cover each route's access, callers at the same time, crashes and disk faults, and that a report with nothing new writes little and moves no quota. Scripts run the built server with the largest upload, with such reports on it, and with uploads at the limits of 20,000 inputs and 50 million branches, on data that the script writes for it. They also follow a suite of that size and carry it to a new build, go back to it with 100,000 redundant inputs, fetch its fullest page, and run the examples above.
+**Only tested:** that a valid request succeeds, that redundant inputs do retire, and what the replies show. A plain model takes generated steps beside the server, including crashes, new grace periods, going back and holding retirement. After each, they're compared on every input's standing, retirement time and branches, every open build's working set, unmeasured lists and counts, and the suite's inputs, counts and changes. Test machines also follow both lists of changes through generated restores, and have to be sent back to 0 just when a change has been lost. Other tests cover each route's access, callers at the same time, crashes and disk faults, and that a report with nothing new writes little and moves no quota. Scripts run the built server with the largest upload, with such reports on it, and with uploads at the limits of 20,000 inputs and 50 million branches, on data that the script writes for it. They also follow a suite of that size and carry it to a new build, go back to it with 100,000 redundant inputs, fetch its fullest page, and run the examples above.

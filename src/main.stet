@@ -26,7 +26,7 @@ fn add_routes(edit router: http.Router<Text>, is_retirement_held: Bool) {
   builds.add_routes(edit router)
   inputs.add_routes(edit router)
   pins.add_routes(edit router)
-  retirement.add_routes(edit router)
+  retirement.add_routes(edit router, is_retirement_held)
   changes.add_routes(edit router)
   suite.add_routes(edit router)
   suite_changes.add_routes(edit router)

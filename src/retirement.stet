@@ -7,9 +7,14 @@ import server/verbs { Verbs }
 import ./access { Maintainer, Reader }
 import ./state { Name, database, Countdown, GraceSeconds, InputId, State }
 
-pub fn add_routes(edit router: http.Router<Text>) {
+pub fn add_routes(edit router: http.Router<Text>, is_held: Bool) {
+  claim before retire(_, _) { not is_held }
+
   router.read("GET /grace-period", show_grace_period)
   router.write("PUT /grace-period", set_grace_period)
+
+  // The job's other work, parking, only saves it from visiting a countdown again.
+  if is_held { return }
   router.background(() => {
     jobs.when_due(database, state => state.inputs.times(it => it.countdown_ends), end_countdown)
   })

@@ -267,7 +267,7 @@ test "holding retirement after a restore or a long stop leaves time to pin an in
     expect maintainer().get("/changes").int_at("retired.size") == 0
     expect pin("crash").status() == 204
 
-    start(["HOLD_RETIREMENT=0"])
+    start([each("HOLD_RETIREMENT=0", "HOLD_RETIREMENT=")])  // In a scene, the second unsets it.
     wait(3s)
     expect show("other").status() == 404 and standing_of("crash") == "pinned"
   })
@@ -278,7 +278,7 @@ test "any other value of HOLD_RETIREMENT stops the server before it touches the 
     send_sigterm()
     move_clock(day)
     (files, since) = (back_up(), checkpoint())
-    start(["HOLD_RETIREMENT={each("yes", "true", "2", "01", "1 ", "")}"])
+    start(["HOLD_RETIREMENT={each("yes", "true", "2", "01", "1 ")}"])
     wait(5s)
     expect since.exit_codes() == [2] and since.was_logged("HOLD_RETIREMENT")
     expect back_up() == files

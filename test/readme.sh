@@ -1,7 +1,7 @@
 #!/bin/bash
 # Runs README.md's examples against the built server, and checks the folder that its test machine
-# keeps as the suite changes, over two pages, after a restore and after going back to an older
-# build.
+# keeps as the suite changes, over two pages, after the steps for a restore and after going back to
+# an older build.
 set -euo pipefail
 readme=$(dirname "$0")/../README.md
 if ! type curl jq flock > /dev/null; then
@@ -52,6 +52,10 @@ printf '[1,2]' > expected/pinned
 check_folder
 
 stop
+HOLD_RETIREMENT=1 start
+api /grace-period -X PUT --json '{"seconds": 1}' > /dev/null
+late=$(api /builds/v1/inputs --json '{"content": "bGF0ZQ==", "branches": [1]}' | jq -r .id)
+stop
 cp -a data backup
 start
 api "/pins/$ID" -X DELETE > /dev/null
@@ -65,6 +69,18 @@ stop
 rm -r data expected/1?
 mv backup data
 mv pinned expected/
+
+# A scene can't give a setting an empty value.
+status=0
+HOLD_RETIREMENT= MAINTAINER_TOKENS=mia:$TOKEN timeout 10 "$PROGRAM" 2> refusal || status=$?
+[ $status = 2 ]
+grep -q HOLD_RETIREMENT refusal
+
+HOLD_RETIREMENT=1 start
+sleep 2
+api "/pins/$late" -X PUT --json '{"reason": "pinned after the backup"}' > /dev/null
+printf late > expected/late
+stop
 start
 follow_suite
 check_folder
