@@ -154,7 +154,8 @@ pub fn make_current(edit state: State, name: Name, now: Moment) {
 
   _ = find_build(state, name)
   if state.current_build == name { return }
-  if state.current_build is some(previous) { state.replaced_at.insert(previous, now) }
+  replaced = state.current_build
+  if replaced is some(previous) { state.replaced_at.insert(previous, now) }
   state.current_build = name
 
   spec switched = state
@@ -168,7 +169,7 @@ pub fn make_current(edit state: State, name: Name, now: Moment) {
     invariant if switched.has_true_ranks() { state.has_true_ranks() }
     invariant every i in 0..done { state.has_true_place(keys[i].1) }
 
-    retirement.resume_countdown(edit state, key.1, now)
+    retirement.resume_countdown(edit state, key.1, replaced, now)
     suite.update_place(edit state, key.1)
   }
 

@@ -354,7 +354,7 @@ fn check_countdowns(before: State, after: State, edit tx: Tx) {
 // was paused. Any other starts afresh.
 fn fair_end(before: State, earlier: Countdown?, now: Moment) -> Moment {
   if earlier is some(running) and running.build == before.current_build {
-    max(running.ends, now)
+    running.ends
   } else if earlier is some(paused) and before.replaced_at.get(paused.build) is some(paused_at) {
     max(paused.ends + (now - paused_at), now)
   } else {

@@ -69,15 +69,21 @@ pub fn update_countdown(edit state: State, id: InputId, now: Moment) {
 }
 
 // Call this in place of `update_countdown` just after going back to a build, when even a countdown
-// that's on that build is paused.
-pub fn resume_countdown(edit state: State, id: InputId, now: Moment) {
+// that's on that build is paused. One on the build that was `replaced` has been running until now.
+pub fn resume_countdown(edit state: State, id: InputId, replaced: Name?, now: Moment) {
   claim state.has_inputs_of(old state)
   claim state.has_pins_of(old state)
   claim if (old state).has_true_ranks() { state.has_true_ranks() }
 
   if standing(state, id) is :redundant and state.current_build is some(build) {
     var input = state.inputs.get(id) else panic("only an input that's kept has a standing")
-    input.countdown = Countdown { build, ends: now + time_left(state, input.countdown) }
+    ends = if input.countdown is some(running) and running.build == replaced {
+      running.ends
+    } else {
+      now + time_left(state, input.countdown)
+    }
+
+    input.countdown = Countdown { build, ends }
     state.inputs.put(id, input)
   }
 }

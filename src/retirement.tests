@@ -284,3 +284,14 @@ test "any other value of HOLD_RETIREMENT stops the server before it touches the 
     expect back_up() == files
   })
 }
+
+test "going back keeps the end of a running countdown that's held past its time" {
+  with_countdown(zero => {
+    _ = add_build("v2")
+    measure_both("v2")
+    start(["HOLD_RETIREMENT=1"])
+    wait_until(zero + 200s)
+    expect make_current("v1").status() == 200
+    expect due_second(zero) == 60
+  })
+}

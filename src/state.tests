@@ -429,8 +429,9 @@ test "going back runs just the redundant inputs' countdowns, from where they wer
   fair = match each("paused", "running", "none") {
     "paused" => 1h
     "running" => {
-      count_down(edit before, "b", "v2", 2h)
-      2h
+      left = each(2h, -2h)
+      count_down(edit before, "b", "v2", left)
+      left
     }
     else => {
       cancel_countdown(edit before)
