@@ -39,13 +39,35 @@ pub fn stop(server: exec.Child) {
   if exec.stop(server, :term, 10s) is not :exited(0) { panic("the server didn't stop cleanly") }
 }
 
-pub fn maintainer() -> web.Client {
+pub fn maintainer() -> web.Client { holder_of(token) }
+
+pub fn holder_of(bearer: Str) -> web.Client {
   url = settings.url("URL") else panic("URL isn't set")
-  web.Client { site: web.site(url), auth: web.bearer_from_secret(token, url) }
+  web.Client { site: web.site(url), auth: web.bearer_from_secret(bearer, url) }
 }
 
-pub fn upload(api: web.Client, content: [u8], branches: [Int]) -> Input {
-  api.post_json<Input>("/builds/v1/inputs", json.encode(Upload { content, branches }))
+pub fn add_build(api: web.Client, name: Str) {
+  _ = api.post("/builds", :json(json.object().put("name", name).put("branch_count", 1000).finish()))
+}
+
+pub data Counts is Json { name: Text, working_inputs: Int, unmeasured_inputs: Int }
+
+pub fn make_current(api: web.Client, name: Str) -> Counts {
+  body = json.object().put("name", name).finish()
+  request = web.Request { method: "PUT", body: :json(body), timeout: 10m }
+  api.request("/current-build", request).parse_json<Counts>()
+}
+
+data Retiring is Json { standing: Text, retires_at: Moment? }
+
+// Returns none unless the input is redundant.
+pub fn retirement_of(api: web.Client, id: Str) -> Moment? {
+  input = api.get_json<Retiring>("/inputs/{id}")
+  if input.standing == "redundant" { input.retires_at } else { none }
+}
+
+pub fn upload(api: web.Client, content: [u8], branches: [Int], build: Str = "v1") -> Input {
+  api.post_json<Input>("/builds/{build}/inputs", json.encode(Upload { content, branches }))
 }
 
 // Returns the largest page of the suite's changes that follows this one, or else the first.
