@@ -7,11 +7,11 @@ import json { Json }
 import web
 import server/rules
 import server/saved_state { Tx }
-import server/store
 import /src/state { Candidate, Change, Chosen, InputId, Measurement, Name, Rank }
 import ./support/built_server {
   Build, Suite, is_refused, maintainer, start, stop, suite_page, upload,
 }
+import ./support/seeds { Seed }
 
 const branch_count = 1_000_000
 const input_count = 20_000
@@ -21,51 +21,18 @@ const redundant_count = 100_000
 // The server itself refuses an upload that takes 5 s of CPU time. This also allows for waiting.
 const time_allowed = 15s
 
-// Uploading this many inputs would take an hour, so the script writes the server's data itself.
-// These are the State's tables, without its indexes or its rules.
-//
-// Don't run `stet accept test/limits.stet`, though a warning suggests it. The data would then be
-// marked as another release's, and the server wouldn't start on it.
-data Seed {
-  builds: store.Table<Name, state.Build> = store.Table(),
-  current_build: Name? = none,
-  inputs: store.Table<InputId, state.Input> = store.Table(),
-  contents: store.Table<InputId, Frozen<List<u8>>> = store.Table(),
-  measurements: store.Table<(Name, InputId), Measurement> = store.Table(),
-  candidates: store.Table<(Name, InputId), Candidate> = store.Table(),
-  working: store.Table<(Name, InputId), Chosen> = store.Table(),
-  changes: store.Table<InputId, Change> = store.Table(),
-  revision: Int = 0,
-}
-
-Seed is store.Tables
-
-Seed is saved_state.Stored {
-  fn rules(_before: Seed, _after: Seed, edit _tx: Tx) {}
-}
-
 // Input i alone reaches branch i. Its others are spread over the build, which is the slowest case.
 fn branches_of(i: Int) -> List<Int> {
   stride = (branch_count - input_count) / branches_each
   [i] + List.filled_by(branches_each - 1, at => input_count + at * stride + i % stride)
 }
 
-fn Seed.add_input(edit self, content: Str) -> (InputId, Rank) {
-  id = state.id_of(content)
-  @revision += 1
-  @changes.insert(id, Change { revision: @revision })
-  rank = Rank { size: content.size, arrival: @revision }
-  @inputs.insert(id, state.Input { rank, contributor: "mia" })
-  @contents.insert(id, Frozen.of(copy content.bytes))
-  (id, rank)
-}
-
-fn Seed.add(edit self, i: Int) {
-  (id, rank) = @add_input("input {i}")
+fn add_member(edit seed: Seed, i: Int) {
+  (id, rank) = seed.add_input("input {i}")
   branches = Frozen.of(branches_of(i).map(branch => u32(branch)))
-  @measurements.insert(("v1", id), Measurement { branches, last_reporter: "mia" })
-  @candidates.insert(("v1", id), Candidate { rank, branches_reached: branches_each })
-  @working.insert(("v1", id), Chosen {})
+  seed.measurements.insert(("v1", id), Measurement { branches, last_reporter: "mia" })
+  seed.candidates.insert(("v1", id), Candidate { rank, branches_reached: branches_each })
+  seed.working.insert(("v1", id), Chosen {})
 }
 
 // Saves all of the inputs but number 0.
@@ -86,7 +53,7 @@ fn save_seed() {
 
     for batch in numbers.chunks(1000) {
       database.change(rules.no_caller(), (seed, _) => {
-        for i in batch { seed.add(i) }
+        for i in batch { add_member(edit seed, i) }
       })
     }
 

@@ -1,7 +1,7 @@
 // Checks that the built server writes little for reports that add nothing to the largest
 // measurement.
 //
-// Don't run `stet accept` on this script, for the reason that limits.stet gives.
+// Don't run `stet accept` on this script, for the reason that support/seeds.stet gives.
 import io
 import json { Json }
 import server/saved_state
