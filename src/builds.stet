@@ -1,6 +1,7 @@
 // The routes for builds of the library under test.
 import error
 import json { Json }
+import system
 import server/http { Created, Reply, Request, Response }
 import server/jobs
 import server/verbs { Verbs }
@@ -20,11 +21,14 @@ pub fn add_routes(edit router: http.Router<Text>) {
   router.read("GET /builds/:build/unmeasured", list_unmeasured)
   router.write("DELETE /builds/:build", close)
 
-  // This visits every input, and takes about a second for each 100,000.
-  router.with(
-    http.Options { cpu: 60s, memory: 1 << 30 },
-    group => group.write("PUT /current-build", set_current),
-  )
+  // This visits every input, so any limit on it would be one on the corpus. Only a maintainer can
+  // call it.
+  router.any_cpu(unlimited => {
+    unlimited.with(http.Options { memory: system.no_limit, time_limit: forever }, group => {
+      group.write("PUT /current-build", set_current)
+    })
+  })
+
   router.background(() => {
     jobs.when_due(
       database,

@@ -18,6 +18,9 @@ import ./state { database, maintainer_role }
 import ./suite
 import ./suite_changes
 
+// Going back to a build rewrites the row of each input that's redundant on it, in one change.
+const store_options = saved_state.Options { max_change_bytes: system.no_limit }
+
 fn add_routes(edit router: http.Router<Text>, is_retirement_held: Bool) {
   // This covers every route and job.
   claim before retirement.retire(_, _) { not is_retirement_held }
@@ -57,7 +60,7 @@ pub fn main() {
 
   // Check the settings first, since opening the data may upgrade it, and that can't be undone.
   http_config.validate(host)
-  with saved_state.Store = database.open() {
+  with saved_state.Store = database.open(store_options) {
     // Every change leaves the data with both of its histories, which it needs before a machine is
     // sent a page. So this is the first that's made to new data, or to data from before the suite.
     if not database.state().has_suite_history() {
