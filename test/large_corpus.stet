@@ -1,5 +1,6 @@
 // Checks that the built server goes back whole or not at all when the change is far larger than any
-// other, with each row as long as names can make it. Set INPUTS to try another size.
+// other, with each row as long as names can make it, and beside other writers. Set INPUTS to try
+// another size.
 import exec
 import settings
 import tasks
@@ -8,7 +9,7 @@ import server/rules
 import server/saved_state
 import /src/state { Build, Candidate, Chosen, Countdown, Measurement, id_of }
 import ./support/built_server {
-  Counts, add_build, maintainer, make_current, retirement_of, start, stop,
+  Counts, Input, upload, add_build, maintainer, make_current, retirement_of, start, stop,
 }
 import ./support/seeds { Seed }
 
@@ -52,8 +53,33 @@ fn moves(api: web.Client, count: Int, first_end: Moment) -> List<Duration?> {
   })
 }
 
+// A pin arrives and a retirement comes due while the change runs. Both have to happen too.
+fn go_back_while_busy(api: web.Client) -> Counts {
+  _ = api.request("/grace-period", web.Request { method: "PUT", body: :json(`{"seconds":3}`) })
+  for name in ["v2", build] { _ = upload(api, "due", [], name) }
+  pin = web.Request { method: "PUT", body: :json(`{"reason":"a crash"}`), timeout: 10m }
+  (counts, _) = tasks.all(
+    () => make_current(api, build),
+    () => {
+      _ = tasks.sleep(1s)
+
+      // One that has waited for too long gets 503.
+      while api.send("/pins/{id_of("a")}", pin).status() == some(503) {}
+    },
+  )
+
+  if api.get_json<Input>("/inputs/{id_of("a")}").standing != "pinned" { panic("a pin was lost") }
+  deadline = Clock.monotonic() + 1m
+  while api.send("/inputs/{id_of("due")}", web.Request {}).status() != some(404) {
+    if Clock.monotonic() > deadline { panic("retirement didn't go on") }
+    _ = tasks.sleep(100ms)
+  }
+
+  counts
+}
+
 fn main() {
-  count = settings.int("INPUTS", min: 1) else 250_000
+  count = settings.int("INPUTS", min: 1) else 300_000
   first_end = Moment.from_ms(Clock.now().ms()) + 24h
   save_seed(count, first_end)
   var server = start()
@@ -81,7 +107,7 @@ fn main() {
   }
 
   asked = if is_back { first_asked } else { Clock.now() }
-  counts = make_current(api, build)
+  counts = go_back_while_busy(api)
   answered = Clock.now()
   Console.print("going back took {answered - asked}")
   if counts != (Counts { name: build, working_inputs: 1, unmeasured_inputs: 0 }) {
