@@ -17,6 +17,7 @@ None.
 11. Going back to an older build changes no build's measurements, branches or working set.
 12. A call of README.md's test machine that returns 0 leaves exactly the suite in its folder, with the right contents, whatever earlier calls did.
 13. While retirement is held, no input is retired.
+14. Going back happens whole or not at all, and each countdown resumes with just the time that it had left.
 
 Rules 1, 2 and 8 are about builds that are still open.
 
@@ -37,6 +38,7 @@ Rules 1, 2 and 8 are about builds that are still open.
 - Uploading a redundant input again doesn't put its retirement off.
 - Adding a build pauses every countdown until its input is measured on the current build. It then has just the time that it had left, which is none if it was already past its time.
 - Going back to a build resumes the countdown of each input that's redundant on it, at once and with just the time that it had left. So one that was running keeps its end, and an input that had none gets a whole grace period. The countdown of an input that's unmeasured on that build is paused.
+- No input retires while going back is under way. The builds change places as of the moment that it begins, so countdowns run during it.
 - Going back brings back no input that has retired.
 - Being pinned or joining any open build's working set, however briefly, cancels a countdown, paused or not. The next one is a whole grace period.
 - A countdown starts afresh if it was interrupted under a release that didn't pause them.

@@ -82,7 +82,9 @@ If a build was added by mistake, or its release is reverted, a maintainer can ma
 
 Standings then go by v1, and each input that's redundant there goes on with the time that its countdown had left. Until it's closed, v2 counts as an older build, and can be made current again. Its working set is carried, apart from the inputs that are measured on v1. A closed build can't be named, so keep the last good one open until you trust the next.
 
-Going back visits every input in one change, so uploads wait for it. That takes about 0.1 s with a full working set and 5,000 redundant inputs, and 1 to 3 s with 100,000. If it needs over 1 GiB of memory, or more than the 64 MiB that the store lets one change write, it gets 413 and changes nothing. That can happen with a few hundred thousand redundant inputs, and sooner if builds or contributors have long names.
+Going back visits every input in one change. That takes about 0.1 s with a full working set and 5,000 redundant inputs, 1 to 3 s with 100,000, and about 25 s with 500,000 and names of 100 characters, so don't let your client give up early. Reads go on meanwhile. Other writes wait, and one that has waited 30 s gets 503 and saves nothing.
+
+Only the server's memory and disk limit it, and it has been run with 1,600,000 redundant inputs. With the longest names, 500,000 take 0.9 GB, and going back with them needs a memory limit of 3 GB. That limit is the machine's memory, unless you set `STET_MEMORY`. With too little, it gets 507 or 500. It happens whole or not at all, so after any error it's safe to ask again.
 
 ## Routes
 

@@ -8,3 +8,4 @@ limits src/main.stet
   may edit ($DATA or data) including $MORE_DATA
   nobody may use saved_state.Tx.skip_proof
   only src/inputs may use src/corpus.report
+  only src/turns may use saved_state.Database.write, jobs.when_due

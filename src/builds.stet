@@ -3,7 +3,6 @@ import error
 import json { Json }
 import system
 import server/http { Created, Reply, Request, Response }
-import server/jobs
 import server/verbs { Verbs }
 import ./access { Maintainer, Reader }
 import ./corpus
@@ -11,6 +10,7 @@ import ./cover { Branch, BranchCount, Branches }
 import ./paging { Page, Wanted }
 import ./state { database, Build, InputId, Name, State }
 import ./suite
+import ./turns
 
 pub fn add_routes(edit router: http.Router<Text>) {
   router.write("POST /builds", add)
@@ -30,8 +30,7 @@ pub fn add_routes(edit router: http.Router<Text>) {
   })
 
   router.background(() => {
-    jobs.when_due(
-      database,
+    turns.when_due(
       state => state.builds.times(it => it.clear_at),
       (state, tx, name) => { corpus.clear_build(edit state, name, tx.now) },
     )
@@ -63,7 +62,7 @@ data NewBuild is Json { name: Name, branch_count: BranchCount }
 
 // A new build becomes the current one, which pauses every countdown.
 fn add(caller: Maintainer, request: Request, new: NewBuild) -> Response {
-  database.write(request, caller, (state, tx) => {
+  turns.write(request, caller, (state, tx) => {
     if state.builds.has(new.name) {
       fail error.conflict("that name has been used", code: "taken")
     }
@@ -78,14 +77,14 @@ fn add(caller: Maintainer, request: Request, new: NewBuild) -> Response {
 data NamedBuild is Json { name: Name }
 
 fn set_current(caller: Maintainer, request: Request, named: NamedBuild) -> Response {
-  database.write(request, caller, (state, tx) => {
+  turns.write_alone(request, caller, (state, tx) => {
     corpus.make_current(edit state, named.name, tx.now)
     http.json_of(200, view(state, named.name))
   })
 }
 
 fn close(caller: Maintainer, request: Request, build: Name) -> Response {
-  database.write(request, caller, (state, tx) => {
+  turns.write(request, caller, (state, tx) => {
     tx.allow_when_full()  // This is how a maintainer makes room.
     corpus.close_build(edit state, build, tx.now)
     http.empty(204)

@@ -9,6 +9,7 @@ import ./cover { Branch }
 import ./retirement { Standing }
 import ./state { database, id_of, Content, InputId, Name, State }
 import ./suite
+import ./turns
 
 pub fn add_routes(edit router: http.Router<Text>) {
   // The largest input, in base64, fits here along with every branch of the largest build. At the
@@ -47,7 +48,7 @@ fn accept(by: Contributor, request: Request, build: Name, sent: Upload) -> Respo
   claim before view(_, _) { corpus.report returned _ }
 
   id = id_of(sent.content)
-  database.write(request, by.caller, (state, tx) => {
+  turns.write(request, by.caller, (state, tx) => {
     is_new = corpus.add_input(edit state, id, sent.content, tx.user_id)
     corpus.report(edit state, tx, build, id, sent.branches)
     http.json_of(if is_new { 201 } else { 200 }, view(state, id))
@@ -63,7 +64,7 @@ fn measure(by: Contributor, request: Request, build: Name, id: InputId, sent: Re
 
   claim before view(_, _) { corpus.report returned _ }
 
-  database.write(request, by.caller, (state, tx) => {
+  turns.write(request, by.caller, (state, tx) => {
     corpus.report(edit state, tx, build, id, sent.branches)
     http.json_of(200, view(state, id))
   })

@@ -8,6 +8,7 @@ import server/verbs { Verbs }
 import ./access { Maintainer }
 import ./paging { Page, Wanted }
 import ./state { database, Key, KeyRole, Name }
+import ./turns
 
 pub fn add_routes(edit router: http.Router<Text>) {
   router.read("GET /keys", list)
@@ -27,7 +28,7 @@ fn list(_: Maintainer, request: Request, wanted: Wanted) -> Page<Holder> {
 // Only the token's hash is saved, so this is the one time that it's shown.
 fn issue(caller: Maintainer, request: Request, holder: Holder) -> Response {
   token = auth.new_token()
-  response = database.write(request, caller, (state, _) => {
+  response = turns.write(request, caller, (state, _) => {
     if state.keys.has(holder.name) { fail error.conflict("that name has a key", code: "taken") }
     state.keys.insert(holder.name, Key { role: holder.role, hash: codec.hex(token.hash) })
     Created(holder).respond()
@@ -37,7 +38,7 @@ fn issue(caller: Maintainer, request: Request, holder: Holder) -> Response {
 }
 
 fn revoke(caller: Maintainer, request: Request, name: Name) -> Response {
-  database.write(request, caller, (state, _) => {
+  turns.write(request, caller, (state, _) => {
     if not state.keys.has(name) { fail error.not_found() }
     state.keys.remove(name)
     http.empty(204)

@@ -17,6 +17,7 @@ import ./retirement
 import ./state { database, maintainer_role }
 import ./suite
 import ./suite_changes
+import ./turns { Turns }
 
 // Going back to a build rewrites the row of each input that's redundant on it, in one change.
 const store_options = saved_state.Options { max_change_bytes: system.no_limit }
@@ -60,7 +61,7 @@ pub fn main() {
 
   // Check the settings first, since opening the data may upgrade it, and that can't be undone.
   http_config.validate(host)
-  with saved_state.Store = database.open(store_options) {
+  with saved_state.Store = database.open(store_options), Turns = turns.Writers.new() {
     // Every change leaves the data with both of its histories, which it needs before a machine is
     // sent a page. So this is the first that's made to new data, or to data from before the suite.
     if not database.state().has_suite_history() {

@@ -6,6 +6,7 @@ import ./access { Maintainer, Reader }
 import ./corpus
 import ./paging { Page, Wanted }
 import ./state { database, InputId, Pin, PinReason }
+import ./turns
 
 pub fn add_routes(edit router: http.Router<Text>) {
   router.read("GET /pins", list)
@@ -29,7 +30,7 @@ fn list(_: Reader, request: Request, wanted: Wanted) -> Page<PinView> {
 data NewPin is Json { reason: PinReason }
 
 fn add(caller: Maintainer, request: Request, id: InputId, new: NewPin) -> Response {
-  database.write(request, caller, (state, tx) => {
+  turns.write(request, caller, (state, tx) => {
     pin = Pin { reason: new.reason, maintainer: tx.user_id, at: tx.now }
     corpus.set_pin(edit state, id, pin, tx.now)
     http.empty(204)
@@ -37,7 +38,7 @@ fn add(caller: Maintainer, request: Request, id: InputId, new: NewPin) -> Respon
 }
 
 fn remove(caller: Maintainer, request: Request, id: InputId) -> Response {
-  database.write(request, caller, (state, tx) => {
+  turns.write(request, caller, (state, tx) => {
     corpus.set_pin(edit state, id, none, tx.now)
     http.empty(204)
   })

@@ -1,11 +1,11 @@
 // Decides which inputs are redundant, and when they retire.
 import json { Json }
 import server/http { Request, Response }
-import server/jobs
 import server/saved_state { Tx }
 import server/verbs { Verbs }
 import ./access { Maintainer, Reader }
 import ./state { Name, database, Countdown, GraceSeconds, InputId, State }
+import ./turns
 
 pub fn add_routes(edit router: http.Router<Text>, is_held: Bool) {
   claim before retire(_, _) { not is_held }
@@ -16,7 +16,7 @@ pub fn add_routes(edit router: http.Router<Text>, is_held: Bool) {
   // The job's other work, parking, only saves it from visiting a countdown again.
   if is_held { return }
   router.background(() => {
-    jobs.when_due(database, state => state.inputs.times(it => it.countdown_ends), end_countdown)
+    turns.when_due(state => state.inputs.times(it => it.countdown_ends), end_countdown)
   })
 }
 
@@ -28,7 +28,7 @@ fn show_grace_period(_: Reader) -> GracePeriod {
 
 // Countdowns that have begun keep their ends.
 fn set_grace_period(caller: Maintainer, request: Request, period: GracePeriod) -> Response {
-  database.write(request, caller, (state, _) => {
+  turns.write(request, caller, (state, _) => {
     state.grace_seconds = period.seconds
     http.json_of(200, period)
   })
