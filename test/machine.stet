@@ -1,14 +1,15 @@
 // Checks README.md's test machine in the cases that have gone wrong for its users.
+import exec
 import io
 import web
-import ./support/built_server { maintainer, start, stop, upload }
+import ./support/built_server { add_build, maintainer, start, stop, upload }
 import ./support/machine { check_good_call, shell }
-import ./support/proxy { forward, with_proxy }
+import ./support/proxy { forward, reply, with_proxy }
 
 // Runs a check on a fresh server whose suite is these files, with the machine's folder empty.
 fn with_suite<E>(files: [List<u8>], check: fn(web.Client) fails E) {
   (server, api) = (start(), maintainer())
-  _ = api.post("/builds", :json(`{"name":"v1","branch_count":1000}`))
+  add_build(api, "v1")
   for branch, file in files { _ = upload(api, file, [branch]) }
   check(api)
   stop(server)
@@ -63,9 +64,42 @@ fn check_overlapping_calls() {
   })
 }
 
+fn check_full_server() {
+  small_memory = [exec.Variable { name: "STET_MEMORY", value: "400M" }]
+  (server, api) = (start(small_memory), maintainer())
+  add_build(api, "v1")
+  var files: List<List<u8>> = [copy "a".bytes]
+  _ = upload(api, "a", [1])
+
+  // These are pinned first, since a server that's quite full may refuse a pin.
+  for _ in 0..11 {
+    file = Random.bytes(1 << 20)
+    pin = web.Request { method: "PUT", body: :json(`{"reason":"a crash"}`) }
+    _ = api.request("/pins/{upload(api, file, [1]).id}", pin)
+    files.push(file)
+  }
+
+  loop {
+    _ = upload(api, Random.bytes(1 << 20), [1]) catch _ { break }
+  }
+
+  if api.send("/suite/changes", web.Request {}).status() != some(503) { panic("it isn't full") }
+  check_good_call(files, after: "the server filled up")
+
+  with_proxy(
+    _ => reply(503, ""),
+    port => {
+      if shell("follow_suite", port).status == 0 { panic("a call that got only 503 returned 0") }
+    },
+  )
+
+  stop(server)
+}
+
 fn main() {
   if not machine.can_run() { return }
   check_dropped_connection()
   check_failed_write()
   check_overlapping_calls()
+  check_full_server()
 }

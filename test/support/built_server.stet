@@ -21,12 +21,12 @@ pub data SuitePage is Json {
 
 pub const token = "a-long-token-for-the-maintainer"
 
-// Starts the server, and waits until it says that it's ready.
-pub fn start() -> exec.Child {
+// Starts the server with any further settings, and waits until it says that it's ready.
+pub fn start(more: [exec.Variable] = []) -> exec.Child {
   program = settings.program("PROGRAM") else panic("PROGRAM isn't set")
   options = exec.Start {
     output: :pipe,
-    env: [exec.Variable { name: "MAINTAINER_TOKENS", value: "mia:{token}" }],
+    env: [exec.Variable { name: "MAINTAINER_TOKENS", value: "mia:{token}" }] + more,
     overrides: exec.any_environment(),
   }
 

@@ -2,7 +2,7 @@
 // of one.
 import io
 import net
-import ./built_server { maintainer, start, stop, upload }
+import ./built_server { add_build, maintainer, start, stop, upload }
 import ./machine { id_of, shell }
 import ./proxy { forward, with_limit }
 
@@ -26,7 +26,7 @@ pub fn with_visits<E>(check: fn([List<u8>]) fails E) {
 }
 
 fn add_build_with(files: [Str]) {
-  _ = maintainer().post("/builds", :json(`{"name":"v1","branch_count":1000}`))
+  add_build(maintainer(), "v1")
   for branch, file in files { _ = upload(maintainer(), file, [branch]) }
 }
 
