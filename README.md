@@ -28,7 +28,7 @@ Contributors upload each input with the numbered branches that it reached on a b
 
 ## Following the suite
 
-This Bash function is a test machine. It needs curl, jq, flock, GNU find, base64, cat, mkdir, rm, sha256sum and sort. A reader's token will do. A call that returns 0 has brought the folder suite/ up to date, with a file for each input. Any failure gives another status, so you can write `follow_suite && run-tests`, and the next good call puts the folder right. If the names or sizes of the files aren't as it left them, it empties the folder and starts from 0, so keep nothing else there. Calls in one folder take turns, but a call doesn't wait for tests that are reading the files. Paste it after the lines above.
+This Bash function is a test machine. It needs curl, jq, flock, GNU find, base64, cat, mkdir, rm, sha256sum and sort. A reader's token will do. A call that returns 0 has brought the folder suite/ up to date, with a file for each input. Any failure gives another status, so you can write `follow_suite && run-tests`, and the next good call puts the folder right. If the names or sizes of the files aren't as it left them, it empties the folder and starts from 0, so keep nothing else there. Calls in one folder take turns, but a call doesn't wait for tests that are reading the files. If the server is short of memory, it asks for smaller pages. It fails if it's refused a page of one entry, or hears nothing for 30 s. Paste it after the lines above.
 
 ```bash
 follow_suite() (
@@ -40,18 +40,24 @@ follow_suite() (
   # A cursor is saved with this hash, so a folder that was left half done starts over.
   hash_folder() { find suite -type f -printf '%f %s\n' | sort | sha256sum; }
   mkdir -p suite && found=$(hash_folder) || exit
-  if ! { [ -f suite.cursor ] && read -r cursor saved < suite.cursor && [ "$saved" = "$found" ]; }; then
+  [ -f suite.cursor ] && read -r cursor saved < suite.cursor && [ "$saved" = "$found" ] ||
     cursor=since=0
-  fi
 
+  limit=1000
   while true; do
-    status=$(curl -sS -o suite.page -w '%{http_code}' -H "Authorization: Bearer $TOKEN" \
-      "127.0.0.1:${PORT:-8080}/suite/changes?$cursor") || exit
-    case $status in
-      200) ;;
-      409) cursor=since=0; continue ;;  # The server was restored, so start over.
-      *) cat suite.page >&2; exit 1 ;;
-    esac
+    status=$(curl -sS --speed-time 30 -o suite.page -w '%{http_code}' \
+      -H "Authorization: Bearer $TOKEN" \
+      "127.0.0.1:${PORT:-8080}/suite/changes?$cursor&limit=$limit") || exit
+    if [[ $status = 409 && $cursor != since=0 ]]; then
+      cursor=since=0  # The server was restored, so start over.
+      continue
+    elif [[ $status = 50[37] ]] && ((limit > 1)); then
+      limit=$((limit / 2))  # The server may have the memory for a smaller page.
+      continue
+    elif [[ $status != 200 ]]; then
+      cat suite.page >&2
+      exit 1
+    fi
 
     has_more=$(jq .has_more suite.page) || exit
     [[ $has_more = true || $has_more = false ]] || { echo "that reply isn't a page" >&2; exit 1; }
@@ -63,6 +69,7 @@ follow_suite() (
     cursor=$(jq -r '"since=\(.next)&history=\(.history)"' suite.page) || exit
     found=$(hash_folder) && echo "$cursor $found" > suite.cursor || exit
     if [ "$has_more" = false ]; then break; fi
+    limit=$((limit < 500 ? limit * 2 : 1000))
   done
 )
 
@@ -70,7 +77,7 @@ follow_suite
 ls suite   # the ids of [] and of the pinned [1,2]
 ```
 
-`added` has `{"id", "content"}`, in base64, for each input that has joined since the cursor and is in the suite now. `removed` has the id of each that has left and isn't in it now, and may name some that the machine never had. An input that stays in the suite isn't listed again, so adding or closing a build lists nothing, and going back lists just what joins or leaves. A page has at most `limit` entries, and 8 MiB of content before encoding. A `since` above 0 needs its `history`, or it gets 400. A cursor from `/changes` gets 409 here, and one from here gets 409 there.
+`added` has `{"id", "content"}`, in base64, for each input that has joined since the cursor and is in the suite now. `removed` has the id of each that has left and isn't in it now, and may name some that the machine never had. An input that stays in the suite isn't listed again, so adding or closing a build lists nothing, and going back lists just what joins or leaves. A page has at most `limit` entries, and 8 MiB of content before encoding. One that the server has no memory for gets 503, so ask again with a lower `limit`. A `since` above 0 needs its `history`, or it gets 400. A cursor from `/changes` gets 409 here, and one from here gets 409 there.
 
 ## Going back to an older build
 

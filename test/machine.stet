@@ -5,6 +5,7 @@ import web
 import ./support/built_server { add_build, maintainer, start, stop, upload }
 import ./support/machine { check_good_call, shell }
 import ./support/proxy { forward, reply, with_proxy }
+import ./support/visits { Visit }
 
 // Runs a check on a fresh server whose suite is these files, with the machine's folder empty.
 fn with_suite<E>(files: [List<u8>], check: fn(web.Client) fails E) {
@@ -64,6 +65,22 @@ fn check_overlapping_calls() {
   })
 }
 
+// Otherwise one large input could make the rest of a large suite take hours.
+fn check_pages_grow_again() {
+  with_suite(List.filled_by(200, i => copy "file {i}".bytes), _ => {
+    with_proxy(
+      request => {
+        is_refused = request.contains("since=0&") and not request.contains("limit=1 ")
+        if is_refused { reply(503, "") } else { forward(request) }
+      },
+      port => {
+        requests = Visit.first.steps(port).count(step => step.tool == "curl")
+        if requests > 20 { panic("the machine made {requests} requests") }
+      },
+    )
+  })
+}
+
 fn check_full_server() {
   small_memory = [exec.Variable { name: "STET_MEMORY", value: "400M" }]
   (server, api) = (start(small_memory), maintainer())
@@ -101,5 +118,6 @@ fn main() {
   check_dropped_connection()
   check_failed_write()
   check_overlapping_calls()
+  check_pages_grow_again()
   check_full_server()
 }
