@@ -39,6 +39,7 @@ Rules 1, 2 and 8 are about builds that are still open.
 - Adding a build pauses every countdown until its input is measured on the current build. It then has just the time that it had left, which is none if it was already past its time.
 - Going back to a build resumes the countdown of each input that's redundant on it, at once and with just the time that it had left. So one that was running keeps its end, and an input that had none gets a whole grace period. The countdown of an input that's unmeasured on that build is paused.
 - No input retires while going back is under way. The builds change places as of the moment that it begins, so countdowns run during it.
+- A build can be added when there's no memory to go back from it. Nothing retires to make room then, so the limit has to be raised.
 - Going back brings back no input that has retired.
 - Being pinned or joining any open build's working set, however briefly, cancels a countdown, paused or not. The next one is a whole grace period.
 - A countdown starts afresh if it was interrupted under a release that didn't pause them.
@@ -57,6 +58,7 @@ Rules 1, 2 and 8 are about builds that are still open.
 - The suite has its own revisions and histories, and the rules above for cursors hold for it too. But a `since` above 0 with no `history` at all gets 400 there. Each route answers the other's `history` with 409, unless `since` is 0.
 - A restore spoils a cursor on the suite only if an input's joining or leaving was lost. A lost pin counts if it put the input in the suite, and never spoils a cursor on `/changes`.
 - A page of the suite's changes goes from the oldest change to the newest, and stops before the first entry that would take it past `limit` or 8 MiB of content. Removals and empty files still fit on a page that has 8 MiB.
+- The server doesn't shrink a page when it's short of memory. It's for the machine to ask for less.
 - The unmeasured list takes `suite=true` on any open build. Any value but `true` or `false`, even an empty one, gets 400.
 - An input counts toward its first uploader's quota, and a measurement toward that of whoever made it or last added a branch, at 4 bytes a branch. Each also counts for 1,000 bytes. Going over a quota gets 409, so a contributor who's at theirs can't measure their inputs on a new build.
 - A key outlasts the maintainer who issued it, and the list of keys doesn't say who that was.

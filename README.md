@@ -28,7 +28,11 @@ Contributors upload each input with the numbered branches that it reached on a b
 
 ## Following the suite
 
-This Bash function is a test machine. It needs curl, jq, flock, GNU find, base64, cat, mkdir, rm, sha256sum and sort. A reader's token will do. A call that returns 0 has brought the folder suite/ up to date, with a file for each input. Any failure gives another status, so you can write `follow_suite && run-tests`, and the next good call puts the folder right. If the names or sizes of the files aren't as it left them, it empties the folder and starts from 0, so keep nothing else there. Calls in one folder take turns, but a call doesn't wait for tests that are reading the files. If the server is short of memory, it asks for smaller pages. It fails if it's refused a page of one entry, or hears nothing for 30 s. Paste it after the lines above.
+This Bash function is a test machine. It needs curl, jq, flock, GNU find, base64, cat, mkdir, rm, sha256sum and sort. A reader's token will do. Paste it after the lines above.
+- A call that returns 0 has brought the folder suite/ up to date, with a file for each input. Any failure gives another status, so you can write `follow_suite && run-tests`, and the next good call puts the folder right.
+- If the names or sizes of the files aren't as it left them, it empties the folder and starts from 0, so keep nothing else there.
+- Calls in one folder take turns, but a call doesn't wait for tests that are reading the files.
+- If the server is short of memory, it asks for smaller pages. It fails if it's refused a page of one entry, or hears nothing for 30 s.
 
 ```bash
 follow_suite() (
@@ -91,7 +95,7 @@ Standings then go by v1, and each input that's redundant there goes on with the 
 
 Going back visits every input in one change. That takes about 0.1 s with a full working set and 5,000 redundant inputs, 1 to 3 s with 100,000, and about 25 s with 500,000 and names of 100 characters, so don't let your client give up early. Reads go on meanwhile. Other writes wait, and one that has waited 30 s gets 503 and saves nothing.
 
-Only the server's memory and disk limit it, and it has been run with 1,600,000 redundant inputs. With the longest names, 500,000 take 0.9 GB, and going back with them needs a memory limit of 3 GB. That limit is the machine's memory, unless you set `STET_MEMORY`. With too little, it gets 507 or 500. It happens whole or not at all, so after any error it's safe to ask again.
+Only the server's memory and disk limit it, and it has been run with 1,600,000 redundant inputs. With the longest names, 500,000 take 0.9 GB, and going back with them needs a memory limit of about 3 GB. That limit is the machine's memory, unless you set `STET_MEMORY`. With too little, it gets 507 or 500. It happens whole or not at all, so after any error it's safe to ask again.
 
 ## Routes
 
@@ -192,4 +196,11 @@ The proofs have these limits:
 - Only a maintainer changes pins, builds, which build is current, keys or the grace period, and neither a reader nor a job records a report.
 - The quotas aren't exceeded.
 
-**Only tested:** that a valid request succeeds, that redundant inputs do retire, and what the replies show. A plain model takes generated steps beside the server, including crashes, new grace periods, going back and holding retirement. After each, they're compared on every input's standing, retirement time and branches, every open build's working set, unmeasured lists and counts, and the suite's inputs, counts and changes. Test machines also follow both lists of changes through generated restores, and have to be sent back to 0 just when a change has been lost. Other tests cover each route's access, callers at the same time, crashes and disk faults, and that a report with nothing new writes little and moves no quota. Scripts run the built server with the largest upload, with such reports on it, and with uploads at the limits of 20,000 inputs and 50 million branches, on data that the script writes for it. They also follow a suite of that size and carry it to a new build, go back to it with 100,000 redundant inputs, fetch its fullest page, and run the examples above.
+**Only tested:** that a valid request succeeds, that redundant inputs do retire, and what the replies show. A plain model takes generated steps beside the server, including crashes, new grace periods, going back and holding retirement. After each, they're compared on every input's standing, retirement time and branches, every open build's working set, unmeasured lists and counts, and the suite's inputs, counts and changes. Test machines also follow both lists of changes through generated restores, and have to be sent back to 0 just when a change has been lost. Other tests cover each route's access, callers at the same time, crashes and disk faults, and that a report with nothing new writes little and moves no quota. Scripts run the built server with the largest upload, with such reports on it, and with uploads at the limits of 20,000 inputs and 50 million branches, on data that the script writes for it. They also follow a suite of that size and carry it to a new build, go back to it with 100,000 redundant inputs, fetch its fullest page, and run the examples above. Another goes back with 300,000 and the longest names, through a kill and beside other writers.
+
+The test machine above is only tested. Scripts run it as it's printed, and fail it, kill it or overlap it at each of its steps. They also spoil its replies and its folder, and run it against a server that's full, refuses or says nothing.
+
+slow/going_back.stet uploads 500,000 inputs and goes back. It takes about 5 minutes, so `stet test --scripts` leaves it out. To run it:
+
+    stet build && stet build slow/going_back.stet --dev -o tmp/going_back
+    (export PROGRAM=$PWD/tmp/main; cd "$(mktemp -d)" && PORT=8099 URL=http://127.0.0.1:8099 "$OLDPWD/tmp/going_back")
