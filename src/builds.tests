@@ -1,7 +1,7 @@
 import server/scenarios { anonymous, day, kill, start }
 import ./helpers {
   add_build, current_build, id, key_holder, lists, maintainer, make_current, pass, pin, show,
-  standing_of, upload, with_server,
+  standing_of, upload, with_build, with_server,
 }
 
 with scenarios
@@ -148,6 +148,20 @@ test "a closed build takes no reports, and its name isn't used again" {
     expect ann.get("/builds/v1/working-set").status() == 410
     expect ann.get("/builds").int_at("items.size") == 1
     expect add_build("v1").status() == 409
+  })
+}
+
+test "a build is closed only once, and pages of builds pass over it" {
+  with_build(() => {
+    _ = (add_build("v2"), add_build("v3"))
+    expect maintainer().delete("/builds/v2").status() == 204
+    expect maintainer().delete("/builds/v2").status() == 410
+
+    first = maintainer().get("/builds?limit=1")
+    expect first.int_at("items.size") == 1 and first.text_at("items.0.name") == "v1"
+    last = maintainer().get("/builds?limit=1&from={first.text_at("next")}")
+    expect last.int_at("items.size") == 1 and last.text_at("items.0.name") == "v3"
+    expect last.json_at("next") == "null"
   })
 }
 

@@ -13,6 +13,14 @@ pub fn with_server(scene: fn()) {
   scenarios.run(main.main, settings: ["MAINTAINER_TOKENS=mia:{maintainer_token}"], scene)
 }
 
+// Plays a scene on a fresh server that has the build v1.
+pub fn with_build(scene: fn()) {
+  with_server(() => {
+    expect add_build("v1", 1000).status() == 201
+    scene()
+  })
+}
+
 pub fn maintainer() -> TestClient {
   as_user("mia").with_header("authorization", "Bearer {maintainer_token}")
 }
@@ -40,6 +48,11 @@ pub fn upload(client: TestClient, build: Str, content: [u8], branches: List<Int>
   client.post("/builds/{build}/inputs", body)
 }
 
+// The maintainer uploads a new input to v1.
+pub fn add_input(content: [u8], branches: List<Int>) {
+  expect upload(maintainer(), "v1", content, branches).status() == 201
+}
+
 pub fn report(client: TestClient, build: Str, content: Str, branches: List<Int>) -> Reply {
   body = json.object().put("branches", branches).finish()
   client.post("/builds/{build}/inputs/{id(content)}/branches", body)
@@ -59,8 +72,8 @@ pub fn lists(path: Str, contents: [Str]) -> Bool {
   listed == contents.map(content => id(content)).sorted()
 }
 
-pub fn pin(content: Str) -> Reply {
-  maintainer().put("/pins/{id(content)}", `{"reason":"bug 12"}`)
+pub fn pin(content: Str, reason: Str = "bug 12") -> Reply {
+  maintainer().put("/pins/{id(content)}", json.object().put("reason", reason).finish())
 }
 
 pub fn unpin(content: Str) -> Reply { maintainer().delete("/pins/{id(content)}") }

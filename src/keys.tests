@@ -1,6 +1,6 @@
 import tasks
 import server/scenarios { count_writes_containing, wait }
-import ./helpers { add_build, key_holder, maintainer, show, upload, with_server }
+import ./helpers { add_build, id, key_holder, maintainer, show, upload, with_build, with_server }
 
 with scenarios
 
@@ -20,6 +20,18 @@ test "a name has one key, and no key has a maintainer's role" {
     _ = key_holder("ann")
     expect maintainer().post("/keys", `{"name":"ann","role":"reader"}`).status() == 409
     expect maintainer().post("/keys", `{"name":"bo","role":"maintainer"}`).status() == 400
+  })
+}
+
+test "revoking a key leaves its uploads, and its name can be given another role" {
+  with_build(() => {
+    contributor = key_holder("ann")
+    expect upload(contributor, "v1", "a", [1]).status() == 201
+    expect maintainer().delete("/keys/ann").status() == 204
+    reader = key_holder("ann", "reader")
+    expect contributor.get("/suite").status() == 401
+    expect upload(reader, "v1", "b", [2]).status() == 403
+    expect reader.get("/inputs/{id("a")}").text_at("standing") == "working"
   })
 }
 

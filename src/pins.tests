@@ -1,5 +1,8 @@
-import server/scenarios
-import ./helpers { add_build, id, key_holder, pin, unpin, upload, with_server }
+import server/scenarios { wait }
+import ./helpers {
+  add_build, add_input, id, key_holder, maintainer, pin, show, unpin, upload, with_build,
+  with_server,
+}
 
 with scenarios
 
@@ -20,6 +23,38 @@ test "a pin says why and by whom, and only a maintainer removes it" {
 
     expect unpin("a").status() == 204
     expect ann.get("/pins").int_at("items.size") == 0
+  })
+}
+
+test "pins are listed from the oldest, and pinning again replaces the reason and the time" {
+  with_build(() => {
+    for content in ["a", "bb"] { add_input(content, [1]) }
+    for (content, reason) in [("bb", "first"), ("a", "second"), ("bb", "third")] {
+      wait(1s)
+      expect pin(content, reason).status() == 204
+    }
+
+    first = maintainer().get("/pins?limit=1")
+    expect first.int_at("items.size") == 1 and first.text_at("items.0.id") == id("a")
+    expect first.text_at("items.0.reason") == "second"
+
+    last = maintainer().get("/pins?limit=1&from={first.text_at("next")}")
+    expect last.int_at("items.size") == 1 and last.text_at("items.0.id") == id("bb")
+    expect last.text_at("items.0.reason") == "third" and last.json_at("next") == "null"
+  })
+}
+
+test "a reason has 1 to 4,000 bytes, and unpinning an input that isn't pinned does nothing" {
+  with_build(() => {
+    for content in ["a", "bb"] { add_input(content, [1]) }
+    retires_at = show("bb").text_at("retires_at")
+    for reason in ["", "x".repeat(4001), "é".repeat(2001)] {
+      expect pin("bb", reason).status() == 400
+    }
+
+    wait(1s)
+    expect unpin("bb").status() == 204 and show("bb").text_at("retires_at") == retires_at
+    expect pin("bb", "x".repeat(4000)).status() == 204
   })
 }
 

@@ -1,7 +1,7 @@
 import server/scenarios { checkpoint, day, kill, move_clock, send_sigterm, start, wait }
 import ./helpers {
-  add_build, back_up, id, key_holder, maintainer, make_current, pass, pin, reached, report,
-  set_grace, show, standing_of, unpin, upload, with_server,
+  add_build, add_input, back_up, id, key_holder, maintainer, make_current, pass, pin, reached,
+  report, set_grace, show, standing_of, unpin, upload, with_build, with_server,
 }
 
 with scenarios
@@ -92,6 +92,15 @@ test "a new grace period applies to the countdowns that begin after it" {
 
     pass(1m)
     expect show("before").status() == 200 and show("after").status() == 404
+  })
+}
+
+test "a grace period may be ten years, and lasts through a restart" {
+  with_build(() => {
+    expect set_grace(1s * 315_360_000).status() == 200
+    expect set_grace(1s * 315_360_001).status() == 400
+    start([])
+    expect maintainer().get("/grace-period").int_at("seconds") == 315_360_000
   })
 }
 
@@ -240,6 +249,19 @@ test "going back starts the countdown of an input that was only reported there m
     expect due_second(zero) == 60
     wait_until(zero + 63s)
     expect show("aa").status() == 404
+  })
+}
+
+test "going back brings back no input that has retired, but it can be uploaded again" {
+  with_build(() => {
+    _ = set_grace(1s)
+    add_input("a", [1])
+    _ = add_build("v2")
+    for content in ["a", "new"] { _ = upload(maintainer(), "v2", content, [1]) }
+    wait(4s)
+    expect make_current("v1").status() == 200 and show("new").status() == 404
+    expect maintainer().get("/changes?since=0").json_at("retired") == json.encode([id("new")])
+    expect upload(maintainer(), "v1", "new", [2]).status() == 201
   })
 }
 

@@ -1,21 +1,10 @@
 import server/scenarios { Reply, anonymous, kill, start }
 import ./helpers {
-  add_build, back_up, cursor_of, id, key_holder, maintainer, pass, pin, report, restore,
-  says_to_start_over, set_grace, show, standing_of, unpin, upload, with_server,
+  add_build, add_input, back_up, cursor_of, id, key_holder, maintainer, pass, pin, report, restore,
+  says_to_start_over, set_grace, show, standing_of, unpin, with_build, with_server,
 }
 
 with scenarios
-
-fn with_build(scene: fn()) {
-  with_server(() => {
-    expect add_build("v1").status() == 201
-    scene()
-  })
-}
-
-fn add(content: [u8], branches: List<Int>) {
-  expect upload(maintainer(), "v1", content, branches).status() is 200 | 201
-}
 
 fn ask(query: Str = "") -> Reply { maintainer().get("/suite/changes?{query}") }
 
@@ -39,10 +28,10 @@ fn machine_up_to_date() -> Machine { Machine { cursor: cursor_of(ask()) } }
 
 test "a reader is sent just the suite, with its contents" {
   with_build(() => {
-    add("aaa", [1, 2])
-    add("b", [1])
-    add("cc", [2])
-    add("dddd", [1])
+    add_input("aaa", [1, 2])
+    add_input("b", [1])
+    add_input("cc", [2])
+    add_input("dddd", [1])
     first = key_holder("ci", "reader").get("/suite/changes")
     expect first.json_at("added")
       == `[{"id":"` + id("b") + `","content":"Yg=="},{"id":"` + id("cc") + `","content":"Y2M="}]`
@@ -53,10 +42,10 @@ test "a reader is sent just the suite, with its contents" {
 
 test "an input is listed when it joins or leaves, and not when its reason changes" {
   with_build(() => {
-    add("aa", [1])
+    add_input("aa", [1])
     var machine = machine_up_to_date()
     _ = pin("aa")
-    add("a", [1])
+    add_input("a", [1])
     expect tells(machine.visit(), added: ["a"])
     _ = unpin("aa")
     expect tells(machine.visit(), removed: ["aa"]) and standing_of("aa") == "redundant"
@@ -67,9 +56,9 @@ test "an input is listed when it joins or leaves, and not when its reason change
 
 test "adding or closing a build lists nothing, and reports on the new one then change the suite" {
   with_build(() => {
-    add("a", [1])
-    add("bb", [2])
-    add("ccc", [1])
+    add_input("a", [1])
+    add_input("bb", [2])
+    add_input("ccc", [1])
     var machine = machine_up_to_date()
     _ = (add_build("v2"), maintainer().delete("/builds/v1"), add_build("v3"))
     kill()
@@ -87,10 +76,10 @@ test "adding or closing a build lists nothing, and reports on the new one then c
 
 test "only a report on the current build ends an input's being carried" {
   with_build(() => {
-    add("aa", [1])
+    add_input("aa", [1])
     _ = (pin("aa"), add_build("v2"), unpin("aa"))
     var machine = machine_up_to_date()
-    add("a", [1])
+    add_input("a", [1])
     _ = report(maintainer(), "v1", "aa", [1])
     expect tells(machine.visit()) and tells(ask(), added: ["aa"])
 
@@ -103,13 +92,13 @@ test "only a report on the current build ends an input's being carried" {
 test "an input that has retired is removed, and is added again if it comes back" {
   with_build(() => {
     _ = set_grace(1s)
-    add("aa", [1])
+    add_input("aa", [1])
     var machine = machine_up_to_date()
-    add("a", [1])
+    add_input("a", [1])
     pass(1s)
     expect show("aa").status() == 404
     expect tells(machine.visit(), added: ["a"], removed: ["aa"])
-    add("aa", [2])
+    add_input("aa", [2])
     expect tells(machine.visit(), added: ["aa"])
   })
 }
@@ -124,12 +113,12 @@ fn has_sizes(reply: Reply, added: Int, removed: Int, has_more: Bool) -> Bool {
 test "a page has at most 8 MiB, and what's replaced between pages is removed" {
   set_time_limit(2m)
   with_build(() => {
-    for i in 0..9 { add(mebibyte(i), [i]) }
+    for i in 0..9 { add_input(mebibyte(i), [i]) }
     expect has_sizes(ask("limit=2"), added: 2, removed: 0, has_more: true)
     first = ask()
     expect has_sizes(first, added: 8, removed: 0, has_more: true)
 
-    add("z", List.filled_by(9, i => i))
+    add_input("z", List.filled_by(9, i => i))
     rest = ask(cursor_of(first))
     expect has_sizes(rest, added: 1, removed: 9, has_more: false)
     page = json.decode<Page>(rest.body)
@@ -141,10 +130,10 @@ test "a page has at most 8 MiB, and what's replaced between pages is removed" {
 test "a page with 8 MiB still has room for a removal and an empty file, but not for a byte" {
   set_time_limit(2m)
   with_build(() => {
-    add("gone", [9])
-    for i in 0..8 { add(mebibyte(i), [i]) }
-    add("", [9])
-    add("a", [8])
+    add_input("gone", [9])
+    for i in 0..8 { add_input(mebibyte(i), [i]) }
+    add_input("", [9])
+    add_input("a", [8])
     first = ask()
     expect has_sizes(first, added: 9, removed: 1, has_more: true)
     expect tells(ask(cursor_of(first)), added: ["a"])
@@ -153,16 +142,16 @@ test "a page with 8 MiB still has room for a removal and an empty file, but not 
 
 test "losing a pin in a restore spoils a cursor on the suite, and not one on the corpus" {
   with_build(() => {
-    add("a", [1])
-    add("aa", [1])
+    add_input("a", [1])
+    add_input("aa", [1])
     (earlier, backup) = (cursor_of(ask()), back_up())
     _ = pin("aa")
     (lost, on_corpus) = (cursor_of(ask(earlier)), cursor_of(maintainer().get("/changes")))
 
     restore(backup)
     expect says_to_start_over(ask(lost))
-    add("b", [2])
-    add("c", [3])
+    add_input("b", [2])
+    add_input("c", [3])
     expect says_to_start_over(ask(lost))
     expect tells(ask(earlier), added: ["b", "c"])
     expect maintainer().get("/changes?{on_corpus}").json_at("added")
@@ -172,7 +161,7 @@ test "losing a pin in a restore spoils a cursor on the suite, and not one on the
 
 test "a cursor needs a history, and one from the same route" {
   with_build(() => {
-    add("a", [1])
+    add_input("a", [1])
     (on_suite, on_corpus) = (cursor_of(ask()), cursor_of(maintainer().get("/changes")))
     expect says_to_start_over(ask(on_corpus))
     expect says_to_start_over(maintainer().get("/changes?{on_suite}"))
@@ -183,7 +172,7 @@ test "a cursor needs a history, and one from the same route" {
       expect tells(ask("since=0&history={history}"), added: ["a"])
     }
 
-    add("b", [2])
+    add_input("b", [2])
     expect says_to_start_over(ask(on_suite.replace("since=1", "since=2")))
   })
 }
