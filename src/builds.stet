@@ -8,7 +8,7 @@ import ./access { Maintainer, Reader }
 import ./corpus
 import ./cover { Branch, BranchCount, Branches }
 import ./paging { Page, Wanted }
-import ./state { database, Build, InputId, Name, State }
+import ./state { database, InputId, Name, State }
 import ./suite
 import ./turns
 
@@ -60,16 +60,9 @@ fn view(state: State, name: Name) -> BuildView {
 
 data NewBuild is Json { name: Name, branch_count: BranchCount }
 
-// A new build becomes the current one, which pauses every countdown.
 fn add(caller: Maintainer, request: Request, new: NewBuild) -> Response {
   turns.write(request, caller, (state, tx) => {
-    if state.builds.has(new.name) {
-      fail error.conflict("that name has been used", code: "taken")
-    }
-
-    state.builds.insert(new.name, Build { branch_count: new.branch_count })
-    if state.current_build is some(previous) { state.replaced_at.insert(previous, tx.now) }
-    state.current_build = new.name
+    corpus.add_build(edit state, new.name, new.branch_count, tx.now)
     Created(view(state, new.name)).respond()
   })
 }

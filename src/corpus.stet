@@ -1,6 +1,6 @@
-// How the corpus takes in inputs, reports and pins, and goes back to a build or gives one up. These
-// functions work on a plain State. One that fails may leave it half edited, and the store then
-// discards the change.
+// How the corpus takes in inputs, reports and pins, and adds a build, goes back to one or gives one
+// up. These functions work on a plain State. One that fails may leave it half edited, and the store
+// then discards the change.
 import error
 import server/saved_state { Tx }
 import ./cover { Branch, BranchCount }
@@ -139,8 +139,18 @@ pub fn set_pin(edit state: State, id: InputId, take pin: Pin?, now: Moment) {
   suite.update_place(edit state, id)
 }
 
-// Makes an open build the current one. What's unmeasured on it needs no visit, just as when a build
-// is added: its countdown is paused, and it's carried if it was chosen.
+// A new build becomes the current one.
+pub fn add_build(edit state: State, name: Name, branch_count: BranchCount, now: Moment) {
+  if state.builds.has(name) {
+    fail error.conflict("that name has been used", code: "taken")
+  }
+
+  state.builds.insert(name, Build { branch_count })
+  make_current(edit state, name, now)
+}
+
+// Makes an open build the current one. This visits just the inputs that are measured on it, so none
+// for a new build. Any other's countdown is paused, and it's carried if it was working or carried.
 pub fn make_current(edit state: State, name: Name, now: Moment) {
   claim succeeds == (old state).is_open(name)
   claim if succeeds { state.current_build == name }
