@@ -3,8 +3,8 @@
 // then discards the change.
 import error
 import server/saved_state { Tx }
+import ./countdowns
 import ./cover { Branch, BranchCount }
-import ./retirement
 import ./state {
   Build, Candidate, Chosen, Input, InputId, Measurement, Name, Pin, Rank, State,
   closed_build_is_ignored,
@@ -74,7 +74,7 @@ pub fn report(edit state: State, tx: Tx, name: Name, id: InputId, branches: [Bra
   }
 
   working_set.choose(edit state, name, branch_count, tx.now)
-  retirement.update_countdown(edit state, id, tx.now)
+  countdowns.update(edit state, id, tx.now)
   suite.update_place(edit state, id)
 
   prove if before.is_valid() { state.has_true_ranks() }
@@ -135,7 +135,7 @@ pub fn set_pin(edit state: State, id: InputId, take pin: Pin?, now: Moment) {
   var input = find_input(state, id)
   input.pin = pin
   state.inputs.put(id, input)
-  retirement.update_countdown(edit state, id, now)
+  countdowns.update(edit state, id, now)
   suite.update_place(edit state, id)
 }
 
@@ -164,8 +164,7 @@ pub fn make_current(edit state: State, name: Name, now: Moment) {
 
   _ = find_build(state, name)
   if state.current_build == name { return }
-  replaced = state.current_build
-  if replaced is some(previous) { state.replaced_at.insert(previous, now) }
+  countdowns.hand_over(edit state, name, now)
   state.current_build = name
 
   spec switched = state
@@ -175,19 +174,15 @@ pub fn make_current(edit state: State, name: Name, now: Moment) {
   }
 
   for done, key in keys {
-    invariant state.has_inputs_of(switched) and state.keeps_suite_of(switched)
-    invariant if switched.has_true_ranks() { state.has_true_ranks() }
+    invariant state.keeps_suite_of(switched)
     invariant every i in 0..done { state.has_true_place(keys[i].1) }
 
-    retirement.resume_countdown(edit state, key.1, replaced, now)
     suite.update_place(edit state, key.1)
   }
 
   prove every id: InputId {
     if (old state).has_true_place(id) { state.has_true_place(id) }
   }
-
-  state.replaced_at.remove(name)  // This comes last, since the countdowns resume from it.
 }
 
 // Gives up a build's working set. `clear_build` does the work, which may be too much for one
@@ -221,7 +216,7 @@ pub fn clear_build(edit state: State, name: Name, now: Moment) {
     state.measurements.remove(key)
     state.candidates.remove(key)
     state.working.remove(key)
-    retirement.update_countdown(edit state, key.1, now)
+    countdowns.update(edit state, key.1, now)
   }
 
   build.clear_at = if state.measurements.count_under(name) == 0 { none } else { now + 1ms }

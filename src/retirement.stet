@@ -1,10 +1,11 @@
-// Decides which inputs are redundant, and when they retire.
+// Says why each input is kept, and retires a redundant one when its countdown has run out.
 import json { Json }
 import server/http { Request, Response }
 import server/saved_state { Tx }
 import server/verbs { Verbs }
 import ./access { Maintainer, Reader }
-import ./state { Name, database, Countdown, GraceSeconds, InputId, State }
+import ./countdowns
+import ./state { database, GraceSeconds, Input, InputId, Name, State }
 import ./turns
 
 pub fn add_routes(edit router: http.Router<Text>, is_held: Bool) {
@@ -13,10 +14,10 @@ pub fn add_routes(edit router: http.Router<Text>, is_held: Bool) {
   router.read("GET /grace-period", show_grace_period)
   router.write("PUT /grace-period", set_grace_period)
 
-  // The job's other work, parking, only saves it from visiting a countdown again.
+  // A hold stops parking too, which does no harm.
   if is_held { return }
   router.background(() => {
-    turns.when_due(state => state.inputs.times(it => it.countdown_ends), end_countdown)
+    turns.when_due(state => state.inputs.times(it => it.countdown_ends), retire_or_park)
   })
 }
 
@@ -46,71 +47,18 @@ pub fn standing(state: State, id: InputId) -> Standing {
   if state.working.count_by(it => it.input, id) > 0 { :needed_by_older_build } else { :redundant }
 }
 
-// Starts, parks, resumes or cancels an input's countdown, or leaves it as it is. Call this after
-// anything that may have changed the input's standing, or put it in a working set.
-pub fn update_countdown(edit state: State, id: InputId, now: Moment) {
-  claim state.has_inputs_of(old state)
-  claim state.has_pins_of(old state)
-  claim if (old state).has_true_ranks() { state.has_true_ranks() }
-
-  var input = state.inputs.get(id) else panic("only an input that's kept has a standing")
-  if input.pin is not none or state.working.count_by(it => it.input, id) > 0 {
-    if input.countdown is none { return }
-    input.countdown = none
-  } else if standing(state, id) is :redundant and state.current_build is some(build) {
-    if input.countdown?.build == build { return }
-    input.countdown = Countdown { build, ends: now + time_left(state, input.countdown) }
-  } else {
-    paused = input.countdown else return
-    input.countdown = Countdown { ..paused, is_parked: true }
-  }
-
-  state.inputs.put(id, input)
-}
-
-// Call this in place of `update_countdown` just after going back to a build, when even a countdown
-// that's on that build is paused. One on the build that was `replaced` has been running until now.
-pub fn resume_countdown(edit state: State, id: InputId, replaced: Name?, now: Moment) {
-  claim state.has_inputs_of(old state)
-  claim state.has_pins_of(old state)
-  claim if (old state).has_true_ranks() { state.has_true_ranks() }
-
-  if standing(state, id) is :redundant and state.current_build is some(build) {
-    var input = state.inputs.get(id) else panic("only an input that's kept has a standing")
-    ends = if input.countdown is some(running) and running.build == replaced {
-      running.ends
-    } else {
-      now + time_left(state, input.countdown)
-    }
-
-    input.countdown = Countdown { build, ends }
-    state.inputs.put(id, input)
-  }
-}
-
-// Returns what a paused countdown has left. That's a whole grace period if there's none, or if its
-// build was replaced under a release that didn't save `replaced_at`.
-fn time_left(state: State, paused: Countdown?) -> Duration {
-  if paused is some(countdown) and state.replaced_at.get(countdown.build) is some(paused_at) {
-    max(countdown.ends - paused_at, 0s)
-  } else {
-    1s * state.grace_seconds
-  }
-}
-
-pub fn end_countdown(edit state: State, edit tx: Tx, id: InputId) {
+// The job's step for a countdown that has come due. A paused one still has time left.
+fn retire_or_park(edit state: State, edit tx: Tx, id: InputId) {
   claim if (old state).is_valid() { state.is_valid() }
   claim state.keeps_coverage_of(old state) and state.keeps_builds_apart(old state)
   claim if (old state).has_true_suite() { state.has_true_suite() and state.carries_from(old state) }
 
   input = state.inputs.get(id) else panic("a row that's due is there")
-  is_over = input.countdown is some(countdown)
-    and countdown.build == state.current_build
-    and countdown.ends <= tx.now
-  if is_over and standing(state, id) is :redundant {
+  countdown = input.countdown else panic("a row that's due has a countdown")
+  if not countdowns.is_running(state, countdown) {
+    state.inputs.put(id, Input { ..input, countdown: countdowns.parked(countdown) })
+  } else if countdown.ends <= tx.now and standing(state, id) is :redundant {
     retire(edit state, id)
-  } else {
-    update_countdown(edit state, id, tx.now)
   }
 }
 

@@ -67,10 +67,7 @@ pub data Pin { reason: PinReason, maintainer: Text, at: Moment }
 // From a second to ten years.
 pub type GraceSeconds = Int where 1 <= it <= 3650 * 86_400
 
-// The grace period of an input that's redundant on `build`. Adding a build doesn't visit every
-// input, so a countdown is paused just by being on an earlier build. What it has left is then the
-// time from that build's `replaced_at` to `ends`. The job that retires inputs skips a parked one,
-// having found it paused. Going back to a build has to resume each of its countdowns.
+// `build` is the last that it ran on. countdowns.stet explains running, paused and parked.
 pub data Countdown { build: Name, ends: Moment, is_parked: Bool = false }
 
 pub data Input { rank: Rank, contributor: Text, pin: Pin? = none, countdown: Countdown? = none }

@@ -1,6 +1,6 @@
 // Chooses a build's working set from its candidates, and stores it.
+import ./countdowns
 import ./cover { Branch, BranchCount, Verdict }
-import ./retirement
 import ./state { Chosen, InputId, Name, State }
 import ./suite
 
@@ -186,7 +186,7 @@ fn apply_verdicts(edit state: State, keys: [(Name, InputId)], verdicts: [Verdict
     is_chosen = verdicts[done] is :chosen
     if is_chosen == state.working.has(key) { continue }
     if is_chosen { state.working.insert(key, Chosen {}) } else { state.working.remove(key) }
-    retirement.update_countdown(edit state, key.1, now)
+    countdowns.update(edit state, key.1, now)
     suite.update_place(edit state, key.1)
   }
 }
