@@ -1,25 +1,20 @@
 // The route by which test machines catch up with the corpus.
-import error
 import json { Json }
 import server/http { Request }
-import server/store
 import server/verbs { Verbs }
 import ./access { Reader }
+import ./cursors { Revision, Visit }
 import ./paging { PageSize }
 import ./state { database, History, InputId, State }
 
 pub fn add_routes(edit router: http.Router<Text>) { router.read("GET /changes", list) }
-
-pub type Revision = Int where it >= 0
-pub data Wanted { since: Revision = 0, history: History? = none, limit: PageSize = 1000 }
-Wanted is http.Query { null_is_none = false }  // An empty history is unknown, and not left out.
 
 // Each input is in one list at most, by what happened to it last. `next` is the `since` of the
 // following request, whether that's for another page or on the next visit.
 //
 // `history` is that of the latest revision, even if `next` is earlier. A page passes over an input
 // that changed again after `next`, so it's wrong for a corpus that has lost that later change.
-pub data Changes is Json {
+data CorpusChanges is Json {
   added: List<InputId> = [],
   retired: List<InputId> = [],
   next: Int,
@@ -27,18 +22,23 @@ pub data Changes is Json {
   has_more: Bool = false,
 }
 
-fn list(_: Reader, request: Request, wanted: Wanted) -> Changes {
-  database.read(request, state => changes_since(state, wanted.since, wanted.history, wanted.limit))
+fn list(_: Reader, request: Request, visit: Visit) -> CorpusChanges {
+  database.read(request, state => changes_since(state, visit.since, visit.history, visit.limit))
 }
 
-pub fn changes_since(state: State, since: Revision, history: History?, limit: PageSize) -> Changes {
+fn changes_since(
+  state: State,
+  since: Revision,
+  history: History?,
+  limit: PageSize,
+) -> CorpusChanges {
   claim fails
     == (since > state.revision
       or (since > 0 and history is some(sent) and not has_reached(state, sent, since)))
   claim if succeeds and state.has_complete_feed() { is_page(state, since, result) }
   claim if succeeds { result.added.size + result.retired.size <= limit }
 
-  check_cursor(state.revision, state.histories, since, history)
+  cursors.check(state.revision, state.histories, since, history)
   ids = changed_ids(state, since, limit)
   next = if ids.last() is some(id) {
     state.changes.get(id)?.revision else panic("a walk's rows are there")
@@ -46,31 +46,12 @@ pub fn changes_since(state: State, since: Revision, history: History?, limit: Pa
     since
   }
 
-  Changes {
+  CorpusChanges {
     added: ids.filter(id => state.inputs.has(id)),
     retired: ids.filter(id => not state.inputs.has(id)),
     next,
     history: state.history,
     has_more: next < state.revision,
-  }
-}
-
-// Fails if a list of changes, with this latest revision and these histories, can't have given out
-// this cursor.
-pub fn check_cursor(
-  latest: Int,
-  histories: store.Table<History, Int>,
-  since: Revision,
-  history: History?,
-) {
-  is_known = since == 0
-    or history is not some(sent)
-    or (histories.get(sent) is some(revision) and since <= revision)
-  if since > latest or not is_known {
-    fail error.conflict(
-      "this corpus has no such revision, so empty your copy and start from 0",
-      code: "ahead",
-    )
   }
 }
 
@@ -81,7 +62,7 @@ spec fn has_reached(state: State, history: History, cursor: Int) -> Bool {
 
 // A page has just the changes from `since` to its `next`, each in the right list. If there are any
 // to send, it moves the cursor on, so a machine that keeps asking comes to the end.
-spec fn is_page(state: State, since: Int, page: Changes) -> Bool {
+spec fn is_page(state: State, since: Int, page: CorpusChanges) -> Bool {
   has_just_its_changes = every id: InputId {
     is_due = since < state.revision_of(id) <= page.next
     page.added.has(id) == (is_due and state.is_kept(id))
@@ -137,7 +118,7 @@ pub proof fn change_leaves_machine_in_step(
 pub proof fn page_leaves_machine_in_step(
   state: State,
   cursor: Int,
-  page: Changes,
+  page: CorpusChanges,
   id: InputId,
   holds: Bool,
 ) {
@@ -148,7 +129,7 @@ pub proof fn page_leaves_machine_in_step(
 pub proof fn last_page_leaves_just_what_is_kept(
   state: State,
   cursor: Int,
-  page: Changes,
+  page: CorpusChanges,
   id: InputId,
   holds: Bool,
 ) {
@@ -157,6 +138,6 @@ pub proof fn last_page_leaves_just_what_is_kept(
   claim holds_after(page, id, holds) == state.is_kept(id)
 }
 
-spec fn holds_after(page: Changes, id: InputId, held: Bool) -> Bool {
+spec fn holds_after(page: CorpusChanges, id: InputId, held: Bool) -> Bool {
   (held or page.added.has(id)) and not page.retired.has(id)
 }

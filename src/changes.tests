@@ -7,7 +7,7 @@ import ./helpers {
 with scenarios
 
 fn tells(reply: Reply, added: [Str], retired: [Str]) -> Bool {
-  changes = json.decode<Changes>(reply.body)
+  changes = json.decode<CorpusChanges>(reply.body)
   changes.added == added.map(it => id(it)) and changes.retired == retired.map(it => id(it))
 }
 

@@ -1,4 +1,5 @@
-// What every list's request and reply have in common.
+// What the lists of ids, builds, pins and keys have in common. The lists of changes go by a cursor
+// instead, which is in cursors.stet.
 import json { Json }
 import server/http
 import server/store

@@ -4,7 +4,7 @@ import json { Json }
 import server/http { Request }
 import server/verbs { Verbs }
 import ./access { Reader }
-import ./changes { Revision, Wanted }
+import ./cursors { Revision, Visit }
 import ./paging { PageSize }
 import ./state { database, History, InputId, State }
 import ./suite
@@ -15,8 +15,8 @@ const max_page_bytes = 8 << 20
 
 data Added is Json { id: InputId, content: Frozen<List<u8>> }
 
-// As in `changes.Changes`, each input is in one list at most, and `history` is the latest.
-data Page is Json {
+// As in `changes.CorpusChanges`, each input is in one list at most, and `history` is the latest.
+data SuiteChanges is Json {
   added: List<Added> = [],
   removed: List<InputId> = [],
   next: Int,
@@ -24,11 +24,16 @@ data Page is Json {
   has_more: Bool = false,
 }
 
-fn list(_: Reader, request: Request, wanted: Wanted) -> Page {
-  database.read(request, state => page_since(state, wanted.since, wanted.history, wanted.limit))
+fn list(_: Reader, request: Request, visit: Visit) -> SuiteChanges {
+  database.read(request, state => changes_since(state, visit.since, visit.history, visit.limit))
 }
 
-fn page_since(state: State, since: Revision, history: History?, limit: PageSize) -> Page {
+fn changes_since(
+  state: State,
+  since: Revision,
+  history: History?,
+  limit: PageSize,
+) -> SuiteChanges {
   claim succeeds
     == (since <= state.suite_revision and (since == 0 or has_reached(state, history, since)))
   claim if succeeds and state.has_complete_suite_feed() { is_page(state, since, result) }
@@ -41,9 +46,9 @@ fn page_since(state: State, since: Revision, history: History?, limit: PageSize)
   }
 
   error.check(since == 0 or history is not none, "send the `history` that came with this `since`")
-  changes.check_cursor(state.suite_revision, state.suite_histories, since, history)
+  cursors.check(state.suite_revision, state.suite_histories, since, history)
 
-  var page = Page { next: since, history: state.suite_history }, bytes = 0
+  var page = SuiteChanges { next: since, history: state.suite_history }, bytes = 0
   while page.added.size + page.removed.size < limit {
     invariant bytes == bytes_in(page) and bytes <= max_page_bytes
 
@@ -82,14 +87,14 @@ spec fn has_reached(state: State, history: History?, cursor: Int) -> Bool {
   history is some(sent) and state.suite_histories.row(sent) is some(revision) and cursor <= revision
 }
 
-spec fn is_page(state: State, since: Int, page: Page) -> Bool {
+spec fn is_page(state: State, since: Int, page: SuiteChanges) -> Bool {
   has_just_its_changes(state, since, page)
     and page.has_more == (page.next < state.suite_revision)
     and page.history == state.suite_history
 }
 
 // Whether a page has just the changes from `since` to its `next`, each in the right list.
-spec fn has_just_its_changes(state: State, since: Int, page: Page) -> Bool {
+spec fn has_just_its_changes(state: State, since: Int, page: SuiteChanges) -> Bool {
   has_ids = every id: InputId {
     is_due = since < state.suite_revision_of(id) <= page.next
     adds(page, id) == (is_due and state.is_in_suite(id))
@@ -103,14 +108,14 @@ spec fn has_just_its_changes(state: State, since: Int, page: Page) -> Bool {
   has_ids and has_contents and since <= page.next <= state.suite_revision
 }
 
-spec fn adds(page: Page, id: InputId) -> Bool {
+spec fn adds(page: SuiteChanges, id: InputId) -> Bool {
   any added in page.added { added.id == id }
 }
 
-spec fn bytes_in(page: Page) -> Int { page.added.sum(added => added.content.size) }
+spec fn bytes_in(page: SuiteChanges) -> Int { page.added.sum(added => added.content.size) }
 
 // Whether the first change after this page would take it over 8 MiB.
-spec fn is_out_of_room(state: State, page: Page) -> Bool {
+spec fn is_out_of_room(state: State, page: SuiteChanges) -> Bool {
   any id: InputId {
     is_first_after(state, page.next, id)
       and state.is_in_suite(id)
@@ -149,7 +154,7 @@ pub proof fn change_leaves_machine_in_step(
 pub proof fn page_leaves_machine_in_step(
   state: State,
   cursor: Int,
-  page: Page,
+  page: SuiteChanges,
   id: InputId,
   holds: Bool,
 ) {
@@ -158,6 +163,6 @@ pub proof fn page_leaves_machine_in_step(
   claim page.has_more or holds_after(page, id, holds) == state.is_in_suite(id)
 }
 
-spec fn holds_after(page: Page, id: InputId, held: Bool) -> Bool {
+spec fn holds_after(page: SuiteChanges, id: InputId, held: Bool) -> Bool {
   (held or adds(page, id)) and not page.removed.has(id)
 }

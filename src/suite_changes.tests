@@ -10,7 +10,7 @@ fn ask(query: Str = "") -> Reply { maintainer().get("/suite/changes?{query}") }
 
 // Whether this is a last page, with just these entries.
 fn tells(reply: Reply, added: [Str] = [], removed: [Str] = []) -> Bool {
-  page = json.decode<Page>(reply.body)
+  page = json.decode<SuiteChanges>(reply.body)
   page.added == added.map(it => Added { id: id(it), content: Frozen.of(copy it.bytes) })
     and page.removed == removed.map(it => id(it))
     and not page.has_more
@@ -106,7 +106,7 @@ test "an input that has retired is removed, and is added again if it comes back"
 fn mebibyte(number: Int) -> List<u8> { List.filled(1 << 20, u8(number)) }
 
 fn has_sizes(reply: Reply, added: Int, removed: Int, has_more: Bool) -> Bool {
-  page = json.decode<Page>(reply.body)
+  page = json.decode<SuiteChanges>(reply.body)
   page.added.size == added and page.removed.size == removed and page.has_more == has_more
 }
 
@@ -121,9 +121,9 @@ test "a page has at most 8 MiB, and what's replaced between pages is removed" {
     add_input("z", List.filled_by(9, i => i))
     rest = ask(cursor_of(first))
     expect has_sizes(rest, added: 1, removed: 9, has_more: false)
-    page = json.decode<Page>(rest.body)
+    page = json.decode<SuiteChanges>(rest.body)
     expect page.added[0].id == id("z")
-    expect json.decode<Page>(first.body).added.all(added => page.removed.has(added.id))
+    expect json.decode<SuiteChanges>(first.body).added.all(added => page.removed.has(added.id))
   })
 }
 
