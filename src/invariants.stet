@@ -458,12 +458,15 @@ fn check_suite_totals(before: State, after: State, edit tx: Tx) {
   inputs = suite.total_change(before.suite, entry => if entry.place is :left { 0 } else { 1 })
   bytes =
     suite.total_change(before.suite, entry => if entry.place is :left { 0 } else { entry.size })
-  chosen = suite.total_change(before.suite, entry => if entry.place is :chosen { 1 } else { 0 })
+  working_or_carried = suite.total_change(
+    before.suite,
+    entry => if entry.place is :working_or_carried { 1 } else { 0 },
+  )
   tx.guard_rule(
     "the suite's totals add up",
     inputs == now.inputs - was.inputs
       and bytes == now.bytes - was.bytes
-      and chosen == now.chosen - was.chosen,
+      and working_or_carried == now.working_or_carried - was.working_or_carried,
   )
 }
 

@@ -144,17 +144,19 @@ pub ChangeIndexes is store.Indexes<InputId, Change> {
   fn add_keys(edit self, _id: InputId, change: Change) { @revision.add_unique(change.revision) }
 }
 
-// Where an input is with regard to the suite. A `chosen` one is in the current build's working set
-// if it has been measured there, and otherwise it's carried. So adding a build carries the whole
-// working set without visiting it.
-pub type Place = chosen | just_pinned | left
+// Why an input is in the suite, or that it has left. One that's `working_or_carried` is working if
+// it has been measured on the current build, and otherwise it's carried. They share a case so that
+// adding a build carries the whole working set without visiting it.
+pub type Place = working_or_carried | just_pinned | left
+pub Place is store.Row { working_or_carried as "chosen" }  // Saved data keeps the earlier name.
 
 // `revision` is when the input last joined or left the suite. Like a Change, the row is there for
 // good.
 pub data SuiteEntry { place: Place, size: Size, revision: Int } where size <= max_input_bytes
 
 // An index could keep these, but it made an upload that replaces a large working set much slower.
-pub data SuiteTotals { inputs: Int = 0, bytes: Int = 0, chosen: Int = 0 }
+pub data SuiteTotals { inputs: Int = 0, bytes: Int = 0, working_or_carried: Int = 0 }
+pub SuiteTotals is store.Row { working_or_carried as "chosen" }
 
 pub data SuiteIndexes { revision: store.Index<Int> }
 

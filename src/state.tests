@@ -308,9 +308,9 @@ test "each revision has a history of its own, for good" {
 // "a" has joined the suite, and "b" has left it.
 fn sample_with_suite() -> State {
   var state = State { ..sample(), suite_revision: 2, suite_history: "second" }
-  state.suite.put("a", SuiteEntry { place: :chosen, size: 1, revision: 1 })
+  state.suite.put("a", SuiteEntry { place: :working_or_carried, size: 1, revision: 1 })
   state.suite.put("b", SuiteEntry { place: :left, size: 1, revision: 2 })
-  state.suite_totals = SuiteTotals { inputs: 1, bytes: 1, chosen: 1 }
+  state.suite_totals = SuiteTotals { inputs: 1, bytes: 1, working_or_carried: 1 }
   for i, history in ["first", "second"] { state.suite_histories.put(history, i + 1) }
   state
 }
@@ -324,8 +324,12 @@ fn broken_by_moving(id: InputId, place: Place, revision: Int) -> Text? {
     state.suite.put(id, SuiteEntry { place, size: 1, revision })
     state.suite_revision = 3
     members = state.suite.all().values().filter(entry => entry.place is not :left)
-    chosen = members.count(entry => entry.place is :chosen)
-    state.suite_totals = SuiteTotals { inputs: members.size, bytes: members.size, chosen }
+    working_or_carried = members.count(entry => entry.place is :working_or_carried)
+    state.suite_totals = SuiteTotals {
+      inputs: members.size,
+      bytes: members.size,
+      working_or_carried,
+    }
   })
 }
 
@@ -333,7 +337,7 @@ test "the suite's totals add up" {
   rule = "the suite's totals add up"
   expect broken_in_suite(state => state.suite_totals.inputs += 1) == rule
   expect broken_in_suite(state => state.suite_totals.bytes -= 1) == rule
-  expect broken_in_suite(state => state.suite_totals.chosen += 1) == rule
+  expect broken_in_suite(state => state.suite_totals.working_or_carried += 1) == rule
   entry = SuiteEntry { place: :just_pinned, size: 1, revision: 1 }
   expect broken_in_suite(state => state.suite.put("a", entry)) == rule
 }
@@ -345,7 +349,7 @@ test "an input is announced just when it joins or leaves the suite" {
   expect broken_in_suite(state => state.suite.remove("b")) == rule
   expect broken_in_suite(state => { state.suite_revision -= 1 }) == rule
 
-  (id, place) = each(("a", Place.left), ("b", Place.chosen), ("c", Place.just_pinned))
+  (id, place) = each(("a", Place.left), ("b", Place.working_or_carried), ("c", Place.just_pinned))
   expect broken_by_moving(id, place, 3) is none
   expect broken_by_moving(id, place, each(1, 2, 4)) == rule
 }

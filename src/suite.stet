@@ -16,9 +16,9 @@ fn show_counts(_: Reader, request: Request) -> SuiteView {
 }
 
 fn view(state: State) -> SuiteView {
-  SuiteTotals { inputs, bytes, chosen } = state.suite_totals
+  SuiteTotals { inputs, bytes, working_or_carried } = state.suite_totals
   working = if state.current_build is some(name) { state.working.count_under(name) } else { 0 }
-  SuiteView { build: state.current_build, inputs, bytes, carried: chosen - working }
+  SuiteView { build: state.current_build, inputs, bytes, carried: working_or_carried - working }
 }
 
 pub fn has(state: State, id: InputId) -> Bool {
@@ -33,7 +33,7 @@ pub fn update_place(edit state: State, id: InputId) {
   claim state.has_true_place(id) and state.keeps_suite_of(old state)
   claim state.suite.differs_only_at(old state.suite, id)
 
-  set_place(edit state, id, carries: state.suite.get(id)?.place == :chosen)
+  set_place(edit state, id, carries: state.suite.get(id)?.place == :working_or_carried)
 }
 
 // Gives a suite to data from a release that had none. That doesn't say what was in a working set
@@ -117,13 +117,21 @@ fn set_place(edit state: State, id: InputId, carries: Bool) {
   claim if (old state).has_complete_suite_feed() { state.has_complete_suite_feed() }
 
   input = state.inputs.get(id) else panic("only an input that's kept has a place")
-  is_chosen = if state.current_build is some(name) and state.measurements.has((name, id)) {
+  is_working_or_carried = if state.current_build is some(name)
+      and state.measurements.has((name, id)) {
     state.working.has((name, id))
   } else {
     carries
   }
 
-  place: Place = if is_chosen { :chosen } else if input.pin is none { :left } else { :just_pinned }
+  place: Place = if is_working_or_carried {
+    :working_or_carried
+  } else if input.pin is none {
+    :left
+  } else {
+    :just_pinned
+  }
+
   earlier = state.suite.get(id) else SuiteEntry { place: :left, size: 0, revision: 0 }
   if place == earlier.place { return }
 
@@ -143,5 +151,5 @@ fn add_to_totals(edit totals: SuiteTotals, entry: SuiteEntry, times: Int) {
   if entry.place is :left { return }
   totals.inputs += times
   totals.bytes += times * entry.size
-  if entry.place is :chosen { totals.chosen += times }
+  if entry.place is :working_or_carried { totals.working_or_carried += times }
 }

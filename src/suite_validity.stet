@@ -46,8 +46,8 @@ pub spec fn State.has_open_current_build(self) -> Bool {
 }
 
 pub spec fn State.has_true_place(self, id: InputId) -> Bool {
-  (not @is_measured(id) or @is_chosen(id) == @is_working(id))
-    and @is_in_suite(id) == (@is_chosen(id) or @is_pinned(id))
+  (not @is_measured(id) or @is_working_or_carried(id) == @is_working(id))
+    and @is_in_suite(id) == (@is_working_or_carried(id) or @is_pinned(id))
     and (not @is_in_suite(id) or @is_kept(id))
 }
 
@@ -77,11 +77,13 @@ pub spec fn State.is_in_suite(self, id: InputId) -> Bool {
   @suite.row(id) is some(entry) and entry.place is not :left
 }
 
-pub spec fn State.is_chosen(self, id: InputId) -> Bool {
-  @suite.row(id) is some(entry) and entry.place is :chosen
+pub spec fn State.is_working_or_carried(self, id: InputId) -> Bool {
+  @suite.row(id) is some(entry) and entry.place is :working_or_carried
 }
 
-pub spec fn State.is_carried(self, id: InputId) -> Bool { @is_chosen(id) and not @is_measured(id) }
+pub spec fn State.is_carried(self, id: InputId) -> Bool {
+  @is_working_or_carried(id) and not @is_measured(id)
+}
 
 pub spec fn State.is_pinned(self, id: InputId) -> Bool { @inputs.row(id)?.pin is not none }
 
