@@ -1,6 +1,6 @@
 // Chooses a small set of inputs that reaches every branch that a larger set does.
 
-pub const max_branch_count = 1_000_000
+const max_branch_count = 1_000_000
 
 // A build's branches are numbered from 0 to one less than its count.
 pub type BranchCount = Int where 1 <= it <= max_branch_count

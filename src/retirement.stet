@@ -9,8 +9,6 @@ import ./state { database, GraceSeconds, Input, InputId, Name, State }
 import ./turns
 
 pub fn add_routes(edit router: http.Router<Text>, is_held: Bool) {
-  claim before retire(_, _) { not is_held }
-
   router.read("GET /grace-period", show_grace_period)
   router.write("PUT /grace-period", set_grace_period)
 

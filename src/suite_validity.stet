@@ -85,8 +85,6 @@ pub spec fn State.is_carried(self, id: InputId) -> Bool {
   @is_working_or_carried(id) and not @is_measured(id)
 }
 
-pub spec fn State.is_pinned(self, id: InputId) -> Bool { @inputs.row(id)?.pin is not none }
-
 // This and `is_working` are about the current build.
 pub spec fn State.is_measured(self, id: InputId) -> Bool {
   @current_build is some(name) and @measurements.row((name, id)) is not none
@@ -126,8 +124,4 @@ pub spec fn State.keeps_suite_of(self, earlier: State) -> Bool {
   keeps_places
     and @announces_suite_from(earlier)
     and (not earlier.has_complete_suite_feed() or @has_complete_suite_feed())
-}
-
-pub spec fn State.has_pins_of(self, earlier: State) -> Bool {
-  every id: InputId { @is_pinned(id) == earlier.is_pinned(id) }
 }

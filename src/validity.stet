@@ -76,6 +76,8 @@ pub spec fn State.revision_of(self, id: InputId) -> Int { @changes.row(id)?.revi
 
 pub spec fn State.is_kept(self, id: InputId) -> Bool { @inputs.row(id) is not none }
 
+pub spec fn State.is_pinned(self, id: InputId) -> Bool { @inputs.row(id)?.pin is not none }
+
 pub spec fn State.size_of(self, id: InputId) -> Int { @contents.row(id)?.size else 0 }
 
 pub spec fn State.arrival_of(self, id: InputId) -> Int { @inputs.row(id)?.rank.arrival else 0 }
@@ -111,6 +113,10 @@ pub spec fn State.candidates_reach(self, name: Name, branch: Branch) -> Bool {
 // The same inputs are kept, with the same ranks.
 pub spec fn State.has_inputs_of(self, earlier: State) -> Bool {
   every id: InputId { @inputs.row(id)?.rank == earlier.inputs.row(id)?.rank }
+}
+
+pub spec fn State.has_pins_of(self, earlier: State) -> Bool {
+  every id: InputId { @is_pinned(id) == earlier.is_pinned(id) }
 }
 
 pub spec fn State.keeps_ranks_of(self, earlier: State) -> Bool {
@@ -204,11 +210,6 @@ pub spec fn State.has_builds_of(self, earlier: State) -> Bool {
   every name: Name {
     earlier.builds.row(name) is none or @has_same_build(earlier, name)
   }
-}
-
-pub proof fn same_build_stays_exact(before: State, after: State, name: Name) {
-  require before.has_exact_working_set(name), after.has_same_build(before, name)
-  claim after.has_exact_working_set(name)
 }
 
 pub proof fn closed_build_is_ignored(before: State, after: State, name: Name) {
