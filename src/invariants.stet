@@ -54,8 +54,6 @@ pub State is saved_state.Stored {
     check_reports(before, after, edit tx)
     check_ranks(before, after, edit tx)
     check_countdowns(before, after, edit tx)
-    check_pauses(before, after, edit tx)
-    check_resumption(before, after, edit tx)
     check_suite_revisions(before, after, edit tx)
     check_suite_totals(before, after, edit tx)
     check_quotas(before, after, edit tx)
@@ -172,12 +170,6 @@ fn check_builds(before: State, after: State, edit tx: Tx) {
     "a build is current from when it's added until another is",
     never_none and new_is_current,
   )
-}
-
-// Returns the older build that a change has made current, if any.
-fn gone_back_to(before: State, after: State) -> Name? {
-  name = try after.current_build
-  if before.current_build != name and before.builds.has(name) { name } else { none }
 }
 
 fn check_contents(before: State, after: State, edit tx: Tx) {
@@ -320,103 +312,6 @@ fn has_true_candidate(state: State, key: (Name, InputId)) -> Bool {
   candidate = state.candidates.get(key) else return true
   state.inputs.get(key.1)?.rank == candidate.rank
     and state.measurements.get(key)?.branches.size == candidate.branches_reached
-}
-
-fn check_countdowns(before: State, after: State, edit tx: Tx) {
-  State { current_build, inputs, working, .. } = after
-  resumed = gone_back_to(before, after)
-  full_grace = inputs.all_changes(before.inputs, (_, was, now) => {
-    countdown = now?.countdown else return true
-    earlier = was?.countdown
-    if countdown.build == earlier?.build and countdown.build != resumed {
-      return countdown.ends == earlier?.ends
-    }
-
-    countdown.build == current_build and countdown.ends == fair_end(before, earlier, tx.now)
-  })
-
-  tx.guard_rule("a countdown runs for just one grace period in all", full_grace)
-
-  only_unneeded = inputs.all_changes(before.inputs, (id, _, _) => has_fair_countdown(after, id))
-    and working.all_changes(before.working, ((_, id), _, _) => has_fair_countdown(after, id))
-  tx.guard_rule("an input that's pinned or in a working set has no countdown", only_unneeded)
-
-  // Otherwise an input could retire as soon as it was measured.
-  only_measured = inputs.all_changes(before.inputs, (id, was, now) => {
-    countdown = now?.countdown else return true
-    countdown.build == was?.countdown?.build or after.measurements.has((countdown.build, id))
-  })
-
-  tx.guard_rule("a countdown doesn't start until its input is measured", only_measured)
-}
-
-// A countdown that was running keeps its end, and one that resumes now is put off by as long as it
-// was paused. Any other starts afresh.
-fn fair_end(before: State, earlier: Countdown?, now: Moment) -> Moment {
-  if earlier is some(running) and running.build == before.current_build {
-    running.ends
-  } else if earlier is some(paused) and before.replaced_at.get(paused.build) is some(paused_at) {
-    max(paused.ends + (now - paused_at), now)
-  } else {
-    now + 1s * before.grace_seconds
-  }
-}
-
-// Together, these keep the time that an input has spent redundant from being lost or overstated.
-fn check_pauses(before: State, after: State, edit tx: Tx) {
-  State { current_build, replaced_at, inputs, working, .. } = after
-  none_dropped = inputs.all_changes(before.inputs, (id, was, now) => {
-    input = now else return true
-    was?.countdown is none
-      or input.countdown is not none
-      or input.pin is not none
-      or working.count_by(it => it.input, id) > 0
-  })
-
-  tx.guard_rule("only a pin or a working set cancels a countdown", none_dropped)
-
-  only_paused = inputs.all_changes(before.inputs, (_, _, now) => {
-    countdown = now?.countdown else return true
-    not countdown.is_parked or countdown.build != current_build
-  })
-
-  tx.guard_rule("a running countdown isn't parked", only_paused)
-
-  replaced = if current_build == before.current_build { none } else { before.current_build }
-  is_timed = replaced is not some(name) or replaced_at.get(name) == tx.now
-  resumed = gone_back_to(before, after)
-  others_stay = replaced_at.all_changes(before.replaced_at, (name, _, now) => {
-    name == replaced or (name == resumed and now is none)
-  })
-
-  tx.guard_rule("countdowns pause when their build is replaced", is_timed and others_stay)
-}
-
-// A countdown runs just by being on the current build, so going back can make one wrong without
-// touching its row. That's why this looks at every input.
-fn check_resumption(before: State, after: State, edit tx: Tx) {
-  name = gone_back_to(before, after) else return
-  all_resumed = after.inputs.all().keys().all(id => is_resumed(before, after, (name, id), tx.now))
-  tx.guard_rule(
-    "going back runs just the redundant inputs' countdowns, from where they were",
-    all_resumed,
-  )
-}
-
-fn is_resumed(before: State, after: State, key: (Name, InputId), now: Moment) -> Bool {
-  (build, id) = key
-  input = after.inputs.get(id) else return true
-  is_redundant = input.pin is none
-    and after.measurements.has(key)
-    and after.working.count_by(it => it.input, id) == 0
-  if not is_redundant { return input.countdown?.build != build }
-  input.countdown
-    == Countdown { build, ends: fair_end(before, before.inputs.get(id)?.countdown, now) }
-}
-
-fn has_fair_countdown(state: State, id: InputId) -> Bool {
-  input = state.inputs.get(id) else return true
-  input.countdown is none or (input.pin is none and state.working.count_by(it => it.input, id) == 0)
 }
 
 // A machine's cursor is at most `before.revision`, so it will be sent whatever has a later one.
