@@ -27,23 +27,23 @@ pub State is saved_state.Stored {
     State {
       keys: _,
       builds: _,
-      current_build,
+      current_build: _,
       replaced_at: _,
-      inputs,
+      inputs: _,
       contents: _,
       measurements: _,
       candidates: _,
-      working,
+      working: _,
       changes: _,
-      revision,
-      history,
-      histories,
+      revision: _,
+      history: _,
+      histories: _,
       grace_seconds: _,
       suite: _,
       suite_totals: _,
-      suite_revision,
-      suite_history,
-      suite_histories,
+      suite_revision: _,
+      suite_history: _,
+      suite_histories: _,
     } = after
 
     check_roles(before, after, edit tx)
@@ -54,60 +54,10 @@ pub State is saved_state.Stored {
     check_reports(before, after, edit tx)
     check_ranks(before, after, edit tx)
     check_countdowns(before, after, edit tx)
-    check_suite_revisions(before, after, edit tx)
-    check_suite_totals(before, after, edit tx)
+    check_retirements(before, after, edit tx)
+    check_changes(before, after, edit tx)
+    check_suite(before, after, edit tx)
     check_quotas(before, after, edit tx)
-
-    pinned_stay =
-      inputs.all_changes(before.inputs, (_, was, now) => now is not none or was?.pin is none)
-    kept_pinned = tx.keeps_rule("a pinned input stays", pinned_stay)
-    proved require kept_pinned
-
-    unmeasured_stay = inputs.all_changes(before.inputs, (id, _, now) => {
-      now is not none or (current_build is some(name) and before.measurements.has((name, id)))
-    })
-
-    kept_unmeasured =
-      tx.keeps_rule("an input stays until it's measured on the current build", unmeasured_stay)
-    proved require kept_unmeasured
-
-    working_stay = inputs.all_changes(before.inputs, (id, _, now) => {
-      now is not none or working.count_by(it => it.input, id) == 0
-    })
-
-    kept_working = tx.keeps_rule("an input in a working set stays", working_stay)
-    proved require kept_working
-
-    waits_out_grace = inputs.all_changes(before.inputs, (_, was, now) => {
-      if now is not none { return true }
-      countdown = was?.countdown else return false
-      countdown.build == current_build and countdown.ends <= tx.now
-    })
-
-    kept_grace = tx.keeps_rule("an input stays until its countdown ends", waits_out_grace)
-    proved require kept_grace
-
-    kept_announced =
-      tx.keeps_rule("each addition and retirement is announced", is_announced(before, after))
-    proved require kept_announced
-
-    only_adds =
-      histories.all_changes(before.histories, (name, was, _) => was is none and name == history)
-    kept_history = tx.keeps_rule(
-      "each revision has a history of its own, for good",
-      only_adds and histories.get(history) == revision,
-    )
-    proved require kept_history
-
-    suite_only_adds = suite_histories.all_changes(before.suite_histories, (name, was, _) => {
-      was is none and name == suite_history
-    })
-
-    kept_suite_history = tx.keeps_rule(
-      "each of the suite's revisions has a history of its own, for good",
-      suite_only_adds and suite_histories.get(suite_history) == suite_revision,
-    )
-    proved require kept_suite_history
 
     // Only the tests that break a rule on purpose skip the proof.
     if not tx.skips_proof {
@@ -312,57 +262,6 @@ fn has_true_candidate(state: State, key: (Name, InputId)) -> Bool {
   candidate = state.candidates.get(key) else return true
   state.inputs.get(key.1)?.rank == candidate.rank
     and state.measurements.get(key)?.branches.size == candidate.branches_reached
-}
-
-// A machine's cursor is at most `before.revision`, so it will be sent whatever has a later one.
-fn is_announced(before: State, after: State) -> Bool {
-  State { inputs, changes, revision, .. } = after
-  all_listed = inputs.all_changes(before.inputs, (id, was, now) => {
-    (was is none) == (now is none)
-      or (changes.get(id) is some(change) and change.revision > before.revision)
-  })
-
-  only_forward = revision >= before.revision
-    and changes.all_changes(before.changes, (_, _, now) => {
-      now is some(change) and before.revision < change.revision <= revision
-    })
-
-  all_listed and only_forward
-}
-
-fn check_suite_revisions(before: State, after: State, edit tx: Tx) {
-  State { suite, suite_revision, .. } = after
-  is_exact = suite.all_changes(before.suite, (_, was, now) => {
-    entry = now else return false
-    if was is some(earlier) and (earlier.place is :left) == (entry.place is :left) {
-      entry.revision == earlier.revision
-    } else {
-      before.suite_revision < entry.revision <= suite_revision
-    }
-  })
-
-  tx.guard_rule(
-    "an input is announced just when it joins or leaves the suite",
-    is_exact and suite_revision >= before.suite_revision,
-  )
-}
-
-fn check_suite_totals(before: State, after: State, edit tx: Tx) {
-  State { suite, suite_totals: now, .. } = after
-  was = before.suite_totals
-  inputs = suite.total_change(before.suite, entry => if entry.place is :left { 0 } else { 1 })
-  bytes =
-    suite.total_change(before.suite, entry => if entry.place is :left { 0 } else { entry.size })
-  working_or_carried = suite.total_change(
-    before.suite,
-    entry => if entry.place is :working_or_carried { 1 } else { 0 },
-  )
-  tx.guard_rule(
-    "the suite's totals add up",
-    inputs == now.inputs - was.inputs
-      and bytes == now.bytes - was.bytes
-      and working_or_carried == now.working_or_carried - was.working_or_carried,
-  )
 }
 
 const max_contributor_bytes = 1 << 30

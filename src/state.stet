@@ -1,6 +1,6 @@
 // The stored data. invariants.stet has the rules that every change to it has to follow.
 part invariants, suite_validity, validity
-part invariants/countdowns
+part invariants/changes, invariants/countdowns, invariants/retirements, invariants/suite
 
 import codec
 import error

@@ -126,35 +126,10 @@ fn count_down(edit state: State, id: InputId, build: Name, left: Duration) {
   })
 }
 
-// Returns the first rule that retiring "b" breaks, once its countdown has ended and `prepare` has
-// been applied.
-fn broken_by_retiring(prepare: fn(edit State)) -> Text? {
-  var before = sample()
-  count_down(edit before, "b", "v1", 0s)
-  prepare(edit before)
-  broken_from(before, maintainer_role, state => {
-    remove_input(edit state, "b")
-    state.measurements.remove(("v1", "b"))
-  })
-}
-
 fn remove_input(edit state: State, id: InputId) {
   state.record_change(id)
   state.inputs.remove(id)
   state.contents.remove(id)
-}
-
-test "only an input that's redundant, and has waited, may retire" {
-  expect broken_by_retiring(_ => {}) is none
-  expect broken_by_retiring(state => pin(edit state, "b")) == "a pinned input stays"
-  expect broken_by_retiring(state => state.measurements.remove(("v1", "b")))
-    == "an input stays until it's measured on the current build"
-  expect broken_by_retiring(state => state.working.put(("v0", "b"), Chosen {}))
-    == "an input in a working set stays"
-
-  too_soon = "an input stays until its countdown ends"
-  expect broken_by_retiring(state => count_down(edit state, "b", "v1", 1ms)) == too_soon
-  expect broken_by_retiring(state => count_down(edit state, "b", "v0", 0s)) == too_soon
 }
 
 test "only a maintainer closes a build, for good, and never the current one" {
@@ -170,101 +145,6 @@ test "only a maintainer closes a build, for good, and never the current one" {
   before.builds.put("v0", closed)
   expect broken_from(before, maintainer_role, state => state.builds.put("v0", build_with([])))
     == "a closed build stays closed"
-}
-
-test "each addition and retirement is announced" {
-  rule = "each addition and retirement is announced"
-  unannounced = broken_rule(state => {
-    state.inputs.put("c", Input { rank, contributor: "ann" })
-    state.contents.put("c", Frozen.of([1]))
-  })
-
-  expect unannounced == rule
-  expect broken_rule(state => state.changes.put("a", Change { revision: 1 })) == rule
-  expect broken_rule(state => { state.revision -= 1 }) == rule
-
-  var before = sample()
-  before.record_change("a")
-  expect broken_from(before, maintainer_role, state => state.changes.remove("a")) == rule
-}
-
-test "each revision has a history of its own, for good" {
-  rule = "each revision has a history of its own, for good"
-  var before = sample()
-  before.record_change("a")
-  before.history = "second"
-  for revision, history in ["first", "second"] { before.histories.put(history, revision) }
-
-  expect broken_from(before, maintainer_role, state => state.record_change("b")) is none
-  expect broken_from(before, maintainer_role, state => state.histories.remove("first")) == rule
-  expect broken_from(before, maintainer_role, state => state.histories.put("third", 0)) == rule
-  reused = broken_from(before, maintainer_role, state => {
-    state.record_change("b")
-    state.histories.put("second", 2)
-  })
-
-  expect reused == rule
-}
-
-// "a" has joined the suite, and "b" has left it.
-fn sample_with_suite() -> State {
-  var state = State { ..sample(), suite_revision: 2, suite_history: "second" }
-  state.suite.put("a", SuiteEntry { place: :working_or_carried, size: 1, revision: 1 })
-  state.suite.put("b", SuiteEntry { place: :left, size: 1, revision: 2 })
-  state.suite_totals = SuiteTotals { inputs: 1, bytes: 1, working_or_carried: 1 }
-  for i, history in ["first", "second"] { state.suite_histories.put(history, i + 1) }
-  state
-}
-
-fn broken_in_suite(make_edit: fn(edit State)) -> Text? {
-  broken_from(sample_with_suite(), maintainer_role, make_edit)
-}
-
-fn broken_by_moving(id: InputId, place: Place, revision: Int) -> Text? {
-  broken_in_suite(state => {
-    state.suite.put(id, SuiteEntry { place, size: 1, revision })
-    state.suite_revision = 3
-    members = state.suite.all().values().filter(entry => entry.place is not :left)
-    working_or_carried = members.count(entry => entry.place is :working_or_carried)
-    state.suite_totals = SuiteTotals {
-      inputs: members.size,
-      bytes: members.size,
-      working_or_carried,
-    }
-  })
-}
-
-test "the suite's totals add up" {
-  rule = "the suite's totals add up"
-  expect broken_in_suite(state => state.suite_totals.inputs += 1) == rule
-  expect broken_in_suite(state => state.suite_totals.bytes -= 1) == rule
-  expect broken_in_suite(state => state.suite_totals.working_or_carried += 1) == rule
-  entry = SuiteEntry { place: :just_pinned, size: 1, revision: 1 }
-  expect broken_in_suite(state => state.suite.put("a", entry)) == rule
-}
-
-test "an input is announced just when it joins or leaves the suite" {
-  rule = "an input is announced just when it joins or leaves the suite"
-  expect broken_by_moving("a", :just_pinned, 1) is none
-  expect broken_by_moving("a", :just_pinned, 3) == rule
-  expect broken_in_suite(state => state.suite.remove("b")) == rule
-  expect broken_in_suite(state => { state.suite_revision -= 1 }) == rule
-
-  (id, place) = each(("a", Place.left), ("b", Place.working_or_carried), ("c", Place.just_pinned))
-  expect broken_by_moving(id, place, 3) is none
-  expect broken_by_moving(id, place, each(1, 2, 4)) == rule
-}
-
-test "each of the suite's revisions has a history of its own, for good" {
-  rule = "each of the suite's revisions has a history of its own, for good"
-  expect broken_in_suite(state => state.suite_histories.remove("first")) == rule
-  expect broken_in_suite(state => state.suite_histories.put("third", 0)) == rule
-  reused = broken_in_suite(state => {
-    state.suite_revision = 3
-    state.suite_histories.put("second", 3)
-  })
-
-  expect reused == rule
 }
 
 test "a candidate has been measured on its build" {
