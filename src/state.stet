@@ -1,6 +1,8 @@
 // The stored data. invariants.stet has the rules that every change to it has to follow.
 part invariants, suite_validity, validity
-part invariants/changes, invariants/countdowns, invariants/retirements, invariants/suite
+part invariants/roles, invariants/builds, invariants/inputs, invariants/working_sets
+part invariants/candidates, invariants/measurements, invariants/countdowns
+part invariants/retirements, invariants/changes, invariants/suite, invariants/quotas
 
 import codec
 import error

@@ -1,3 +1,5 @@
+const week = 168h
+
 // The countdown of "b" was paused three hours ago, with this much left, and it's now measured
 // again.
 fn sample_with_pause(left: Duration) -> State {
