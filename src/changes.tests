@@ -1,121 +1,100 @@
-import server/scenarios { Reply, day, kill, start }
+import server/scenarios { day, kill, start }
 import ./helpers {
-  Backup, add_build, back_up, cursor_of, id, key_holder, maintainer, pass, pin, restore,
-  says_to_start_over, upload, with_server,
+  add_build, add_input, back_up, key_holder, pass, pin, restore, upload, with_build, with_server,
 }
+import ./machines { Feed }
 
 with scenarios
 
-fn tells(reply: Reply, added: [Str], retired: [Str]) -> Bool {
-  changes = json.decode<CorpusChanges>(reply.body)
-  changes.added == added.map(it => id(it)) and changes.retired == retired.map(it => id(it))
-}
+const feed = Feed.corpus
 
 test "a machine is sent only what has changed since its last visit" {
-  with_server(() => {
-    (_, ann, machine) = (add_build("v1"), key_holder("ann"), key_holder("ci", "reader"))
+  with_build(() => {
+    (ann, machine) = (key_holder("ann"), key_holder("ci", "reader"))
     empty = machine.get("/changes")
     expect empty.body.replace(empty.text_at("history"), "…")
       == `{"added":[],"retired":[],"next":0,"history":"…","has_more":false}`
     _ = (upload(ann, "v1", "long", [1]), upload(ann, "v1", "b", [2]))
-    first = machine.get("/changes")
-    expect tells(first, added: ["long", "b"], retired: [])
+    first = feed.read(machine.get("/changes"))
+    expect first.tells(added: ["long", "b"])
 
-    path = "/changes?since={first.int_at("next")}"
+    path = "/changes?since={first.next}"
     _ = (upload(ann, "v1", "b", [3]), pin("b"))
-    expect tells(machine.get(path), added: [], retired: [])
+    expect feed.read(machine.get(path)).tells()
 
     _ = upload(ann, "v1", "a", [1])
     pass(day * 7)
-    expect tells(machine.get(path), added: ["a"], retired: ["long"])
+    expect feed.read(machine.get(path)).tells(added: ["a"], gone: ["long"])
 
     _ = upload(ann, "v1", "long", [4])
-    expect tells(machine.get(path), added: ["a", "long"], retired: [])
+    expect feed.read(machine.get(path)).tells(added: ["a", "long"])
   })
 }
 
 test "an input that retires between two pages is on a later one" {
-  with_server(() => {
-    (_, ann) = (add_build("v1"), key_holder("ann"))
-    _ = (upload(ann, "v1", "long", [1]), upload(ann, "v1", "a", [1]))
-    first = ann.get("/changes?limit=1")
-    expect tells(first, added: ["long"], retired: []) and first.json_at("has_more") == "true"
+  with_build(() => {
+    for content in ["long", "a"] { add_input(content, [1]) }
+    first = feed.page("limit=1")
+    expect first.tells(added: ["long"], has_more: true)
 
     pass(day * 7)
-    rest = ann.get("/changes?limit=2&since={first.int_at("next")}")
-    expect tells(rest, added: ["a"], retired: ["long"]) and rest.json_at("has_more") == "false"
+    expect feed.page("limit=2&since={first.next}").tells(added: ["a"], gone: ["long"])
   })
 }
 
 test "a cursor that this corpus never gave is refused" {
   with_server(() => {
-    machine = key_holder("ci", "reader")
-    expect machine.get("/changes?since=1").status() == 409
-    expect machine.get("/changes?since=-1").status() == 400
+    expect feed.says_to_start_over("since=1")
+    expect feed.ask("since=-1").status() == 400
   })
 }
 
 // The list of changes has nothing on an input that was lost in a restore, so it's never retired.
-test "a machine that's ahead of the server is told to empty its copy" {
-  with_server(() => {
-    refusal = key_holder("ci", "reader").get("/changes?since=1")
-    expect refusal.text_at("message").contains("empty your copy")
-  })
-}
-
-fn ask(query: Str = "") -> Reply { maintainer().get("/changes?{query}") }
-
-// Uploads each with a branch for its first letter.
-fn add(contents: [Str]) {
-  for content in contents {
-    expect upload(maintainer(), "v1", content, [Int(content[0] - 'a')]).status() == 201
-  }
-}
-
 test "after a restore, a machine that has seen a lost change is told to start over" {
-  with_server(() => {
-    _ = add_build("v1")
-    add(["a"])
-    (earlier, backup) = (cursor_of(ask()), back_up())
-    add(["b"])
-    lost = cursor_of(ask())
+  with_build(() => {
+    add_input("a", [1])
+    (earlier, backup) = (feed.page().cursor(), back_up())
+    add_input("b", [2])
+    lost = feed.page().cursor()
 
     restore(backup)
-    expect says_to_start_over(ask(lost))
-    for content in ["c", "d"] {
-      add([content])
-      expect says_to_start_over(ask(lost))
+    expect feed.says_to_start_over(lost)
+    for (content, branch) in [("c", 3), ("d", 4)] {
+      add_input(content, [branch])
+      expect feed.says_to_start_over(lost)
     }
 
-    expect tells(ask(earlier), added: ["c", "d"], retired: [])
-    everything = ask(lost.replace("since=2", "since=0"))
-    expect tells(everything, added: ["a", "c", "d"], retired: [])
+    expect feed.page(earlier).tells(added: ["c", "d"])
+    everything = feed.page(lost.replace("since=2", "since=0"))
+    expect everything.tells(added: ["a", "c", "d"])
 
-    latest = cursor_of(everything)
+    latest = everything.cursor()
     kill()
     start([])
-    expect tells(ask(latest), added: [], retired: [])
+    expect feed.page(latest).tells()
 
     restore(backup)
-    add(["e", "f"])
-    expect says_to_start_over(ask(latest))
-    expect tells(ask(earlier), added: ["e", "f"], retired: [])
+    add_input("e", [5])
+    add_input("f", [6])
+    expect feed.says_to_start_over(latest)
+    expect feed.page(earlier).tells(added: ["e", "f"])
   })
 }
 
 // The page has no lost change in it, but it passed over "aa" because of one.
 test "a machine that skipped an input whose retirement was lost is told to start over" {
-  with_server(() => {
-    _ = add_build("v1")
-    add(["aa", "a", "b"])
+  with_build(() => {
+    add_input("aa", [1])
+    add_input("a", [1])
+    add_input("b", [2])
     backup = back_up()
     pass(day * 7)
-    first = ask("limit=1")
-    expect tells(first, added: ["a"], retired: [])
+    first = feed.page("limit=1")
+    expect first.tells(added: ["a"], has_more: true)
 
     scenarios.move_clock(-day * 7)
     restore(backup)
-    expect says_to_start_over(ask(cursor_of(first)))
+    expect feed.says_to_start_over(first.cursor())
   })
 }
 
@@ -123,27 +102,27 @@ test "a history that this corpus doesn't know is refused, unless the machine sta
   with_server(() => {
     empty = back_up()
     _ = add_build("v1")
-    add(["a"])
-    foreign = cursor_of(ask()).trim_prefix("since=1&history=")
+    add_input("a", [1])
+    foreign = feed.page().history
 
     restore(empty)
     _ = add_build("v1")
-    add(["a", "b"])
+    add_input("a", [1])
+    add_input("b", [2])
     for history in ["nonsense", foreign, "", "x".repeat(10_000)] {
-      expect says_to_start_over(ask("since=1&history={history}"))
-      expect tells(ask("since=0&history={history}"), added: ["a", "b"], retired: [])
+      expect feed.says_to_start_over("since=1&history={history}")
+      expect feed.page("since=0&history={history}").tells(added: ["a", "b"])
     }
 
-    expect tells(ask("since=1"), added: ["b"], retired: [])
+    expect feed.page("since=1").tells(added: ["b"])
   })
 }
 
 test "a history doesn't vouch for a later cursor than its own" {
-  with_server(() => {
-    _ = add_build("v1")
-    add(["a"])
-    history = ask().text_at("history")
-    add(["b"])
-    expect says_to_start_over(ask("since=2&history={history}"))
+  with_build(() => {
+    add_input("a", [1])
+    history = feed.page().history
+    add_input("b", [2])
+    expect feed.says_to_start_over("since=2&history={history}")
   })
 }
