@@ -81,42 +81,6 @@ pub fn unpin(content: Str) -> Reply { maintainer().delete("/pins/{id(content)}")
 pub fn show(content: Str) -> Reply { maintainer().get("/inputs/{id(content)}") }
 pub fn standing_of(content: Str) -> Text { show(content).text_at("standing") }
 
-// Returns what a machine that has had this page sends with its next request.
-pub fn cursor_of(page: Reply) -> Text {
-  "since={page.int_at("next")}&history={page.text_at("history")}"
-}
-
-pub fn says_to_start_over(reply: Reply) -> Bool {
-  reply.status() == 409 and reply.text_at("message").contains("empty your copy and start from 0")
-}
-
-// A test machine that follows the suite. It holds each input's content by its id.
-pub data Follower { files: Map<Text, List<u8>> = Map(), cursor: Text = "since=0" }
-
-pub fn Follower.ask(self, limit: Int = 1000) -> Reply {
-  maintainer().get("/suite/changes?{@cursor}&limit={limit}")
-}
-
-// Returns whether there's more.
-pub fn Follower.apply(edit self, reply: Reply) -> Bool {
-  page = json.parse(reply.body)
-  for added in page.at("added").items() {
-    @files[added.at("id").text()] = added.at("content").decode<List<u8>>()
-  }
-
-  for removed in page.at("removed").items() { _ = @files.swap_remove(removed.text()) }
-  @cursor = cursor_of(reply)
-  page.at("has_more").bool()
-}
-
-pub fn Follower.catch_up(edit self) {
-  while @apply(@ask(limit: 2)) {}
-}
-
-pub fn Follower.holds_just(self, contents: [Text]) -> Bool {
-  @files == Map.of(contents, content => (id(content), copy content.bytes))
-}
-
 // Moves the date on, and gives the work that has come due a few seconds to be done.
 pub fn pass(time: Duration) {
   move_clock(time)

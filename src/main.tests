@@ -4,9 +4,10 @@ import server/access_test { Customer }
 import server/request_search
 import server/scenarios { TestClient, day, move_clock, wait }
 import ./helpers {
-  Follower, add_build, current_build, id, key_holder, lists, maintainer, make_current, pass, pin,
-  reached, show, unpin, upload, with_server,
+  add_build, current_build, id, key_holder, lists, maintainer, make_current, pass, pin, reached,
+  show, unpin, upload, with_server,
 }
+import ./machines { Machine }
 
 with scenarios
 
@@ -39,22 +40,22 @@ test "a machine that follows the suite while others change it ends up with just 
       upload(ann, "v1", "unpinned", []),
       pin("unpinned"),
     )
-    followers = simulate(only: [], () => tasks.map_index(8, i => {
-      var follower = Follower {}
+    machines = simulate(only: [], () => tasks.map_index(8, i => {
+      var machine = Machine { feed: :suite }
       match i {
         0..=2 => _ = send(ann, i)
         3 => _ = pin("pinned")
         4 => _ = unpin("unpinned")
-        else => follower.catch_up()
+        else => machine.catch_up()
       }
 
-      follower
+      machine
     }))
 
-    for earlier in followers {
-      var follower = copy earlier
-      follower.catch_up()
-      expect follower.holds_just(["a", "bb", "ccc", "pinned"])
+    for earlier in machines {
+      var machine = copy earlier
+      machine.catch_up()
+      expect machine.holds_just(["a", "bb", "ccc", "pinned"])
     }
   })
 }
@@ -113,8 +114,8 @@ test "whatever fails, an acknowledged upload is kept, and a retry finishes the j
   with_server(() => {
     (_, ann) = (add_build("v1"), key_holder("ann"))
     replies = simulate(() => tasks.map_index(4, i => send(ann, i)))
-    var follower = Follower {}
-    follower.catch_up()
+    var machine = Machine { feed: :suite }
+    machine.catch_up()
     for i, reply in replies {
       if reply.end is :status(201) {
         expect ann.get("/inputs/{id(files[i])}/content").body == files[i]
@@ -125,8 +126,8 @@ test "whatever fails, an acknowledged upload is kept, and a retry finishes the j
     for i in 0..4 { expect send(ann, i).status() is 200 | 201 }
     expect lists("/builds/v1/working-set", ["a", "bb", "ccc"])
     expect ann.get("/changes").int_at("added.size") == 4
-    follower.catch_up()
-    expect follower.holds_just(["a", "bb", "ccc"])
+    machine.catch_up()
+    expect machine.holds_just(["a", "bb", "ccc"])
   })
 }
 

@@ -5,9 +5,10 @@ import json { Json }
 import random
 import server/scenarios { day, kill, start }
 import ./helpers {
-  Follower, add_build, id, lists, maintainer, make_current, pass, pin, reached, show, unpin, upload,
-  with_server,
+  add_build, id, lists, maintainer, make_current, pass, pin, reached, report, set_grace, show,
+  unpin, upload, with_server,
 }
+import ./machines { Machine }
 
 // Few files, builds and branches, so that steps often meet.
 type FileNumber = Int where 0 <= it < 5
@@ -123,8 +124,7 @@ fn Model.report(edit self, content: Str, build: Int, bits: Int) {
 
 // Reports on the current build by the input's id, without its content.
 fn Model.measure(edit self, content: Str, bits: Int) {
-  body = json.object().put("branches", branches_in(bits)).finish()
-  reply = maintainer().post("/builds/v{@current}/inputs/{id(content)}/branches", body)
+  reply = report(maintainer(), "v{@current}", content, branches_in(bits))
   is_kept = @kept.any(file => file.content == content)
   expect reply.status() == if is_kept { 200 } else { 404 }
   if is_kept { @record(content, @current, branches_in(bits)) }
@@ -191,8 +191,7 @@ fn Model.older_build(self, back: BuildsBack) -> Int {
 
 fn Model.set_grace(edit self, days: GraceDays) {
   @grace_days = days
-  body = json.object().put("seconds", grace_period(days).seconds()).finish()
-  expect maintainer().put("/grace-period", body).status() == 200
+  expect set_grace(grace_period(days)).status() == 200
 }
 
 // Call this after each step, with the time that it began.
@@ -319,34 +318,29 @@ fn Model.compare_counts(self) {
   expect listed == expected.sorted_by(counts => counts.name)
 }
 
-data Machine { ids: Set<Text> = Set(), cursor: Int = 0 }
-
-// Returns whether there's more.
-fn Machine.fetch_a_page(edit self) -> Bool {
-  page = json.parse(maintainer().get("/changes?since={@cursor}&limit=2").body)
-  for each in page.at("added").items() { @ids.add(each.text()) }
-  for each in page.at("retired").items() { _ = @ids.swap_remove(each.text()) }
-  @cursor = page.at("next").int()
-  page.at("has_more").bool()
+// A machine on the corpus's list may leave its history out. Returns whether there's more.
+fn visit_without_history(edit machine: Machine) -> Bool {
+  machine.history = none
+  machine.visit(limit: 2).has_more
 }
 
-// The follower was up to date before this step, so it's sent just what the step has changed.
-fn Model.compare_visit(self, edit follower: Follower) {
-  (earlier, reply) = (Set.of(follower.files.keys()), follower.ask())
-  expect not follower.apply(reply) and @is_held_by(follower)
-  now = Set.of(follower.files.keys())
-  expect reply.int_at("added.size") == now.difference(earlier).size
-  expect reply.int_at("removed.size") == earlier.difference(now).size
+// The machine was up to date before this step, so it's sent just what the step has changed.
+fn Model.compare_visit(self, edit machine: Machine) {
+  earlier = copy machine.ids
+  page = machine.visit()
+  expect not page.has_more and @is_held_by(machine)
+  expect page.added.size == machine.ids.difference(earlier).size
+  expect page.gone.size == earlier.difference(machine.ids).size
 }
 
-fn Model.is_held_by(self, follower: Follower) -> Bool {
-  follower.holds_just(@suite().map(file => file.content))
+fn Model.is_held_by(self, machine: Machine) -> Bool {
+  machine.holds_just(@suite().map(file => file.content))
 }
 
 fn play(steps: [Step]) {
   with_server(() => {
-    var model = Model { current: -1, newest: -1 }, machine = Machine {}
-    var eager = Follower {}, slow = Follower {}
+    var model = Model { current: -1, newest: -1 }, mirror = Machine { feed: :corpus }
+    var eager = Machine { feed: :suite }, slow = Machine { feed: :suite }
     model.add_build()
     model.set_grace(2)
     for step in steps {
@@ -369,8 +363,8 @@ fn play(steps: [Step]) {
         :set_grace(days) => model.set_grace(days)
         :pass_a_day => model.pass_days(1)
         :fetch_a_page => {
-          _ = machine.fetch_a_page()
-          expect slow.apply(slow.ask(limit: 2)) or model.is_held_by(slow)
+          _ = visit_without_history(edit mirror)
+          expect slow.visit(limit: 2).has_more or model.is_held_by(slow)
         }
         :crash => {
           kill()
@@ -389,8 +383,8 @@ fn play(steps: [Step]) {
     if model.is_held { model.restart(is_held: false) }
     model.pass_days(3)
     model.compare()
-    while machine.fetch_a_page() {}
-    expect machine.ids == Set.of(model.kept.map(file => id(file.content)))
+    while visit_without_history(edit mirror) {}
+    expect mirror.holds_just(model.kept.map(file => file.content))
     slow.catch_up()
     expect model.is_held_by(slow)
   })

@@ -3,9 +3,10 @@ import server/scenarios { anonymous, kill, start }
 import server/store
 import ./corpus
 import ./helpers {
-  add_build, cursor_of, key_holder, maintainer, make_current, pass, pin, reached, report, show,
-  standing_of, unpin, upload, with_server,
+  add_build, key_holder, maintainer, make_current, pass, pin, reached, report, show, standing_of,
+  unpin, upload, with_server,
 }
+import ./machines { Feed }
 import ./state { Build, Pin }
 
 with scenarios
@@ -75,11 +76,10 @@ test "going back from a build that has no reports lists nothing, and leaves noth
   with_server(() => {
     (_, ann) = (add_build("v1"), key_holder("ann"))
     _ = (upload(ann, "v1", "a", [1]), upload(ann, "v1", "bb", [2]))
-    cursor = cursor_of(ann.get("/suite/changes"))
+    cursor = Feed.suite.page().cursor()
     _ = (add_build("v2"), make_current("v1"))
     expect has_counts("v1", inputs: 2, bytes: 3, carried: 0)
-    page = ann.get("/suite/changes?{cursor}")
-    expect page.json_at("added") == "[]" and page.json_at("removed") == "[]"
+    expect Feed.suite.page(cursor).tells()
   })
 }
 
