@@ -395,87 +395,70 @@ test "the server agrees with a plain model" (steps: List<Step>) with scenarios {
   play(steps)
 }
 
+// The kinds of long run:
+// - `plain` has a little of most things.
+// - With `new_builds`, every file reaches little, so most countdowns span several builds.
+// - With `going_back`, a few builds take turns, so a countdown often resumes on its own build.
+// - With `holds`, inputs are often past their time when something else happens.
+type Mix = plain | new_builds | going_back | holds
+
+// How often each kind of run takes each kind of step.
+table Kind        | plain: Size | new_builds: Size | going_back: Size | holds: Size {
+  report          | 7           | 9                | 7                | 7
+  report_on_older | 1           | 2                | 3                | 3
+  pin             | 1           | 1                | 1                | 1
+  unpin           | 2           | 2                | 2                | 2
+  add_build       | 1           | 3                | 2                | 1
+  make_current    | 0           | 0                | 7                | 5
+  close_build     | 2           | 2                | 1                | 1
+  pass_a_day      | 3           | 3                | 4                | 7
+  fetch_a_page    | 2           | 0                | 1                | 0
+  measure         | 2           | 0                | 0                | 0
+  set_grace       | 1           | 1                | 1                | 0
+  restart         | 0           | 0                | 0                | 4
+  crash           | 1           | 1                | 1                | 1
+}
+
+fn Mix.weight_of(self, kind: Kind) -> Size {
+  match self {
+    :plain => kind.plain
+    :new_builds => kind.new_builds
+    :going_back => kind.going_back
+    :holds => kind.holds
+  }
+}
+
+fn Mix.draw_step(self, edit rng: random.Rng) -> Step {
+  (file, back) = (rng.below(5), rng.below(2))
+  bits = match self {
+    :plain => rng.below(16) & rng.below(16)
+    :new_builds => rng.below(2)
+    :going_back | :holds => rng.below(4) & rng.below(4)
+  }
+
+  kinds = Kind.all.flat_map(kind => List.filled(@weight_of(kind), kind))
+  match kinds[rng.below(kinds.size)] {
+    :report => :report(file, bits)
+    :report_on_older =>
+      :report_on_older(file, back, if self is :new_builds { rng.below(4) } else { bits })
+    :pin => :pin(file)
+    :unpin => :unpin(file)
+    :add_build => :add_build
+    :make_current => :make_current(rng.below(3))
+    :close_build => :close_build(back)
+    :pass_a_day => :pass_a_day
+    :fetch_a_page => :fetch_a_page
+    :measure => :measure(file, bits)
+    :set_grace => :set_grace(1 + rng.below(3))
+    :restart => :restart(is_held: rng.below(4) > 0)
+    :crash => :crash
+  }
+}
+
 // Generated lists are short, and an input needs many steps to retire and come back.
 test "the server agrees with the model on long runs" with scenarios {
   set_time_limit(5m)
+  mix = each(Mix.all)
   var rng = random.new(each(0..6))
-  play(List.filled_by(120, _ => {
-    (file, back, bits) = (rng.below(5), rng.below(2), rng.below(16) & rng.below(16))
-    match rng.below(23) {
-      0..=6 => Step.report(file, bits)
-      7 => :report_on_older(file, back, bits)
-      8 => :pin(file)
-      9..=10 => :unpin(file)
-      11 => :add_build
-      12..=13 => :close_build(back)
-      14..=16 => :pass_a_day
-      17..=18 => :fetch_a_page
-      19..=20 => :measure(file, bits)
-      21 => :set_grace(1 + rng.below(3))
-      else => :crash
-    }
-  }))
-}
-
-// Here every file reaches little, and builds come often, so most countdowns span several of them.
-test "the server agrees with the model when builds are frequent" with scenarios {
-  set_time_limit(5m)
-  var rng = random.new(each(0..6))
-  play(List.filled_by(120, _ => {
-    (file, back, bits) = (rng.below(5), rng.below(2), rng.below(2))
-    match rng.below(24) {
-      0..=8 => Step.report(file, bits)
-      9..=10 => :report_on_older(file, back, rng.below(4))
-      11 => :pin(file)
-      12..=13 => :unpin(file)
-      14..=16 => :add_build
-      17..=18 => :close_build(back)
-      19..=21 => :pass_a_day
-      22 => :set_grace(1 + rng.below(3))
-      else => :crash
-    }
-  }))
-}
-
-// Here a few builds take turns at being current, so a countdown often resumes on its own build.
-test "the server agrees with the model when maintainers often go back" with scenarios {
-  set_time_limit(5m)
-  var rng = random.new(each(0..6))
-  play(List.filled_by(120, _ => {
-    (file, back, bits) = (rng.below(5), rng.below(2), rng.below(4) & rng.below(4))
-    match rng.below(30) {
-      0..=6 => Step.report(file, bits)
-      7..=9 => :report_on_older(file, back, bits)
-      10 => :pin(file)
-      11..=12 => :unpin(file)
-      13..=14 => :add_build
-      15..=21 => :make_current(rng.below(3))
-      22 => :close_build(back)
-      23..=26 => :pass_a_day
-      27 => :fetch_a_page
-      28 => :set_grace(1 + rng.below(3))
-      else => :crash
-    }
-  }))
-}
-
-// Here retirement is mostly held, so inputs are often past their time when something else happens.
-test "the server agrees with the model when retirement is often held" with scenarios {
-  set_time_limit(5m)
-  var rng = random.new(each(0..6))
-  play(List.filled_by(120, _ => {
-    (file, back, bits) = (rng.below(5), rng.below(2), rng.below(4) & rng.below(4))
-    match rng.below(32) {
-      0..=6 => Step.report(file, bits)
-      7..=9 => :report_on_older(file, back, bits)
-      10 => :pin(file)
-      11..=12 => :unpin(file)
-      13 => :add_build
-      14..=18 => :make_current(rng.below(3))
-      19 => :close_build(back)
-      20..=26 => :pass_a_day
-      27..=30 => :restart(is_held: rng.below(4) > 0)
-      else => :crash
-    }
-  }))
+  play(List.filled_by(120, _ => mix.draw_step(edit rng)))
 }
