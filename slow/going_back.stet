@@ -5,7 +5,8 @@ import json { Json }
 import tasks
 import web
 import /test/support/built_server {
-  Counts, add_build, holder_of, maintainer, make_current, retirement_of, start, stop, upload,
+  Build, add_build, current_build, holder_of, maintainer, make_current, retirement_of, start, stop,
+  upload,
 }
 
 const input_count = 500_000
@@ -37,7 +38,8 @@ fn check() {
   asked = Clock.now()
   counts = make_current(api, build)
   Console.print("going back took {Clock.now() - asked}")
-  if counts != (Counts { name: build, working_inputs: 1, unmeasured_inputs: 0 }) {
+  if counts
+      != (Build { name: build, branches_reached: 1, working_inputs: 1, unmeasured_inputs: 0 }) {
     panic("going back gave the wrong counts")
   }
 
@@ -50,7 +52,7 @@ fn check() {
   stop(server)
   restarted = start()
   if ends_of(api, ids) != later { panic("a restart moved a countdown") }
-  if api.get_json<Counts>("/current-build") != counts { panic("a restart undid going back") }
+  if current_build(api) != counts { panic("a restart undid going back") }
   stop(restarted)
 }
 

@@ -7,9 +7,10 @@ import tasks
 import web
 import server/rules
 import server/saved_state
-import /src/state { Build, Candidate, Chosen, Countdown, Measurement, id_of }
+import /src/state { Candidate, Chosen, Countdown, Measurement, id_of }
 import ./support/built_server {
-  Counts, Input, upload, add_build, maintainer, make_current, retirement_of, start, stop,
+  Build, Input, add_build, current_build, maintainer, make_current, put, retirement_of, set_grace,
+  start, stop, upload,
 }
 import ./support/seeds { Seed }
 
@@ -22,7 +23,7 @@ fn save_seed(count: Int, first_end: Moment) {
   database = saved_state.Database<Seed>.new()
   with saved_state.Store = database.open() {
     database.change(rules.no_caller(), (seed, _) => {
-      seed.builds.insert(build, Build { branch_count: 1000, reached: measurement.branches })
+      seed.builds.insert(build, state.Build { branch_count: 1000, reached: measurement.branches })
       seed.current_build = build
       (id, rank) = seed.add_input("a", contributor)
       seed.measurements.insert((build, id), measurement)
@@ -54,10 +55,10 @@ fn moves(api: web.Client, count: Int, first_end: Moment) -> List<Duration?> {
 }
 
 // A pin arrives and a retirement comes due while the change runs. Both have to happen too.
-fn go_back_while_busy(api: web.Client) -> Counts {
-  _ = api.request("/grace-period", web.Request { method: "PUT", body: :json(`{"seconds":3}`) })
+fn go_back_while_busy(api: web.Client) -> Build {
+  set_grace(api, 3s)
   for name in ["v2", build] { _ = upload(api, "due", [], name) }
-  pin = web.Request { method: "PUT", body: :json(`{"reason":"a crash"}`), timeout: 10m }
+  pin = put(`{"reason":"a crash"}`)
   (counts, _) = tasks.all(
     () => make_current(api, build),
     () => {
@@ -101,7 +102,7 @@ fn main() {
   )
 
   server = start()
-  is_back = api.get_json<Counts>("/current-build").name == build
+  is_back = current_build(api).name == build
   if moves(api, count, first_end).any(move => (move is not none) != is_back) {
     panic("going back was left half done")
   }
@@ -110,7 +111,8 @@ fn main() {
   counts = go_back_while_busy(api)
   answered = Clock.now()
   Console.print("going back took {answered - asked}")
-  if counts != (Counts { name: build, working_inputs: 1, unmeasured_inputs: 0 }) {
+  if counts
+      != (Build { name: build, branches_reached: 1, working_inputs: 1, unmeasured_inputs: 0 }) {
     panic("going back gave the wrong counts")
   }
 

@@ -1,10 +1,10 @@
 // Checks that the built server sends the fullest page of the suite to several machines at once.
 import tasks
-import ./support/built_server { maintainer, start, stop, suite_page, upload }
+import ./support/built_server { add_build, maintainer, start, stop, suite_page, upload }
 
 fn main() {
   (server, api) = (start(), maintainer())
-  _ = api.post("/builds", :json(`{"name":"v1","branch_count":9}`))
+  add_build(api, "v1", 9)
   files = List.filled_by(9, i => List.filled_by(1 << 20, at => u8((at + i) % 251)))
   for i, file in files { _ = upload(api, file, [i]) }
 

@@ -6,10 +6,11 @@ import io
 import json { Json }
 import web
 import server/rules
-import server/saved_state { Tx }
-import /src/state { Candidate, Change, Chosen, InputId, Measurement, Name, Rank }
+import server/saved_state
+import /src/state { Candidate, Chosen, Measurement }
 import ./support/built_server {
-  Build, Suite, is_refused, maintainer, start, stop, suite_page, upload,
+  Build, CorpusChanges, Suite, add_build, current_build, is_refused, maintainer, make_current,
+  retirement_of, start, stop, suite_page, upload,
 }
 import ./support/seeds { Seed }
 
@@ -95,7 +96,6 @@ fn upload_in_time(api: web.Client, content: Str, branches: [Int], standing: Str)
 }
 
 data Members is Json { items: List<Text> }
-data Changes is Json { added: List<Text>, history: Text }
 
 fn check_uploads() {
   save_seed()
@@ -104,15 +104,15 @@ fn check_uploads() {
   // The seed has no histories and no suite, like the data of a release from before there were any.
   if api.get_json<Suite>("/suite").inputs != input_count - 1 { panic("older data has no suite") }
   since = input_count - 1
-  history = api.get_json<Changes>("/changes?since={since}").history
+  history = api.get_json<CorpusChanges>("/changes?since={since}").history
 
   upload_in_time(api, "input 0", branches_of(0), "working")
-  if api.get_json<Changes>("/changes?since={since}&history={history}").added
+  if api.get_json<CorpusChanges>("/changes?since={since}&history={history}").added
       != [state.id_of("input 0")] {
     panic("the first cursor on older data didn't work")
   }
 
-  if api.get_json<Build>("/current-build").working_inputs != input_count {
+  if current_build(api).working_inputs != input_count {
     panic("the working set isn't at its limit")
   }
 
@@ -132,10 +132,14 @@ fn check_uploads() {
     List.filled_by(branch_count, i => i * 7919 % branch_count),
     "working",
   )
-  if api.get_json<Build>("/current-build")
-      != (Build { branches_reached: branch_count, working_inputs: 1 }) {
-    panic("the working set is wrong")
+  expected = Build {
+    name: "v1",
+    branches_reached: branch_count,
+    working_inputs: 1,
+    unmeasured_inputs: 0,
   }
+
+  if current_build(api) != expected { panic("the working set is wrong") }
 
   if api.get_json<Suite>("/suite").inputs != 1 { panic("the suite is wrong") }
 
@@ -153,7 +157,7 @@ fn check_new_build() {
     panic("the suite wasn't sent in two pages")
   }
 
-  _ = api.post("/builds", :json(`{"name":"v2","branch_count":1000000}`))
+  add_build(api, "v2", branch_count)
   if api.get_json<Suite>("/suite") != (Suite { inputs: input_count, carried: input_count }) {
     panic("the working set wasn't carried")
   }
@@ -166,12 +170,9 @@ fn check_new_build() {
   stop(server)
 }
 
-data Retiring is Json { retires_at: Moment }
-
 fn make_current_in_time(api: web.Client, name: Str) {
   began = Clock.monotonic()
-  body = json.object().put("name", name).finish()
-  _ = api.request("/current-build", web.Request { method: "PUT", body: :json(body) })
+  _ = make_current(api, name)
   took = Clock.monotonic() - began
   Console.print("making {name} current took {took}")
   if took > time_allowed { panic("changing the current build took too long") }
@@ -187,11 +188,11 @@ fn check_going_back() {
     panic("the working set didn't join the suite")
   }
 
-  path: Url = "/inputs/{state.id_of("redundant 0")}"
-  running = api.get_json<Retiring>(path)
+  id = state.id_of("redundant 0")
+  ends = retirement_of(api, id) else panic("a countdown didn't start")
   make_current_in_time(api, "v2")
   if api.get_json<Suite>("/suite").inputs != 0 { panic("the working set didn't leave the suite") }
-  if api.get_json<Retiring>(path) != running { panic("a running countdown was moved") }
+  if retirement_of(api, id) != ends { panic("a running countdown was moved") }
 
   stop(server)
 }

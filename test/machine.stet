@@ -2,7 +2,7 @@
 import exec
 import io
 import web
-import ./support/built_server { add_build, maintainer, start, stop, upload }
+import ./support/built_server { add_build, maintainer, put, start, stop, upload }
 import ./support/machine { check_good_call, shell }
 import ./support/proxy { forward, reply, with_proxy }
 import ./support/visits { Visit }
@@ -91,8 +91,7 @@ fn check_full_server() {
   // These are pinned first, since a server that's quite full may refuse a pin.
   for _ in 0..11 {
     file = Random.bytes(1 << 20)
-    pin = web.Request { method: "PUT", body: :json(`{"reason":"a crash"}`) }
-    _ = api.request("/pins/{upload(api, file, [1]).id}", pin)
+    _ = api.request("/pins/{upload(api, file, [1]).id}", put(`{"reason":"a crash"}`))
     files.push(file)
   }
 

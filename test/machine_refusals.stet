@@ -2,7 +2,7 @@
 // input at a time, and gives up on one that won't. `shell` fails if a call takes a minute.
 import json
 import tasks
-import ./support/built_server { SuitePage }
+import ./support/built_server { SuiteChanges }
 import ./support/machine { check_good_call, holds_just, shell }
 import ./support/proxy { forward, reply, with_proxy }
 import ./support/visits { Visit, with_visits }
@@ -11,7 +11,7 @@ import ./support/visits { Visit, with_visits }
 fn with_room_for(room: Int, refusal: Int, request: Str) -> List<u8> {
   whole = forward(request)
   body = whole.cut_bytes("\r\n\r\n").1 else panic("a reply has headers")
-  page = json.try_decode<SuitePage>(body.utf8_lossy()) else return whole
+  page = json.try_decode<SuiteChanges>(body.utf8_lossy()) else return whole
   if page.added.size > room { reply(refusal, "") } else { whole }
 }
 

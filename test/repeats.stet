@@ -6,7 +6,7 @@ import io
 import json { Json }
 import server/saved_state
 import /src/state { database }
-import ./support/built_server { maintainer, start, stop, upload }
+import ./support/built_server { add_build, maintainer, start, stop, upload }
 
 data Report is Json { branches: List<Int> }
 
@@ -19,7 +19,7 @@ fn read_data() -> Map<Text, List<u8>> {
 
 fn main() {
   (server, api) = (start(), maintainer())
-  _ = api.post("/builds", :json(`{"name":"v1","branch_count":1000000}`))
+  add_build(api, "v1", 1_000_000)
   all = List.filled_by(1_000_000, i => i)
   id = upload(api, "a", all).id
   stop(server)

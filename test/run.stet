@@ -1,12 +1,11 @@
 // Checks the built server, for what a simulation can't show: real sockets and files, the largest
 // upload, and thousands of inputs.
 import exec
-import json { Json }
 import tasks
-import web
-import ./support/built_server { Build, is_refused, maintainer, start, stop, upload }
-
-data Changes is Json { added: List<Text>, retired: List<Text> }
+import ./support/built_server {
+  Build, CorpusChanges, add_build, current_build, is_refused, maintainer, set_grace, start, stop,
+  upload,
+}
 
 const branch_count = 1_000_000
 const small_inputs = 3000
@@ -14,15 +13,15 @@ const small_inputs = 3000
 fn main() {
   api = maintainer()
   var server = start()
-  _ = api.post("/builds", :json(`{"name":"v1","branch_count":1000000}`))
-  _ = api.request("/grace-period", web.Request { method: "PUT", body: :json(`{"seconds":1}`) })
+  add_build(api, "v1", branch_count)
+  set_grace(api, 1s)
 
   // Only the first hundred of these reach anything new.
   for i in 0..small_inputs {
     _ = upload(api, "input {i}", List.filled_by(200, at => at + i % 100))
   }
 
-  if api.get_json<Build>("/current-build").branches_reached != 299 { panic("a branch is lost") }
+  if current_build(api).branches_reached != 299 { panic("a branch is lost") }
 
   // This makes them all redundant.
   content = List.filled_by(1 << 20, i => u8(i % 251))
@@ -32,14 +31,18 @@ fn main() {
   _ = exec.stop(server, :kill, 0s)
   server = start()
   if api.get("/inputs/{largest.id}/content").body != content { panic("the input is lost") }
-  if api.get_json<Build>("/current-build")
-      != (Build { branches_reached: branch_count, working_inputs: 1 }) {
-    panic("the working set is wrong")
+  expected = Build {
+    name: "v1",
+    branches_reached: branch_count,
+    working_inputs: 1,
+    unmeasured_inputs: 0,
   }
+
+  if current_build(api) != expected { panic("the working set is wrong") }
 
   deadline = Clock.monotonic() + 2m
   loop {
-    changes = api.get_json<Changes>("/changes?limit=10000")
+    changes = api.get_json<CorpusChanges>("/changes?limit=10000")
     if changes.added == [largest.id] and changes.retired.size == small_inputs { break }
     if Clock.monotonic() > deadline { panic("the redundant inputs didn't retire") }
     _ = tasks.sleep(200ms)

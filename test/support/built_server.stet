@@ -6,12 +6,20 @@ import settings
 import web
 
 pub data Upload is Json { content: List<u8>, branches: List<Int> }
-pub data Input is Json { id: Text, standing: Text }
-pub data Build is Json { branches_reached: Int, working_inputs: Int }
+pub data Input is Json { id: Text, standing: Text, retires_at: Moment? }
 pub data Suite is Json { inputs: Int, carried: Int }
+
+pub data Build is Json {
+  name: Text,
+  branches_reached: Int,
+  working_inputs: Int,
+  unmeasured_inputs: Int,
+}
+
+pub data CorpusChanges is Json { added: List<Text>, retired: List<Text>, history: Text }
 pub data Added is Json { id: Text, content: List<u8> }
 
-pub data SuitePage is Json {
+pub data SuiteChanges is Json {
   added: List<Added>,
   removed: List<Text>,
   next: Int,
@@ -46,23 +54,29 @@ pub fn holder_of(bearer: Str) -> web.Client {
   web.Client { site: web.site(url), auth: web.bearer_from_secret(bearer, url) }
 }
 
-pub fn add_build(api: web.Client, name: Str) {
-  _ = api.post("/builds", :json(json.object().put("name", name).put("branch_count", 1000).finish()))
+pub fn add_build(api: web.Client, name: Str, branch_count: Int = 1000) {
+  body = json.object().put("name", name).put("branch_count", branch_count).finish()
+  _ = api.post("/builds", :json(body))
 }
 
-pub data Counts is Json { name: Text, working_inputs: Int, unmeasured_inputs: Int }
-
-pub fn make_current(api: web.Client, name: Str) -> Counts {
-  body = json.object().put("name", name).finish()
-  request = web.Request { method: "PUT", body: :json(body), timeout: 10m }
-  api.request("/current-build", request).parse_json<Counts>()
+// Going back may take minutes, and other writes wait for it.
+pub fn put(body: Str) -> web.Request {
+  web.Request { method: "PUT", body: :json(body), timeout: 10m }
 }
 
-data Retiring is Json { standing: Text, retires_at: Moment? }
+pub fn make_current(api: web.Client, name: Str) -> Build {
+  api.request("/current-build", put(json.object().put("name", name).finish())).parse_json<Build>()
+}
+
+pub fn current_build(api: web.Client) -> Build { api.get_json<Build>("/current-build") }
+
+pub fn set_grace(api: web.Client, period: Duration) {
+  _ = api.request("/grace-period", put(json.object().put("seconds", period.seconds()).finish()))
+}
 
 // Returns none unless the input is redundant.
 pub fn retirement_of(api: web.Client, id: Str) -> Moment? {
-  input = api.get_json<Retiring>("/inputs/{id}")
+  input = api.get_json<Input>("/inputs/{id}")
   if input.standing == "redundant" { input.retires_at } else { none }
 }
 
@@ -71,9 +85,9 @@ pub fn upload(api: web.Client, content: [u8], branches: [Int], build: Str = "v1"
 }
 
 // Returns the largest page of the suite's changes that follows this one, or else the first.
-pub fn suite_page(api: web.Client, after: SuitePage? = none) -> SuitePage {
+pub fn suite_page(api: web.Client, after: SuiteChanges? = none) -> SuiteChanges {
   (since, history) = (after?.next else 0, after?.history else "")
-  api.get_json<SuitePage>("/suite/changes?since={since}&history={history}&limit=10000")
+  api.get_json<SuiteChanges>("/suite/changes?since={since}&history={history}&limit=10000")
 }
 
 pub fn is_refused(api: web.Client, content: [u8], branches: [Int], status: Int) -> Bool {
