@@ -5,14 +5,12 @@ import exec
 import settings
 import tasks
 import web
-import server/rules
-import server/saved_state
 import /src/state { Candidate, Chosen, Countdown, Measurement, id_of }
 import ./support/built_server {
   Build, Input, add_build, current_build, maintainer, make_current, put, retirement_of, set_grace,
   start, stop, upload,
 }
-import ./support/seeds { Seed }
+import ./support/seeds
 
 const build = "b".repeat(100)
 const contributor = "holder:" + "k".repeat(100)
@@ -20,31 +18,25 @@ const contributor = "holder:" + "k".repeat(100)
 // Input i is redundant, and its countdown ends i seconds after `first_end`.
 fn save_seed(count: Int, first_end: Moment) {
   measurement = Measurement { branches: Frozen.of([1]), last_reporter: contributor }
-  database = saved_state.Database<Seed>.new()
-  with saved_state.Store = database.open() {
-    database.change(rules.no_caller(), (seed, _) => {
+  seeds.save(
+    seed => {
       seed.builds.insert(build, state.Build { branch_count: 1000, reached: measurement.branches })
       seed.current_build = build
       (id, rank) = seed.add_input("a", contributor)
       seed.measurements.insert((build, id), measurement)
       seed.candidates.insert((build, id), Candidate { rank, branches_reached: 1 })
       seed.working.insert((build, id), Chosen {})
-    })
-
-    for first in 0..count by 5000 {
-      database.change(rules.no_caller(), (seed, _) => {
-        for i in first..min(first + 5000, count) {
-          (id, _) = seed.add_input("input {i}", contributor)
-          seed.measurements.insert((build, id), measurement)
-          _ = seed.inputs.update(id, input => {
-            input.countdown = Countdown { build, ends: first_end + 1s * i }
-          })
-        }
+    },
+    count,
+    batch_size: 5000,
+    add: (seed, i) => {
+      (id, _) = seed.add_input("input {i}", contributor)
+      seed.measurements.insert((build, id), measurement)
+      _ = seed.inputs.update(id, input => {
+        input.countdown = Countdown { build, ends: first_end + 1s * i }
       })
-    }
-
-    database.close()
-  }
+    },
+  )
 }
 
 // Returns how far each of a thousand countdowns has moved, or none for one that isn't running.

@@ -5,8 +5,6 @@
 import io
 import json { Json }
 import web
-import server/rules
-import server/saved_state
 import /src/state { Candidate, Chosen, Measurement }
 import ./support/built_server {
   Build, CorpusChanges, Suite, add_build, current_build, is_refused, maintainer, make_current,
@@ -44,46 +42,33 @@ fn save_seed() {
   }
 
   reached = Frozen.of(List.filled_by(branch_count, i => u32(i)).filter(i => is_reached[i]))
-  numbers = List.filled_by(input_count - 1, i => i + 1)
-  database = saved_state.Database<Seed>.new()
-  with saved_state.Store = database.open() {
-    database.change(rules.no_caller(), (seed, _) => {
+  seeds.save(
+    seed => {
       seed.builds.insert("v1", state.Build { branch_count, reached })
       seed.current_build = "v1"
-    })
-
-    for batch in numbers.chunks(1000) {
-      database.change(rules.no_caller(), (seed, _) => {
-        for i in batch { add_member(edit seed, i) }
-      })
-    }
-
-    database.close()
-  }
+    },
+    count: input_count - 1,
+    batch_size: 1000,
+    add: (seed, i) => add_member(edit seed, i + 1),
+  )
 }
 
 // Adds v2, on which every input reaches nothing, and many more inputs that reach nothing on v1.
 fn save_second_build() {
   nothing = Measurement { branches: Frozen.of([]), last_reporter: "mia" }
-  database = saved_state.Database<Seed>.new()
-  with saved_state.Store = database.open() {
-    database.change(rules.no_caller(), (seed, _) => {
+  seeds.save(
+    seed => {
       seed.builds.insert("v2", state.Build { branch_count })
       seed.current_build = "v2"
       for id in seed.inputs.all().keys() { seed.measurements.insert(("v2", id), nothing) }
-    })
-
-    for first in 0..redundant_count by 5000 {
-      database.change(rules.no_caller(), (seed, _) => {
-        for i in first..first + 5000 {
-          (id, _) = seed.add_input("redundant {i}")
-          for build in ["v1", "v2"] { seed.measurements.insert((build, id), nothing) }
-        }
-      })
-    }
-
-    database.close()
-  }
+    },
+    count: redundant_count,
+    batch_size: 5000,
+    add: (seed, i) => {
+      (id, _) = seed.add_input("redundant {i}")
+      for build in ["v1", "v2"] { seed.measurements.insert((build, id), nothing) }
+    },
+  )
 }
 
 fn upload_in_time(api: web.Client, content: Str, branches: [Int], standing: Str) {

@@ -1,5 +1,5 @@
-// Checks the built server, for what a simulation can't show: real sockets and files, the largest
-// upload, and thousands of inputs.
+// Checks that the built server keeps the largest upload through a kill, and retires the thousands
+// of inputs that it replaces. Unlike a simulation, this has real sockets and files.
 import exec
 import tasks
 import ./support/built_server {
