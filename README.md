@@ -9,6 +9,7 @@ Contributors upload each input with the numbered branches that it reached on a b
     stet build
     export TOKEN=$(openssl rand -hex 16)
     MAINTAINER_TOKENS=mia:$TOKEN tmp/main &
+    curl -fs --retry 30 --retry-delay 1 --retry-connrefused 127.0.0.1:8080/healthz   # waits for it
 
 `MAINTAINER_TOKENS` is a list of name:token pairs, separated by commas. It listens on `HOST` and `PORT` (127.0.0.1:8080), answers to the names in `HOSTS`, and saves its data in the folder `DATA` (data/). It also holds all of that in memory. While it runs with `HOLD_RETIREMENT=1`, no input retires. That setting may also be 0 or unset, and with any other value, even an empty one, the server doesn't start.
 

@@ -4,22 +4,20 @@
 # an older build.
 set -euo pipefail
 readme=$(dirname "$0")/../README.md
-if ! type curl jq flock > /dev/null; then
-  echo "README.md's examples need curl, jq and flock" > "$SKIP_FILE"
+if ! type curl jq flock openssl > /dev/null; then
+  echo "README.md's examples need curl, jq, flock and openssl" > "$SKIP_FILE"
   exit 0
 fi
 
-export TOKEN=a-long-token-for-the-maintainer
+trap 'kill $(jobs -p) 2> /dev/null || true' EXIT
 
 start() {
   MAINTAINER_TOKENS=mia:$TOKEN "$PROGRAM" > /dev/null &
   server=$!
-  trap 'kill $server' EXIT
   curl -fs --retry 30 --retry-delay 1 --retry-connrefused "$URL/healthz" > /dev/null
 }
 
 stop() {
-  trap - EXIT
   kill $server
   wait $server
 }
@@ -41,10 +39,18 @@ add() {
   api /builds/v1/inputs --json @upload.json | jq -e .in_suite > /dev/null
 }
 
-start
-sed -n '/^    api() /,/^## /s/^    //p' "$readme" | sed "s/:8080/:$PORT/" > examples.sh
+# The first example builds and starts the server itself, and sets TOKEN. Here it gets the one that's
+# built already, which is made slow to start.
+stet() {
+  mkdir tmp
+  printf '#!/bin/sh\nsleep 2\nexec "$PROGRAM"\n' > tmp/main
+  chmod +x tmp/main
+}
+
+sed -n '/^    stet build$/,/^## /s/^    //p' "$readme" | sed "s/:8080/:$PORT/" > examples.sh
 sed -n '/^```bash$/,/^```$/{/^```/!p}' "$readme" >> examples.sh
 source examples.sh > /dev/null
+server=$!
 
 mkdir expected
 printf '[]' > expected/working
