@@ -1,17 +1,17 @@
 # Corpus keeper
 
-An HTTP service that collects a library's generated test inputs, and keeps a small working set that still reaches every code branch that has been reached so far.
+Random testing of a library produces thousands of small input files. This HTTP service collects them, and keeps a small set that still reaches every code branch that has been reached so far. Contributors upload the files, maintainers pin the ones that once exposed bugs, and test machines download only what has changed since their last visit.
 
-Contributors upload each input with the numbered branches that it reached on a build. For each build, the service goes from the longest input to the shortest, and leaves out of the working set each one that the rest can do without. An input is *redundant* if it isn't pinned, has been measured on the current build, and is in no open build's working set. Once it has been redundant for a whole grace period in all, it's *retired*, which deletes it. Test machines ask what has changed, and so mirror either all the inputs that are kept, or just the *suite*. That has the pinned inputs, the current build's working set, and the *carried* inputs, which were in a build's working set when it was replaced and haven't had a measurement on the current build at any time since.
+Start with the example below. The later sections cover [test machines](#following-the-suite), [the routes](#routes), [an operator's tasks](#settings), and [what's proved and what's only tested](#whats-proved-and-whats-tested).
 
-## Running it
+## Getting started
+
+This example needs curl and openssl. It starts the server, adds a build of the library, and uploads two files, each with the numbers of the branches that it reached.
 
     stet build
     export TOKEN=$(openssl rand -hex 16)
     MAINTAINER_TOKENS=mia:$TOKEN tmp/main &
     curl -fs --retry 30 --retry-delay 1 --retry-connrefused 127.0.0.1:8080/healthz   # waits for it
-
-`MAINTAINER_TOKENS` is a list of name:token pairs, separated by commas. It listens on `HOST` and `PORT` (127.0.0.1:8080), answers to the names in `HOSTS`, and saves its data in the folder `DATA` (data/). It also holds all of that in memory. While it runs with `HOLD_RETIREMENT=1`, no input retires. That setting may also be 0 or unset, and with any other value, even an empty one, the server doesn't start.
 
     api() { curl -s -H "Authorization: Bearer $TOKEN" "127.0.0.1:8080$@"; echo; }
 
@@ -27,9 +27,31 @@ Contributors upload each input with the numbered branches that it reached on a b
     api /inputs/$ID/content
     api /keys --json '{"name": "ann", "role": "contributor"}'   # the reply has Ann's token
 
+## Which inputs are kept
+
+A maintainer adds a *build* for each version of the library, and the one that was last added or gone back to is the *current* build. An input is *measured* on a build once someone has reported which branches it reached there. What's reached on one build never counts for another.
+
+Each build has a *working set*, which reaches all the branches that have been reported on it. To choose it, the service goes from the longest input to the shortest, and leaves out each one that the rest can do without.
+
+An input's `standing` says why it's kept. It's the first of these that applies:
+
+| Standing | Meaning |
+|-|-|
+| `pinned` | A maintainer has pinned it. |
+| `working` | It's in the current build's working set. |
+| `unmeasured` | It hasn't been measured on the current build. |
+| `needed_by_older_build` | It's in the working set of another build that hasn't been closed, even one that was added later. |
+| `redundant` | Nothing needs it. |
+
+A redundant input has a *countdown*, which starts with a whole grace period. That's 7 days, unless a maintainer changes it. When the countdown runs out, the input is *retired*, which deletes it.
+
+The *suite* is what a test machine should run. It has the pinned inputs, the current build's working set and the carried inputs.
+
+An input is *carried* if it was in a build's working set when that build was replaced, and hasn't had a measurement on the current build at any time since. That keeps the suite useful while a new build's working set is still empty.
+
 ## Following the suite
 
-This Bash function is a test machine. It needs curl, jq, flock, GNU find, base64, cat, mkdir, rm, sha256sum and sort. A reader's token will do. Paste it after the lines above.
+This Bash function is a test machine. It needs curl, jq, flock, GNU find, base64, cat, mkdir, rm, sha256sum and sort. A reader's token will do. Paste it after the first example.
 - A call that returns 0 has brought the folder suite/ up to date, with a file for each input. Any failure gives another status, so you can write `follow_suite && run-tests`, and the next good call puts the folder right.
 - If the names or sizes of the files aren't as it left them, it empties the folder and starts from 0, so keep nothing else there.
 - Calls in one folder take turns, but a call doesn't wait for tests that are reading the files.
@@ -82,25 +104,26 @@ follow_suite
 ls suite   # the ids of [] and of the pinned [1,2]
 ```
 
-`added` has `{"id", "content"}`, in base64, for each input that has joined since the cursor and is in the suite now. `removed` has the id of each that has left and isn't in it now, and may name some that the machine never had. An input that stays in the suite isn't listed again, so adding or closing a build lists nothing, and going back lists just what joins or leaves. A page has at most `limit` entries, and 8 MiB of content before encoding. One that the server has no memory for gets 503, so ask again with a lower `limit`. A `since` above 0 needs its `history`, or it gets 400. A cursor from `/changes` gets 409 here, and one from here gets 409 there.
+### Writing your own test machine
 
-## Going back to an older build
+A machine keeps a *cursor*, which says how far it has read.
+1. Ask for `/suite/changes?since=0`.
+2. Save each input in `added`, which has `{"id", "content"}` with the content in base64. Delete each id in `removed`, which may name some that the machine never had.
+3. Save the page's `next` and `history` together. They're the cursor, so send them as `since` and `history` in the next request. A `history` has at most 100 characters, and needs no escaping in a URL.
+4. Ask again at once while `has_more` is true, and otherwise on the next visit.
+5. If the server answers 409, it doesn't know the cursor, which can happen after a restore. Empty your copy and start from 0.
 
-If a build was added by mistake, or its release is reverted, a maintainer can make any open build current again. Nothing has to be reported again.
+A page lists each input that has joined or left the suite since the cursor, by where it is now. An input that stays in the suite isn't listed again, even if its reason for being there changes. So adding or closing a build lists nothing, and going back lists just what joins or leaves. A page has at most `limit` entries, and 8 MiB of content before encoding. A `since` above 0 needs its `history`, or it gets 400.
 
-    api /builds --json '{"name": "v2", "branch_count": 5000}'   # a mistake
-    api /current-build -X PUT --json '{"name": "v1"}'           # v1 is current again
-    api /builds/v2 -X DELETE                                    # once you're sure
+### Mirroring every input
 
-Standings then go by v1, and each input that's redundant there goes on with the time that its countdown had left. Until it's closed, v2 counts as an older build, and can be made current again. Its working set is carried, apart from the inputs that are measured on v1. A closed build can't be named, so keep the last good one open until you trust the next.
+To mirror every input that's kept, including the redundant ones, follow `/changes` in the same way. Its `added` and `retired` have only ids, so download each new input from `/inputs/:id/content`. Ignore a retired id that you never had, and a download that gets 404, since that input has just retired.
 
-Going back visits every input in one change. That takes about 0.1 s with a full working set and 5,000 redundant inputs, 1 to 3 s with 100,000, and about 25 s with 500,000 and names of 100 characters, so don't let your client give up early. Reads go on meanwhile. Other writes wait, and one that has waited 30 s gets 503 and saves nothing.
-
-Only the server's memory and disk limit it, and it has been run with 1,600,000 redundant inputs. With the longest names, 500,000 take 0.9 GB, and going back with them needs a memory limit of about 3 GB. That limit is the machine's memory, unless you set `STET_MEMORY`. With too little, it gets 507 or 500. It happens whole or not at all, so after any error it's safe to ask again.
+This route accepts a `since` with no `history`, but then it can't tell that the server has been restored. The two routes have separate cursors, and each answers the other's with 409.
 
 ## Routes
 
-Each needs a bearer token, apart from `GET /healthz`. A contributor may also do what a reader may, and a maintainer may do everything. An input's id is the SHA-256 hash of its content, in hex.
+Each route needs a bearer token, apart from `GET /healthz`. A contributor may also do what a reader may, and a maintainer may do everything. An input's id is the SHA-256 hash of its content, in hex.
 
 | Who | Route | What it does |
 |-|-|-|
@@ -119,32 +142,95 @@ Each needs a bearer token, apart from `GET /healthz`. A contributor may also do 
 | contributor | `POST /builds/:build/inputs/:id/branches` | Reports `{"branches": […]}` for an input that's kept |
 | maintainer | `POST /builds` | Adds `{"name", "branch_count"}`, which becomes the current build. Its branches are numbered from 0 |
 | maintainer | `PUT /current-build` | Makes the open build `{"name"}` the current one, and shows it. An unknown name gets 404, and a closed build 410 |
-| maintainer | `DELETE /builds/:build` | Closes an older build, and gives up its working set |
+| maintainer | `DELETE /builds/:build` | Closes an older build, and gives up its working set. Its routes then answer 410 |
 | maintainer | `PUT /pins/:id`, `DELETE /pins/:id` | Pins an input with `{"reason"}`, or unpins it |
 | maintainer | `PUT /grace-period` | Sets `{"seconds"}`. It starts as 7 days |
-| maintainer | `POST /keys`, `GET /keys`, `DELETE /keys/:name` | Issues, lists and revokes keys, as `{"name", "role"}`. The role is `reader` or `contributor` |
+| maintainer | `POST /keys`, `GET /keys`, `DELETE /keys/:name` | Issues, lists and revokes keys, as `{"name", "role"}`. The role is `reader` or `contributor`, and the token is shown only once |
 
-A standing is `pinned`, `working`, `unmeasured`, `needed_by_older_build` or `redundant`. Lists of ids, builds, pins and keys come as `{"items", "next"}`, and take `limit` (up to 10,000) and `from`, which is the last page's `next`. A working set ignores those, and its `next` is always null. An error is `{"error", "message"}`.
+Lists of ids, builds, pins and keys come as `{"items", "next"}`. They take a `limit` of up to 10,000, and `from`, which is the last page's `next`. A working set ignores those, and its `next` is always null. An error is `{"error", "message"}`.
 
-**A test machine that mirrors every input** starts with `since=0`. It downloads what was added, deletes what was retired, and saves `next` and `history` together. It sends those back as `since` and `history`, and repeats while `has_more` is true. A `history` has at most 100 characters, and needs no escaping in a URL. It can ignore a retired id that it never had, and a download that gets 404, since that input has just retired. If it gets 409, it has to empty its copy and start from 0.
+## Limits
 
-**To restore a backup:**
-1. Stop the server, and put the data folder back.
+- An input may be 1 MiB, and a build may have a million branches.
+- A build's or a key's name has 1 to 100 letters, digits, dots, dashes or underscores, and doesn't start with a dot. A build's name is never used again.
+- A pin's reason has 1 to 4,000 bytes, and the grace period is from a second to 3,650 days.
+- Each contributor may store 1 GiB of inputs and reports.
+- A build may have 20,000 inputs that are each the shortest for some branch, with 50 million branches between them.
+
+Going over either of the last two gets 409. Uploads take turns, and each takes longer as the working set grows. One takes about 30 ms with a working set of 2,000 inputs that reach 1,400 branches each. At the limits it takes about 0.4 s, or 2 to 3 s if it replaces the whole working set.
+
+## Settings
+
+The server reads these environment variables when it starts.
+
+| Setting | What it does |
+|-|-|
+| `MAINTAINER_TOKENS` | Lists the maintainers as name:token pairs, separated by commas. |
+| `HOST`, `PORT` | Say where it listens, which is 127.0.0.1:8080 by default. |
+| `HOSTS` | Lists the names that it answers to. |
+| `DATA` | Names the folder where it saves its data, which is data/ by default. |
+| `STET_MEMORY` | Limits its memory, as in `STET_MEMORY=4G`. The default is all that the machine or container has. |
+| `HOLD_RETIREMENT` | While this is 1, no input retires. It may also be 0 or unset. With any other value, even an empty one, the server doesn't start. |
+
+## Adding a build
+
+1. Add it with `POST /builds`. It becomes the current build, and every input is unmeasured on it. Each countdown is paused until its input is measured.
+2. Have a contributor's machine run the inputs in `/builds/:build/unmeasured?suite=true`, and report their branches.
+3. Do the same for the rest of `unmeasured`. The order matters, because a redundant input that's measured early may join the new working set for a moment, and that cancels its countdown.
+4. Close the older build when you no longer need it. Until then, the inputs in its working set can't retire. The current build can't be closed.
+
+## Going back to an older build
+
+If a build was added by mistake, or its release is reverted, a maintainer can make any open build current again. Nothing has to be reported again.
+
+    api /builds --json '{"name": "v2", "branch_count": 5000}'   # a mistake
+    api /current-build -X PUT --json '{"name": "v1"}'           # v1 is current again
+    api /builds/v2 -X DELETE                                    # once you're sure
+
+Standings then go by v1, and each input that's redundant there goes on with the time that its countdown had left. Inputs that have already retired don't come back. Until it's closed, v2 counts as an older build, and can be made current again. Its working set is carried, apart from the inputs that are measured on v1. A closed build can't be named, so keep the last good one open until you trust the next.
+
+Going back visits every input in one change. That takes about 0.1 s with a full working set and 5,000 redundant inputs, 1 to 3 s with 100,000, and about 25 s with 500,000 and names of 100 characters, so don't let your client give up early. Reads go on meanwhile. Other writes wait, and one that has waited 30 s gets 503 and saves nothing.
+
+Only the server's memory and disk limit it, and it has been run with 1,600,000 redundant inputs. It happens whole or not at all, so after any error it's safe to ask again.
+
+## Recovering from a false report
+
+Contributors are trusted. Nobody can withdraw a report or delete an upload, and no key's rate is limited. So one empty file that's said to reach every branch makes all else that's measured on the current build redundant, unless a pin or an older build keeps it.
+
+If a false report has pushed good inputs out of the working set, add a new build before their grace period ends. They're then unmeasured, so they stay, but one that's still redundant when it's measured has only the time that it had left. Making the grace period longer won't save them.
+
+## Taking a backup
+
+1. Stop the server, and wait for it to exit. A copy that's made while it runs may be damaged.
+2. Copy the data folder, as in `cp -a data backup`.
+3. Start the server again.
+
+## Restoring a backup
+
+1. Stop the server, and replace the data folder with the copy.
 2. Start it with `HOLD_RETIREMENT=1`. Countdowns have run on since the backup, so otherwise inputs may be deleted before you can pin them.
 3. Redo the pins and the key revocations that came after the backup. Until you do, a revoked key works again. An input that's past its time can still be pinned.
 4. Restart it without the setting. Any redundant input that's past its time then retires.
 
-After a restore, a machine that has seen a change that was lost gets 409, however much is uploaded afterward. A request to `/changes` without `history` lacks this protection: once new uploads pass its `since`, it may be told that it's up to date when it isn't. So reset such a machine by hand.
+After a restore, a machine that has seen a change that was lost gets 409, however much is uploaded afterward, and so starts over. A machine that follows `/changes` without sending `history` lacks this protection. Once new uploads pass its `since`, it may be told that it's up to date when it isn't, so reset it by hand.
 
-**After adding a build,** have a contributor's machine run the `unmeasured` inputs and report their branches. Measure those in `unmeasured?suite=true` first. A new build only pauses each countdown until its input is measured, but a redundant input that's measured early may join the new working set for a moment, and that cancels its countdown. Then close the older build when you no longer need its working set.
+## When the memory is full
 
-**Data from before there was a suite** gets one when it's first opened, and the earlier release then refuses it. Its carried inputs are those that are unmeasured on the current build and in an open older build's working set.
+The server holds all of its data in memory. Once three quarters of its memory limit is in use, a request that adds data gets 507 and saves nothing, and a large upload may get 503 instead. Most reads go on.
 
-**Reports are trusted.** If a false one has pushed good inputs out of the working set, add a new build before their grace period ends. They're then unmeasured, so they stay, but one that's still redundant when it's measured has only the time that it had left. Making the grace period longer won't save them.
+**Restart the server with a higher `STET_MEMORY`,** on a larger machine if need be. Choose a limit that's at least twice the size of the data. Closing older builds and unpinning inputs also make room, but the inputs that they kept go only after a grace period. A full disk gets 507 too, so check that as well.
 
-**Limits.** An input may be 1 MiB, and a build may have a million branches. Each contributor may store 1 GiB of inputs and reports. A build may have 20,000 inputs that are each the shortest for some branch, with 50 million branches between them. Uploads take turns, and each takes longer as there are more of those: about 30 ms with a working set of 2,000 inputs that reach 1,400 branches each. At the limits it's about 0.4 s, or 2 to 3 s for one that replaces the whole working set.
+Two things need memory to spare:
+- **Going back to a build.** With the longest names, 500,000 redundant inputs take 0.9 GB, and going back with them needs a limit of about 3 GB. With too little, it gets 507 or 500. A build can be added when there's no room to go back from it, and nothing then retires to make room, so raise the limit.
+- **A page of the suite.** One that the server has no memory for gets 503. The server doesn't shrink it, so ask again with a lower `limit`, as `follow_suite` does.
+
+## Opening data from an earlier release
+
+Data from before there was a suite gets one when it's first opened, and the earlier release then refuses it. Its carried inputs are those that are unmeasured on the current build and in an open older build's working set. Restoring a backup of such data sends every machine that follows the suite back to 0. A backup from before there were histories does the same to every machine that sends a `history` to `/changes`.
 
 ## What's proved, and what's tested
+
+The compiler proves some of the rules for every possible request. The server checks others each time that it saves, and the rest are only tested. In short, it's proved that a working set loses no branch, that builds aren't mixed, that a pinned or unmeasured input never retires, and that the lists of changes leave nothing out. The length of a countdown and who may change what are checked. Reading requests, writing replies, restoring a backup and `follow_suite` are only tested.
 
 A *change* is what one request or background job saves. Each addition or retirement of an input gets a *revision*, which is the number that `since` and `next` count. The suite has its own, for inputs that join or leave it.
 
@@ -153,7 +239,7 @@ The proofs have these limits:
 - They cover what's stored, and what's put in a page. Checking tokens, reading requests, writing JSON and downloading contents are only tested.
 - They take the store's word for how its tables work, and assume that the data began empty and was written by code that keeps these rules. Nothing checks that at startup.
 
-**Proved of every change** (src/invariants.stet and src/validity.stet):
+**Proved of every change** (src/invariants.stet, src/invariants/ and src/validity.stet):
 - Each open build's working set reaches exactly the branches that the build has recorded. Those include all that its kept inputs reach, and it forgets none, even when inputs retire.
 - One change adds or edits measurements on one build at most, which was already open. So a new build starts with none.
 - Making another build current changes no existing build's measurements, branches or working set.
@@ -197,9 +283,14 @@ The proofs have these limits:
 - Only a maintainer changes pins, builds, which build is current, keys or the grace period, and neither a reader nor a job records a report.
 - The quotas aren't exceeded.
 
-**Only tested:** that a valid request succeeds, that redundant inputs do retire, and what the replies show. A plain model takes generated steps beside the server, including crashes, new grace periods, going back and holding retirement. After each, they're compared on every input's standing, retirement time and branches, every open build's working set, unmeasured lists and counts, and the suite's inputs, counts and changes. Test machines also follow both lists of changes through generated restores, and have to be sent back to 0 just when a change has been lost. Other tests cover each route's access, callers at the same time, crashes and disk faults, and that a report with nothing new writes little and moves no quota. Scripts run the built server with the largest upload, with such reports on it, and with uploads at the limits of 20,000 inputs and 50 million branches, on data that the script writes for it. They also follow a suite of that size and carry it to a new build, go back to it with 100,000 redundant inputs, fetch its fullest page, and run the examples above. Another goes back with 300,000 and the longest names, through a kill and beside other writers.
+**Only tested.** Nothing proves that a valid request succeeds, that redundant inputs do retire, or that the replies show the right things. These tests cover them:
+- A plain model takes generated steps beside the server, including crashes, new grace periods, going back and holding retirement. After each, they're compared on every input's standing, retirement time and branches, every open build's working set, unmeasured lists and counts, and the suite's inputs, counts and changes.
+- Test machines follow both lists of changes through generated restores, and have to be sent back to 0 just when a change has been lost.
+- Other tests cover each route's access, callers at the same time, crashes and disk faults, and that a report with nothing new writes little and moves no quota.
+- Scripts run the built server with the largest upload, with such reports on it, and with uploads at the limits of 20,000 inputs and 50 million branches, on data that the script writes for it. They also follow a suite of that size and carry it to a new build, go back to it with 100,000 redundant inputs, fetch its fullest page, and run the examples above. Another goes back with 300,000 and the longest names, through a kill and beside other writers.
+- Scripts run `follow_suite` as it's printed, and fail it, kill it or overlap it at each of its steps. They also spoil its replies and its folder, and run it against a server that's full, refuses or says nothing.
 
-The test machine above is only tested. Scripts run it as it's printed, and fail it, kill it or overlap it at each of its steps. They also spoil its replies and its folder, and run it against a server that's full, refuses or says nothing.
+`stet prove` runs the proofs, and `stet test --scripts` runs the tests and the scripts.
 
 slow/going_back.stet uploads 500,000 inputs and goes back. It takes about 5 minutes, so `stet test --scripts` leaves it out. To run it:
 
