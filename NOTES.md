@@ -1,8 +1,5 @@
 # Notes
 
-## Open questions
-None.
-
 ## What must always hold
 1. A build's working set reaches exactly the branches that all of its accepted inputs reach together.
 2. What was reached on one build never counts for another.
@@ -22,44 +19,30 @@ None.
 Rules 1, 2 and 8 are about builds that are still open.
 
 ## Other rules
-- The current build is the one that a maintainer last added or named. Every other open build counts as older, even if it was added later. Naming the current build changes nothing.
-- A build's name is never used again, and the current build can't be closed. A closed build's routes answer 410.
-- A build's or a key's name has 1 to 100 letters, digits, dots, dashes or underscores, and doesn't start with a dot.
-- An older build's working set lasts, and keeps its inputs from retiring, until a maintainer closes that build.
-- Contributors are trusted. Nobody can withdraw a report or delete an upload, and no key's rate is limited. One empty file that's said to reach every branch makes all that's measured redundant, unless a pin or an older build keeps it.
-- An upload for an older build that's still open is accepted, and is unmeasured on the current one.
-- Branches may be sent in any order, and repeated. A first report of none counts as a measurement. One with a number that the build doesn't have is refused whole.
-- Reports of one input on one build add up, even if they disagree, so no report takes coverage away.
-- A report or repeated upload that adds no branch to a measurement doesn't write it again, and leaves it on the same quota. It still gives an outdone input another turn.
-- Each upload or report chooses the whole working set again, even if it brings nothing new. That's fast enough, at the times that README.md gives.
-- Of two inputs of one size, the one that arrived first is preferred.
-- Once shorter inputs reach all of an input's branches, it isn't considered for that build's working set again unless it's reported again. That's so even if it's pinned, or those shorter inputs have retired.
-- Pins have no say in the working set. Pinning a pinned input replaces the reason, and unpinning one that isn't pinned does nothing.
-- Uploading a redundant input again doesn't put its retirement off.
-- Adding a build pauses every countdown until its input is measured on the current build. It then has just the time that it had left, which is none if it was already past its time.
-- Going back to a build resumes the countdown of each input that's redundant on it, at once and with just the time that it had left. So one that was running keeps its end, and an input that had none gets a whole grace period. The countdown of an input that's unmeasured on that build is paused.
-- No input retires while going back is under way. The builds change places as of the moment that it begins, so countdowns run during it.
-- A build can be added when there's no memory to go back from it. Nothing retires to make room then, so the limit has to be raised.
-- Going back brings back no input that has retired.
-- Being pinned or joining any open build's working set, however briefly, cancels a countdown, paused or not. The next one is a whole grace period.
-- A countdown starts afresh if it was interrupted under a release that didn't pause them.
-- A new grace period, from a second to ten years, applies only to countdowns that begin afterward, and not to one that resumes.
-- An input that's past its time can still be pinned until it has gone, which usually takes a second or two.
-- Holding retirement pauses no countdown. An input that's past its time stays `redundant`, with a `retires_at` in the past. The hold isn't saved, so each start needs the setting.
-- The list of changes covers every kept input, including redundant ones. A machine that wants less can follow the suite.
-- A retired input can be uploaded again, and is then new. Its id stays in the list of changes for good, so a cursor never expires.
-- A cursor gets 409 if it's ahead of the server, or if its `history` is unknown, empty or from before its `since`. `since=0` works with any `history`.
-- A page's `history` covers every change so far, even those still to come on later pages. So after a restore, a cursor gets 409 if any change between the backup and its page was lost. One from before the backup still works, and a restart or a crash spoils none.
-- Data from a release that had no histories gets its first when it's opened. So restoring a backup of such data sends every machine that has a `history` back to 0.
-- An input is carried if it was in a build's working set when that build was replaced, pinned or not, and hasn't had a measurement on the current build at any time since. Any accepted report or upload there ends that, even with no branches, and so does going back to a build that it's measured on. Leaving that build again doesn't undo this. More builds, closing a build, pins and reports on older builds don't end it.
+These are the rules that neither SPEC.md nor README.md gives.
+
+Reports and working sets:
+- An older build that's still open takes uploads and reports too.
+- Reports of one input on one build add up, even if they disagree. Branches may be repeated or in any order, and a first report of none counts as a measurement. A report with a number that the build doesn't have is refused whole.
+- Each upload or report chooses the whole working set again, even if it brings nothing new. Of two inputs of one size, the earlier is preferred, and pins have no say.
+- Once shorter inputs reach all of an input's branches, it isn't considered for that build's working set until it's next reported, even with nothing new. That's so even if it's pinned, or those shorter inputs have retired.
+
+Countdowns and retirement:
+- Only being pinned or joining an open build's working set, however briefly, cancels a countdown, paused or not. Only being unmeasured pauses one. So neither uploading its input again nor holding retirement moves its end.
+- A paused countdown resumes with the time that it had left, which is none if it was past its time. It starts afresh if it was interrupted under a release that didn't pause them.
+- A new grace period applies only to countdowns that begin afterward, and not to one that resumes.
+- Going back takes effect as of the moment that it begins, though no input retires until it's done. A countdown whose input is redundant on both builds keeps its end, and a redundant input that had none gets a whole grace period. Naming the build that's already current changes nothing.
+- An input that's past its time stays `redundant`, and can be pinned, until it has gone. That usually takes a second or two, unless retirement is held.
+- A retired input can be uploaded again, and is then new.
+
+The suite and the lists of changes:
 - Being carried gives an input no branches, and doesn't change its standing. One that's also pinned still counts in `carried`.
-- Data from a release that had no suite gets one when it's first opened. Its carried inputs are those that are unmeasured on the current build and in an open older build's working set. Restoring a backup of such data sends every machine that follows the suite back to 0.
-- The suite's changes list an input only when it has joined or left, and not when its reason for being there changes. So adding or closing a build lists nothing, and going back lists just the difference between the two suites. One that has left and come back since the cursor is added again, and `removed` may name inputs that the machine never had.
-- The suite has its own revisions and histories, and the rules above for cursors hold for it too. But a `since` above 0 with no `history` at all gets 400 there. Each route answers the other's `history` with 409, unless `since` is 0.
-- A restore spoils a cursor on the suite only if an input's joining or leaving was lost. A lost pin counts if it put the input in the suite, and never spoils a cursor on `/changes`.
-- A page of the suite's changes goes from the oldest change to the newest, and stops before the first entry that would take it past `limit` or 8 MiB of content. Removals and empty files still fit on a page that has 8 MiB.
-- The server doesn't shrink a page when it's short of memory. It's for the machine to ask for less.
-- The unmeasured list takes `suite=true` on any open build. Any value but `true` or `false`, even an empty one, gets 400.
-- An input counts toward its first uploader's quota, and a measurement toward that of whoever made it or last added a branch, at 4 bytes a branch. Each also counts for 1,000 bytes. Going over a quota gets 409, so a contributor who's at theirs can't measure their inputs on a new build.
-- A key outlasts the maintainer who issued it, and the list of keys doesn't say who that was.
-- A key's token is shown once. Revoking a key leaves its holder's uploads, and a new key with the same name takes over their quota.
+- A cursor never expires, and a restart or a crash spoils none. One with an empty `history` gets 409, unless its `since` is 0.
+- A restore spoils a cursor just if its list lost a change that was made before the cursor's page, even one that was still to come on a later page. So a lost pin never spoils one on `/changes`, and spoils one on the suite only if it put the input there.
+- A page of the suite goes from the oldest change to the newest, and stops before the first entry that doesn't fit. An input that has left and come back since the cursor is added again.
+- The unmeasured list's `suite` has to be `true` or `false`. Any other value, even an empty one, gets 400.
+
+Pins, keys and quotas:
+- Pins are listed from the oldest. Pinning a pinned input replaces its pin, and unpinning one that isn't pinned does nothing.
+- A key outlasts the maintainer who issued it, and the list of keys doesn't say who that was. Revoking a key leaves its holder's uploads, and a new key with the same name takes over their quota.
+- An input counts toward its first uploader's quota, and a measurement toward that of whoever made it or last added a branch, at 4 bytes a branch. Each also counts for 1,000 bytes. So a contributor who's at their quota can't measure their inputs on a new build. A report that adds no branch doesn't write its measurement again.
