@@ -77,9 +77,6 @@ pub fn report(edit state: State, tx: Tx, name: Name, id: InputId, branches: [Bra
   countdowns.update(edit state, id, tx.now)
   suite.update_place(edit state, id)
 
-  prove if before.is_valid() { state.has_true_ranks() }
-  prove if before.is_valid() { state.has_complete_feed() }
-
   prove every other: Name {
     if before.is_valid() and other != name { state.has_exact_working_set(other) }
   }

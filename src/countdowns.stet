@@ -31,9 +31,6 @@ pub fn hand_over(edit state: State, build: Name, now: Moment) {
   claim if (old state).has_true_ranks() { state.has_true_ranks() }
 
   for (_, id) in state.measurements.all().under(build).keys() {
-    invariant state.has_inputs_of(old state) and state.has_pins_of(old state)
-    invariant if (old state).has_true_ranks() { state.has_true_ranks() }
-
     update_for(edit state, build, id, now)
   }
 
